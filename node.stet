@@ -1,0 +1,100 @@
+// The nodes of a counted B-tree. They hold a sequence of items and find them by position. Nothing
+// here compares items, so no comparator can damage a tree.
+
+// The most items that a node may keep.
+internal type Width = Int where it >= 3
+
+// A leaf has only items. A branch also has a child on each side of every item, so that its sequence
+// is children[0], items[0], children[1], and so on.
+internal type Node<T: Owned> {
+  internal readonly items: List<T>,
+  internal readonly children: List<Node<T>>,
+  // The counts, as running totals: starts[i] is the position in this node's sequence at which child
+  // i begins. One more, at the end, is where a further child would begin. A leaf has none.
+  internal readonly starts: List<Int>,
+}
+
+internal fn Node.leaf(take items: List<T>) -> Node<T> { Node { items, children: [], starts: [] } }
+
+internal fn Node.is_leaf(self) -> Bool { @children.is_empty() }
+
+// Returns the number of items in and under this node.
+internal fn Node.size(self) -> Int {
+  if @is_leaf() { @items.size } else { @starts[@children.size] - 1 }
+}
+
+// Returns the position at which a child ends, which is that of the item after it, if there is one.
+internal fn Node.end_of(self, child: Int) -> Int { @starts[child + 1] - 1 }
+
+// Returns the child that has a position, or that ends there.
+internal fn Node.child_at(self, position: Int) -> Int {
+  @starts.partition_point(start => start <= position) - 1
+}
+
+internal fn Node.get(self, position: Int) -> read T {
+  var node: read Node<T> = self, offset = position
+  while not node.is_leaf() {
+    child = node.child_at(offset)
+    if offset == node.end_of(child) { return node.items[child] }
+    offset -= node.starts[child]
+    node = node.children[child]
+  }
+
+  node.items[offset]
+}
+
+// This node may be left with an item too many, for its parent to deal with.
+internal fn Node.insert(edit self, position: Int, take item: T, width: Width) {
+  if @is_leaf() { return @items.insert(position, item) }
+  child = @child_at(position)
+  @children[child].insert(position - @starts[child], item, width)
+  shift(edit @starts, child + 1, 1)
+  if @children[child].items.size > width { @split_child(child, width) }
+}
+
+// Adds a distance to every start from the given one on.
+fn shift(edit starts: List<Int>, first: Int, distance: Int) {
+  for index in first..starts.size { starts[index] += distance }
+}
+
+fn Node.split_child(edit self, child: Int, width: Width) {
+  (separator, right) = @children[child].split_off(width)
+  @starts.insert(child + 1, @starts[child] + @children[child].size() + 1)
+  @items.insert(child, separator)
+  @children.insert(child + 1, right)
+}
+
+// Moves half of an overfull node to a new one, or as much as fits there. Returns the item that lies
+// between the two, and the new node.
+fn Node.split_off(edit self, width: Width) -> (T, Node<T>) {
+  kept = max(@items.size / 2, @items.size - width - 1)
+  items = @items.split_off(kept + 1)
+  separator = @items.remove(kept)
+  if @is_leaf() { return (separator, Node.leaf(items)) }
+
+  children = @children.split_off(kept + 1)
+  base = @starts[kept + 1]
+  starts = @starts[kept + 1..].map(start => start - base)
+  @starts.truncate(kept + 2)
+  (separator, Node { items, children, starts })
+}
+
+// Cuts an overfull root into nodes that fit, and returns their new parent.
+internal fn Node.raised(take self, width: Width) -> Node<T> {
+  var items = List<T>(), children = List<Node<T>>(), starts: List<Int> = [@size() + 1]
+
+  // Nodes come off the end, so that no item moves twice.
+  while @items.size > width {
+    (separator, right) = @split_off(width)
+    items.push(separator)
+    children.push(right)
+    starts.push(@size() + 1)
+  }
+
+  children.push(self)
+  starts.push(0)
+  items.reverse()
+  children.reverse()
+  starts.reverse()
+  Node { items, children, starts }
+}

@@ -1,0 +1,49 @@
+// Narrow nodes make a deep tree out of a few items.
+type NarrowWidth = Int where 3 <= it <= 9
+type Picks = List<u8> where it.size <= 200
+
+// Checks the counts and the balance of a subtree, and returns its height.
+fn checked_height(node: Node<Int>, fewest: Int, width: Int) -> Int {
+  expect fewest <= node.items.size <= width
+  if node.is_leaf() { return 1 }
+
+  heights = node.children.map(child => checked_height(child, width / 3, width))
+  expect heights.size == node.items.size + 1 and heights.all(height => height == heights[0])
+  var starts: List<Int> = [0]
+  for index, child in node.children { starts.push(starts[index] + child.size() + 1) }
+  expect node.starts == starts
+  heights[0] + 1
+}
+
+fn expect_matches(tree: Tree<Int>, model: [Int]) {
+  _ = checked_height(tree.root, if tree.root.is_leaf() { 0 } else { 1 }, tree.width)
+  expect tree.size() == model.size
+  for position in -1..=model.size { expect tree.get(position) == model.get(position) }
+}
+
+test "inserts match a list's" (width: NarrowWidth, picks: Picks) {
+  var tree = Tree<Int>.new(width), model = List<Int>()
+  for item, pick in picks {
+    position = Int(pick) % (model.size + 1)
+    tree.insert(position, item)
+    model.insert(position, item)
+    expect_matches(tree, model)
+  }
+}
+
+table Spot | percent: Int {
+  front    | 0
+  middle   | 50
+  back     | 100
+}
+
+test "a tree stays balanced when every insert is at the same spot" {
+  spot = each(Spot.all)
+  var tree = Tree<Int>.new(each(3, 4, 7)), model = List<Int>()
+  for item in 0..300 {
+    position = model.size * spot.percent / 100
+    tree.insert(position, item)
+    model.insert(position, item)
+    expect_matches(tree, model)
+  }
+}
