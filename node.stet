@@ -4,6 +4,10 @@
 // The most items that a node may keep.
 internal type Width = Int where it >= 3
 
+// The fewest items in any node but the root. It's below half, so that the halves of a node that has
+// just split aren't merged again by the next removal.
+fn min_items(width: Width) -> Int { width / 3 }
+
 // A leaf has only items. A branch also has a child on each side of every item, so that its sequence
 // is children[0], items[0], children[1], and so on.
 internal type Node<T: Owned> {
@@ -52,6 +56,20 @@ internal fn Node.insert(edit self, position: Int, take item: T, width: Width) {
   if @children[child].items.size > width { @split_child(child, width) }
 }
 
+// This node may be left with an item too few, for its parent to deal with.
+internal fn Node.remove(edit self, position: Int, width: Width) -> T {
+  if @is_leaf() { return @items.remove(position) }
+  child = @child_at(position)
+  is_own_item = position == @end_of(child)
+
+  // A branch can't lose an item without losing a child, so the item before it moves up instead.
+  var item = @children[child].remove(position - @starts[child] - Int(is_own_item), width)
+  if is_own_item { swap(edit item, edit @items[child]) }
+  shift(edit @starts, child + 1, -1)
+  if @children[child].items.size < min_items(width) { @refill_child(child, width) }
+  item
+}
+
 // Adds a distance to every start from the given one on.
 fn shift(edit starts: List<Int>, first: Int, distance: Int) {
   for index in first..starts.size { starts[index] += distance }
@@ -62,6 +80,31 @@ fn Node.split_child(edit self, child: Int, width: Width) {
   @starts.insert(child + 1, @starts[child] + @children[child].size() + 1)
   @items.insert(child, separator)
   @children.insert(child + 1, right)
+}
+
+// Merges a child with a neighbor, and shares their items evenly if one node can't hold them all.
+fn Node.refill_child(edit self, child: Int, width: Width) {
+  left = max(child - 1, 0)
+  @merge_children(left)
+  if @children[left].items.size > width { @split_child(left, width) }
+}
+
+fn Node.merge_children(edit self, left: Int) {
+  right = @children.remove(left + 1)
+  @children[left].join(@items.remove(left), right)
+  @starts.remove(left + 1)
+}
+
+// Appends an item and then a node of the same height. This undoes `split_off`.
+fn Node.join(edit self, take separator: T, take right: Node<T>) {
+  if not @is_leaf() {
+    base = @size() + 1
+    @starts.append(right.starts[1..].map(start => start + base))
+  }
+
+  @items.push(separator)
+  @items.append(right.items)
+  @children.append(right.children)
 }
 
 // Moves half of an overfull node to a new one, or as much as fits there. Returns the item that lies
@@ -98,3 +141,6 @@ internal fn Node.raised(take self, width: Width) -> Node<T> {
   starts.reverse()
   Node { items, children, starts }
 }
+
+// Replaces a root that has run out of items with its only child.
+internal fn Node.lower(edit self) { self = @children.remove(0) }

@@ -18,3 +18,10 @@ internal fn Tree.insert(edit self, position: Int, take item: T) {
   @root.insert(position, item, @width)
   if @root.items.size > @width { @root = replace(edit @root, Node.leaf([])).raised(@width) }
 }
+
+internal fn Tree.remove(edit self, position: Int) -> T? {
+  if not 0 <= position < @size() { return none }
+  item = @root.remove(position, @width)
+  if @root.items.is_empty() and not @root.is_leaf() { @root.lower() }
+  item
+}

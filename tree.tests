@@ -47,3 +47,45 @@ test "a tree stays balanced when every insert is at the same spot" {
     expect_matches(tree, model)
   }
 }
+
+type Edit = insert(u8) | remove(u8)
+type Edits = List<Edit> where it.size <= 200
+
+test "a mix of inserts and removals matches a list's" (width: NarrowWidth, size: u8, edits: Edits) {
+  var tree = Tree<Int>.new(width), model = List<Int>()
+  for item in 0..Int(size) {
+    tree.insert(item, item)
+    model.push(item)
+  }
+
+  for step, change in edits {
+    match change {
+      :insert(pick) => {
+        position = Int(pick) % (model.size + 1)
+        tree.insert(position, 1000 + step)
+        model.insert(position, 1000 + step)
+      }
+      :remove(pick) => {
+        // This reaches one position beyond each end.
+        position = Int(pick) % (model.size + 2) - 1
+        expected: Int? = if 0 <= position < model.size { model.remove(position) } else { none }
+        expect tree.remove(position) == expected
+      }
+    }
+
+    expect_matches(tree, model)
+  }
+}
+
+test "a tree stays balanced when it's emptied from one spot" {
+  spot = each(Spot.all)
+  var tree = Tree<Int>.new(each(3, 4, 7)), model = List.filled_by(300, item => item)
+  for item in model { tree.insert(item, item) }
+  while not model.is_empty() {
+    position = (model.size - 1) * spot.percent / 100
+    expect tree.remove(position) == model.remove(position)
+    expect_matches(tree, model)
+  }
+
+  expect tree.root.is_leaf()
+}
