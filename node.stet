@@ -47,6 +47,17 @@ internal fn Node.get(self, position: Int) -> read T {
   node.items[offset]
 }
 
+internal fn Node.update<T: Owned, R: Owned, E>(
+  edit self,
+  position: Int,
+  change: fn(edit T) -> R fails E,
+) -> R fails E {
+  if @is_leaf() { return change(edit @items[position]) }
+  child = @child_at(position)
+  if position == @end_of(child) { return change(edit @items[child]) }
+  @children[child].update(position - @starts[child], change)
+}
+
 // This node may be left with an item too many, for its parent to deal with.
 internal fn Node.insert(edit self, position: Int, take item: T, width: Width) {
   if @is_leaf() { return @items.insert(position, item) }

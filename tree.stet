@@ -4,12 +4,40 @@ import ./node { Node, Width }
 
 internal type Tree<T: Owned> { root: Node<T>, width: Width }
 
+// A point between two items, or at either end. Its position is the number of items before it.
+internal data Gap<T: Owned> { position: Int, previous: read T?, next: read T? }
+
 internal fn Tree.new(width: Width) -> Tree<T> { Tree { root: Node.leaf([]), width } }
 
 internal fn Tree.size(self) -> Size { @root.size() }
 
 internal fn Tree.get(self, position: Int) -> read T? {
   if 0 <= position < @size() { @root.get(position) } else { none }
+}
+
+// Returns the gap after the items that pass a test, which have to come before those that don't.
+internal fn Tree.search(self, is_early: fn(T) -> Bool) -> Gap<T> {
+  from self
+
+  var node: read Node<T> = @root, gap = Gap<T> { position: 0, previous: none, next: none }
+  loop {
+    index = node.items.partition_point(is_early)
+    if index > 0 { gap.previous = node.items[index - 1] }
+    if index < node.items.size { gap.next = node.items[index] }
+    if node.is_leaf() { return Gap { ..gap, position: gap.position + index } }
+    gap.position += node.starts[index]
+    node = node.children[index]
+  }
+}
+
+internal fn Tree.update<T: Owned, R: Owned, E>(
+  edit self,
+  position: Int,
+  change: fn(edit T) -> R fails E,
+) -> R fails E {
+  require 0 <= position < @size()
+
+  @root.update(position, change)
 }
 
 internal fn Tree.insert(edit self, position: Int, take item: T) {

@@ -1,3 +1,5 @@
+import random
+
 // Narrow nodes make a deep tree out of a few items.
 type NarrowWidth = Int where 3 <= it <= 9
 type Picks = List<u8> where it.size <= 200
@@ -88,4 +90,36 @@ test "a tree stays balanced when it's emptied from one spot" {
   }
 
   expect tree.root.is_leaf()
+}
+
+// Returns a tree of the numbers from 0 up to a size, inserted in an order that the seed decides.
+fn shuffled_tree(size: Int, width: Width, seed: Int) -> Tree<Int> {
+  var items = List.filled_by(size, item => item), tree = Tree<Int>.new(width)
+  var rng = random.new(seed)
+  rng.shuffle(edit items)
+  for item in items {
+    tree.insert(tree.search(other => other < item).position, item)
+  }
+
+  tree
+}
+
+test "a search finds each gap and its neighbors" (width: NarrowWidth, size: u8, seed: Int) {
+  tree = shuffled_tree(size, width, seed)
+  model = List.filled_by(size, item => item)
+  expect_matches(tree, model)
+  for position in 0..=model.size {
+    gap = tree.search(item => item < position)
+    expect gap.position == position
+    expect gap.previous == model.get(position - 1) and gap.next == model.get(position)
+  }
+}
+
+test "an update reaches the item at each position" (width: NarrowWidth, size: u8, seed: Int) {
+  var tree = shuffled_tree(size, width, seed)
+  for position in 0..Int(size) {
+    expect tree.update(position, (edit item) => replace(edit item, -position)) == position
+  }
+
+  expect_matches(tree, List.filled_by(size, position => -position))
 }
