@@ -1,0 +1,71 @@
+part of ranked
+
+pub data Entry<K: Owned, V: Owned> { key: K, value: V }
+
+// A map whose keys are kept in the order of a comparator. It holds each key once.
+pub type SortedMap<K: Owned, V: Owned> { tree: Tree<Entry<K, V>> }
+
+pub fn SortedMap.new() -> SortedMap<K, V> { SortedMap { tree: Tree.new(node_width) } }
+
+pub fn SortedMap.size(self) -> Size { @tree.size() }
+
+pub fn SortedMap.is_empty(self) -> Bool { @size() == 0 }
+
+pub fn SortedMap.clear(edit self) { self = SortedMap.new() }
+
+pub fn SortedMap.has(self, key: K, before: fn(K, K) -> Bool) -> Bool {
+  @get(key, before) is not none
+}
+
+pub fn SortedMap.get(self, key: K, before: fn(K, K) -> Bool) -> read V? {
+  from self
+
+  entry = try @gap_before(key, before).next
+  if before(key, entry.key) { none } else { entry.value }
+}
+
+// Stores a value, and returns the one that it replaced, if any. A key that's already stored stays,
+// and the given one is dropped.
+pub fn SortedMap.put(edit self, take key: K, take value: V, before: fn(K, K) -> Bool) -> V? {
+  (rank, is_stored) = @locate(key, before)
+  if is_stored {
+    @tree.update(rank, (edit entry) => swap(edit entry.value, edit value))
+    return value
+  }
+
+  @tree.insert(rank, Entry { key, value })
+  none
+}
+
+// Lets `change` edit a key's value in place. Returns false, without calling it, if there's no such
+// key.
+pub fn SortedMap.update<K: Owned, V: Owned, E>(
+  edit self,
+  key: K,
+  before: fn(K, K) -> Bool,
+  change: fn(edit V) fails E,
+) -> Bool fails E {
+  (rank, is_stored) = @locate(key, before)
+  if is_stored { @tree.update(rank, (edit entry) => change(edit entry.value)) }
+  is_stored
+}
+
+// Removes a key and returns its value, or returns none if there's no such key.
+pub fn SortedMap.remove(edit self, key: K, before: fn(K, K) -> Bool) -> V? {
+  (rank, is_stored) = @locate(key, before)
+  if not is_stored { return none }
+  entry = try @tree.remove(rank)
+  entry.value
+}
+
+// Returns the rank that a key has or would have, and whether it's stored.
+fn SortedMap.locate(self, key: K, before: fn(K, K) -> Bool) -> (Int, Bool) {
+  gap = @gap_before(key, before)
+  (gap.position, gap.next is some(entry) and not before(key, entry.key))
+}
+
+fn SortedMap.gap_before(self, key: K, before: fn(K, K) -> Bool) -> tree.Gap<Entry<K, V>> {
+  from self
+
+  @tree.search(entry => before(entry.key, key))
+}

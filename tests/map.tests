@@ -1,0 +1,95 @@
+import random
+import ranked { Entry, SortedMap, ascending, descending }
+import ./array { Array, Order }
+
+test "a map stores, replaces and removes a value" {
+  var ages = SortedMap<Text, Int>.new()
+  expect ages.is_empty() and ages.get("Ann", ascending) is none
+  expect ages.put("Ann", 30, ascending) is none and ages.put("Bo", 41, ascending) is none
+  expect ages.put("Ann", 31, ascending) == 30
+  expect ages.size() == 2 and ages.get("Ann", ascending) == 31
+  expect ages.remove("Ann", ascending) == 31 and ages.remove("Ann", ascending) is none
+  expect not ages.is_empty()
+  ages.clear()
+  expect ages.size() == 0 and not ages.has("Bo", ascending)
+}
+
+data Refused {}
+
+test "an update edits in place, and passes a failure on" {
+  var orders = SortedMap<Int, List<Text>>.new()
+  _ = orders.put(100, ["a"], descending)
+  expect orders.update(100, descending, (edit queue) => queue.push("b"))
+  expect not orders.update(99, descending, (edit queue) => queue.clear())
+  expect orders.update(100, descending, (edit _) => { fail Refused {} }) fails Refused {}
+  expect orders.get(100, descending) is some(queue) and queue.join(",") == "a,b"
+}
+
+unique type Ticket { number: Int }
+
+fn by_number(a: Ticket, b: Ticket) -> Bool { a.number < b.number }
+
+test "keys and values needn't be copyable or ordered" {
+  var swaps = SortedMap<Ticket, Ticket>.new()
+  for number in 0..200 {
+    _ = swaps.put(Ticket { number }, Ticket { number: -number }, by_number)
+  }
+
+  expect swaps.get(Ticket { number: 7 }, by_number)?.number == -7
+  expect swaps.remove(Ticket { number: 150 }, by_number)?.number == -150
+}
+
+type Action = put | remove | update
+
+// Takes the action on both, and expects the same result.
+fn apply(edit map: SortedMap<Int, Int>, edit array: Array, order: Order, action: Action, key: Int) {
+  before = Order.before(order, _, _)
+  match action {
+    :put => {
+      value = key * 1000 + map.size()
+      expect map.put(key, value, before) == array.put(key, value)
+    }
+    :remove => expect map.remove(key, before) == array.remove(key)
+    :update => {
+      expect map.update(key, before, (edit value) => value += 1) == (array.get(key) is not none)
+      if array.get(key) is some(value) { _ = array.put(key, value + 1) }
+    }
+  }
+}
+
+// Asks both every question about a key.
+fn expect_same_answers(map: SortedMap<Int, Int>, array: Array, order: Order, key: Int) {
+  before = Order.before(order, _, _)
+  expect map.size() == array.entries.size
+  expect map.get(key, before) == array.get(key)
+  expect map.has(key, before) == (array.get(key) is not none)
+}
+
+type SmallKey = Int where -30 <= it <= 30
+type Steps = List<(Action, SmallKey)> where it.size <= 60
+
+test "a small map agrees with a sorted array" (order: Order, steps: Steps) {
+  var map = SortedMap<Int, Int>.new(), array = Array.new(order)
+  for (action, key) in steps {
+    apply(edit map, edit array, order, action, key)
+    for near in key - 1..=key + 1 { expect_same_answers(map, array, order, near) }
+  }
+}
+
+test "a map agrees with a sorted array as it grows to many nodes and shrinks again" {
+  order = each(Order.all)
+  var map = SortedMap<Int, Int>.new(), array = Array.new(order), rng = random.new(1)
+  var keys = List.filled_by(1500, _ => rng.below(10_000))
+  for usual in [Action.put, :remove] {
+    rng.shuffle(edit keys)
+    for key in keys {
+      apply(edit map, edit array, order, usual, key)
+      other = keys[rng.below(keys.size)]
+      if rng.below(8) == 0 {
+        apply(edit map, edit array, order, Action.all[rng.below(3)], other)
+      }
+
+      expect_same_answers(map, array, order, other + rng.below(3) - 1)
+    }
+  }
+}
