@@ -58,14 +58,67 @@ pub fn SortedMap.remove(edit self, key: K, before: fn(K, K) -> Bool) -> V? {
   entry.value
 }
 
+// Returns the number of stored keys that come before a key, whether or not that one is stored.
+pub fn SortedMap.rank(self, key: K, before: fn(K, K) -> Bool) -> Size {
+  @gap_before(key, before).position
+}
+
+// Returns the entry that has this many before it, or none if the rank is out of range.
+pub fn SortedMap.select(self, rank: Int) -> read Entry<K, V>? { @tree.get(rank) }
+
+// Removes and returns the entry that `select` would find.
+pub fn SortedMap.remove_at(edit self, rank: Int) -> Entry<K, V>? { @tree.remove(rank) }
+
+pub fn SortedMap.first(self) -> read Entry<K, V>? { @select(0) }
+
+pub fn SortedMap.last(self) -> read Entry<K, V>? { @select(@size() - 1) }
+
+pub fn SortedMap.pop_first(edit self) -> Entry<K, V>? { @remove_at(0) }
+
+pub fn SortedMap.pop_last(edit self) -> Entry<K, V>? { @remove_at(@size() - 1) }
+
+// Returns the last entry at or before a key.
+pub fn SortedMap.floor(self, key: K, before: fn(K, K) -> Bool) -> read Entry<K, V>? {
+  from self
+
+  @gap_after(key, before).previous
+}
+
+// Returns the first entry at or after a key.
+pub fn SortedMap.ceiling(self, key: K, before: fn(K, K) -> Bool) -> read Entry<K, V>? {
+  from self
+
+  @gap_before(key, before).next
+}
+
+// Returns the last entry strictly before a key.
+pub fn SortedMap.predecessor(self, key: K, before: fn(K, K) -> Bool) -> read Entry<K, V>? {
+  from self
+
+  @gap_before(key, before).previous
+}
+
+// Returns the first entry strictly after a key.
+pub fn SortedMap.successor(self, key: K, before: fn(K, K) -> Bool) -> read Entry<K, V>? {
+  from self
+
+  @gap_after(key, before).next
+}
+
 // Returns the rank that a key has or would have, and whether it's stored.
 fn SortedMap.locate(self, key: K, before: fn(K, K) -> Bool) -> (Int, Bool) {
   gap = @gap_before(key, before)
   (gap.position, gap.next is some(entry) and not before(key, entry.key))
 }
 
-fn SortedMap.gap_before(self, key: K, before: fn(K, K) -> Bool) -> tree.Gap<Entry<K, V>> {
+fn SortedMap.gap_before(self, key: K, before: fn(K, K) -> Bool) -> Gap<Entry<K, V>> {
   from self
 
   @tree.search(entry => before(entry.key, key))
+}
+
+fn SortedMap.gap_after(self, key: K, before: fn(K, K) -> Bool) -> Gap<Entry<K, V>> {
+  from self
+
+  @tree.search(entry => not before(key, entry.key))
 }

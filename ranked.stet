@@ -8,7 +8,7 @@ pub module
 
 part map
 
-import ./tree { Tree }
+import ./tree { Gap, Tree }
 
 // The most entries in one node.
 const node_width = 63

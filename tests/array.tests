@@ -34,3 +34,7 @@ pub fn Array.put(edit self, key: Int, value: Int) -> Int? {
 }
 
 pub fn Array.remove(edit self, key: Int) -> Int? { @entries.remove(try @find(key)).value }
+
+pub fn Array.remove_at(edit self, rank: Int) -> Entry<Int, Int>? {
+  if 0 <= rank < @entries.size { @entries.remove(rank) } else { none }
+}

@@ -14,6 +14,19 @@ test "a map stores, replaces and removes a value" {
   expect ages.size() == 0 and not ages.has("Bo", ascending)
 }
 
+test "ranks and keys at the ends of their range are ordinary" {
+  var map = SortedMap<Int, Text>.new()
+  (least, most) = (Int.min_value(), Int.max_value())
+  expect map.first() is none and map.last() is none and map.pop_last() is none
+  _ = map.put(most, "most", ascending)
+  _ = map.put(least, "least", ascending)
+  expect map.predecessor(least, ascending) is none and map.successor(most, ascending) is none
+  expect map.floor(0, ascending)?.key == least and map.ceiling(0, ascending)?.key == most
+  for rank in [least, -1, 2, most] {
+    expect map.select(rank) is none and map.remove_at(rank) is none
+  }
+}
+
 data Refused {}
 
 test "an update edits in place, and passes a failure on" {
@@ -39,7 +52,7 @@ test "keys and values needn't be copyable or ordered" {
   expect swaps.remove(Ticket { number: 150 }, by_number)?.number == -150
 }
 
-type Action = put | remove | update
+type Action = put | remove | update | remove_at | pop_first | pop_last
 
 // Takes the action on both, and expects the same result.
 fn apply(edit map: SortedMap<Int, Int>, edit array: Array, order: Order, action: Action, key: Int) {
@@ -54,6 +67,9 @@ fn apply(edit map: SortedMap<Int, Int>, edit array: Array, order: Order, action:
       expect map.update(key, before, (edit value) => value += 1) == (array.get(key) is not none)
       if array.get(key) is some(value) { _ = array.put(key, value + 1) }
     }
+    :remove_at => expect map.remove_at(key) == array.remove_at(key)
+    :pop_first => expect map.pop_first() == array.remove_at(0)
+    :pop_last => expect map.pop_last() == array.remove_at(array.entries.size - 1)
   }
 }
 
@@ -63,6 +79,20 @@ fn expect_same_answers(map: SortedMap<Int, Int>, array: Array, order: Order, key
   expect map.size() == array.entries.size
   expect map.get(key, before) == array.get(key)
   expect map.has(key, before) == (array.get(key) is not none)
+  expect map.rank(key, before) == array.rank(key)
+  if map.has(key, before) {
+    expect map.select(map.rank(key, before)) is some(entry)
+      and order.weight(entry.key) == order.weight(key)
+  }
+
+  entries = array.entries
+  weight = order.weight(key)
+  expect map.select(key) == entries.get(key)
+  expect map.first() == entries.first() and map.last() == entries.last()
+  expect map.floor(key, before) == entries.last_where(it => order.weight(it.key) <= weight)
+  expect map.ceiling(key, before) == entries.first_where(it => order.weight(it.key) >= weight)
+  expect map.predecessor(key, before) == entries.last_where(it => order.weight(it.key) < weight)
+  expect map.successor(key, before) == entries.first_where(it => order.weight(it.key) > weight)
 }
 
 type SmallKey = Int where -30 <= it <= 30
@@ -86,7 +116,7 @@ test "a map agrees with a sorted array as it grows to many nodes and shrinks aga
       apply(edit map, edit array, order, usual, key)
       other = keys[rng.below(keys.size)]
       if rng.below(8) == 0 {
-        apply(edit map, edit array, order, Action.all[rng.below(3)], other)
+        apply(edit map, edit array, order, try rng.choice(Action.all), other)
       }
 
       expect_same_answers(map, array, order, other + rng.below(3) - 1)
