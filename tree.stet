@@ -1,5 +1,6 @@
 // A sequence that can be read and edited at any position in logarithmic time.
 
+import ./cursor { Cursor }
 import ./node { Node, Width }
 
 internal type Tree<T: Owned> { root: Node<T>, width: Width }
@@ -28,6 +29,12 @@ internal fn Tree.search(self, is_early: fn(T) -> Bool) -> Gap<T> {
     gap.position += node.starts[index]
     node = node.children[index]
   }
+}
+
+// Returns a cursor over the items whose positions are at least `start` and less than `end`.
+internal fn Tree.cursor(self, start: Int, end: Int) -> Cursor<T> {
+  first = start.clamp(0, @size())
+  Cursor.new(@root, first, end.clamp(first, @size()))
 }
 
 internal fn Tree.update<T: Owned, R: Owned, E>(
