@@ -105,6 +105,45 @@ pub fn SortedMap.successor(self, key: K, before: fn(K, K) -> Bool) -> read Entry
   @gap_after(key, before).next
 }
 
+// Returns the number of keys between two bounds, without visiting them.
+pub fn SortedMap.count(self, low: Bound<K>, high: Bound<K>, before: fn(K, K) -> Bool) -> Size {
+  @range(low, high, before).remaining()
+}
+
+// Returns a cursor at the start of all the entries.
+pub fn SortedMap.cursor(self) -> Cursor<Entry<K, V>> { @tree.cursor(0, @size()) }
+
+// Returns a cursor at the start of the entries between two bounds. There are none if the bounds
+// cross.
+pub fn SortedMap.range(
+  self,
+  low: Bound<K>,
+  high: Bound<K>,
+  before: fn(K, K) -> Bool,
+) -> Cursor<Entry<K, V>> {
+  from self
+
+  start = match low {
+    :unbounded => 0
+    :included(key) => @gap_before(key, before).position
+    :excluded(key) => @gap_after(key, before).position
+  }
+
+  end = match high {
+    :unbounded => @size()
+    :included(key) => @gap_after(key, before).position
+    :excluded(key) => @gap_before(key, before).position
+  }
+
+  @tree.cursor(start, end)
+}
+
+// Returns a cursor at the start of the entries whose ranks are at least `start` and less than
+// `end`. So `range_by_rank(0, 10)` is the first ten, or all of them if there are fewer.
+pub fn SortedMap.range_by_rank(self, start: Int, end: Int) -> Cursor<Entry<K, V>> {
+  @tree.cursor(start, end)
+}
+
 // Returns the rank that a key has or would have, and whether it's stored.
 fn SortedMap.locate(self, key: K, before: fn(K, K) -> Bool) -> (Int, Bool) {
   gap = @gap_before(key, before)

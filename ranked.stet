@@ -8,10 +8,18 @@ pub module
 
 part map
 
+import ./cursor
 import ./tree { Gap, Tree }
 
 // The most entries in one node.
 const node_width = 63
+
+pub type Cursor<T> = cursor.Cursor<T>
+pub type Reversed<T> = cursor.Reversed<T>
+
+// One end of a range. "Low" and "high" go by the comparator, so with `descending` the low bound is
+// the larger key.
+pub type Bound<K: Owned> = unbounded | included(read K) | excluded(read K)
 
 // The comparator for smallest first.
 pub fn ascending<K: Ordered>(a: K, b: K) -> Bool { a < b }

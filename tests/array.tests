@@ -1,6 +1,6 @@
 // The plain version that the package is compared with: a sorted array, searched from the start.
 
-import ranked { Entry }
+import ranked { Bound, Entry }
 
 pub type Array { pub readonly entries: List<Entry<Int, Int>> = [], order: Order }
 
@@ -38,3 +38,25 @@ pub fn Array.remove(edit self, key: Int) -> Int? { @entries.remove(try @find(key
 pub fn Array.remove_at(edit self, rank: Int) -> Entry<Int, Int>? {
   if 0 <= rank < @entries.size { @entries.remove(rank) } else { none }
 }
+
+pub fn Array.between(self, low: Bound<Int>, high: Bound<Int>) -> List<Entry<Int, Int>> {
+  @entries.filter(entry => {
+    weight = @order.weight(entry.key)
+    is_high_enough = match low {
+      :unbounded => true
+      :included(key) => weight >= @order.weight(key)
+      :excluded(key) => weight > @order.weight(key)
+    }
+
+    is_low_enough = match high {
+      :unbounded => true
+      :included(key) => weight <= @order.weight(key)
+      :excluded(key) => weight < @order.weight(key)
+    }
+
+    is_high_enough and is_low_enough
+  })
+}
+
+// Returns each kind of bound at a key.
+pub fn bounds_at(key: read Int) -> List<Bound<Int>> { [:unbounded, :included(key), :excluded(key)] }

@@ -1,6 +1,6 @@
 import random
-import ranked { Entry, SortedMap, ascending, descending }
-import ./array { Array, Order }
+import ranked { Cursor, Entry, SortedMap, ascending, descending }
+import ./array { Array, Order, bounds_at }
 
 test "a map stores, replaces and removes a value" {
   var ages = SortedMap<Text, Int>.new()
@@ -25,6 +25,23 @@ test "ranks and keys at the ends of their range are ordinary" {
   for rank in [least, -1, 2, most] {
     expect map.select(rank) is none and map.remove_at(rank) is none
   }
+}
+
+test "a range of text keys can be paged, reversed and resumed at a key" {
+  var stock = SortedMap<Text, Int>.new()
+  for count, name in ["fig", "apple", "kiwi", "date", "pear"] {
+    _ = stock.put(name, count, ascending)
+  }
+
+  expect stock.range_by_rank(3, 10).map(entry => entry.key).join(" ") == "kiwi pear"
+  expect stock.range_by_rank(Int.min_value(), Int.max_value()).remaining() == 5
+  expect stock.cursor().reversed().map(entry => entry.value) == [4, 2, 0, 3, 1]
+
+  var cursor = stock.range(:included("b"), :excluded("pear"), ascending)
+  cursor.seek(stock.rank("e", ascending))
+  expect cursor.next()?.key == "fig" and cursor.previous()?.key == "fig"
+  cursor.seek(stock.rank("a", ascending))
+  expect cursor.previous() is none and cursor.next()?.key == "date"
 }
 
 data Refused {}
@@ -95,14 +112,36 @@ fn expect_same_answers(map: SortedMap<Int, Int>, array: Array, order: Order, key
   expect map.successor(key, before) == entries.first_where(it => order.weight(it.key) > weight)
 }
 
+fn expect_walk(cursor: Cursor<Entry<Int, Int>>, expected: [Entry<Int, Int>]) {
+  var walker = copy cursor
+  for entry in expected { expect walker.next() == entry }
+  expect walker.next() is none
+  for entry in reverse expected { expect walker.previous() == entry }
+  expect walker.previous() is none
+}
+
+// Tries every kind of range from one key to another.
+fn expect_same_ranges(map: SortedMap<Int, Int>, array: Array, order: Order, from: Int, to: Int) {
+  before = Order.before(order, _, _)
+  expect_walk(map.cursor(), array.entries)
+  for low in bounds_at(from) {
+    for high in bounds_at(to) {
+      expected = array.between(low, high)
+      expect map.count(low, high, before) == expected.size
+      expect_walk(map.range(low, high, before), expected)
+    }
+  }
+}
+
 type SmallKey = Int where -30 <= it <= 30
 type Steps = List<(Action, SmallKey)> where it.size <= 60
 
-test "a small map agrees with a sorted array" (order: Order, steps: Steps) {
+test "a small map agrees with a sorted array" (order: Order, steps: Steps, from: SmallKey) {
   var map = SortedMap<Int, Int>.new(), array = Array.new(order)
   for (action, key) in steps {
     apply(edit map, edit array, order, action, key)
     for near in key - 1..=key + 1 { expect_same_answers(map, array, order, near) }
+    expect_same_ranges(map, array, order, from, key)
   }
 }
 
@@ -120,6 +159,7 @@ test "a map agrees with a sorted array as it grows to many nodes and shrinks aga
       }
 
       expect_same_answers(map, array, order, other + rng.below(3) - 1)
+      if rng.below(50) == 0 { expect_same_ranges(map, array, order, key, other) }
     }
   }
 }
