@@ -7,6 +7,32 @@ pub type SortedMap<K: Owned, V: Owned> { tree: Tree<Entry<K, V>> }
 
 pub fn SortedMap.new() -> SortedMap<K, V> { SortedMap { tree: Tree.new(node_width) } }
 
+// Builds a map in linear time from entries that are in order, and fails if they aren't. The result
+// is as if each had been `put` in turn, so a repeated key has its last value.
+pub fn SortedMap.from_sorted(
+  take entries: List<Entry<K, V>>,
+  before: fn(K, K) -> Bool,
+) -> SortedMap<K, V> fails NotSorted {
+  check_sorted(entries, (a, b) => before(a.key, b.key))
+  SortedMap.load(entries, before)
+}
+
+// Builds a map from entries in any order, as if each had been `put` in turn.
+pub fn SortedMap.of(take entries: List<Entry<K, V>>, before: fn(K, K) -> Bool) -> SortedMap<K, V> {
+  entries.sort_with((a, b) => before(a.key, b.key))
+  SortedMap.load(entries, before)
+}
+
+fn SortedMap.load(take entries: List<Entry<K, V>>, before: fn(K, K) -> Bool) -> SortedMap<K, V> {
+  SortedMap {
+    tree: load(
+      entries,
+      (a, b) => before(a.key, b.key),
+      (edit kept, take later) => kept.value = later.value,
+    ),
+  }
+}
+
 pub fn SortedMap.size(self) -> Size { @tree.size() }
 
 pub fn SortedMap.is_empty(self) -> Bool { @size() == 0 }

@@ -145,12 +145,20 @@ internal fn Node.raised(take self, width: Width) -> Node<T> {
     starts.push(@size() + 1)
   }
 
+  @shrink_to_fit()
   children.push(self)
   starts.push(0)
   items.reverse()
   children.reverse()
   starts.reverse()
   Node { items, children, starts }
+}
+
+// Without this, the first node of a bulk load would keep room for the whole input.
+fn Node.shrink_to_fit(edit self) {
+  @items.shrink_to_fit()
+  @children.shrink_to_fit()
+  @starts.shrink_to_fit()
 }
 
 // Replaces a root that has run out of items with its only child.

@@ -21,8 +21,40 @@ pub type Reversed<T> = cursor.Reversed<T>
 // the larger key.
 pub type Bound<K: Owned> = unbounded | included(read K) | excluded(read K)
 
+// The input to `from_sorted` wasn't sorted. The key at this index belongs before the previous one.
+pub data NotSorted { index: Size }
+
+NotSorted is Shown {
+  fn text(self) -> Text { "the key at index {@index} is out of order" }
+}
+
 // The comparator for smallest first.
 pub fn ascending<K: Ordered>(a: K, b: K) -> Bool { a < b }
 
 // The comparator for largest first.
 pub fn descending<K: Ordered>(a: K, b: K) -> Bool { b < a }
+
+fn check_sorted<T>(items: [T], before: fn(T, T) -> Bool) fails NotSorted {
+  for index in 1..items.size {
+    if before(items[index], items[index - 1]) { fail NotSorted { index } }
+  }
+}
+
+// Builds a tree from sorted items. One that's the same as the last is passed to `merge` instead.
+fn load<T: Owned>(
+  take items: List<T>,
+  before: fn(T, T) -> Bool,
+  merge: fn(edit T, take T),
+) -> Tree<T> {
+  var distinct = List<T>()
+  distinct.reserve_exact(items.size)
+  for item in take items {
+    if edit distinct.last() is some(last) and not before(last, item) {
+      merge(edit last, item)
+    } else {
+      distinct.push(item)
+    }
+  }
+
+  Tree.of(distinct, node_width)
+}

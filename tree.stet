@@ -10,6 +10,13 @@ internal data Gap<T: Owned> { position: Int, previous: read T?, next: read T? }
 
 internal fn Tree.new(width: Width) -> Tree<T> { Tree { root: Node.leaf([]), width } }
 
+// Builds a tree in linear time.
+internal fn Tree.of(take items: List<T>, width: Width) -> Tree<T> {
+  var root = Node.leaf(items)
+  while root.items.size > width { root = root.raised(width) }
+  Tree { root, width }
+}
+
 internal fn Tree.size(self) -> Size { @root.size() }
 
 internal fn Tree.get(self, position: Int) -> read T? {

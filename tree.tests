@@ -123,3 +123,15 @@ test "an update reaches the item at each position" (width: NarrowWidth, size: u8
 
   expect_matches(tree, List.filled_by(size, position => -position))
 }
+
+test "a bulk load of any size is balanced, and can then be edited" {
+  width = each(3, 4, 7)
+  for size in 0..300 {
+    var model = List.filled_by(size, item => item), tree = Tree.of(model, width)
+    expect_matches(tree, model)
+    tree.insert(size / 2, -1)
+    model.insert(size / 2, -1)
+    expect tree.remove(0) == model.remove(0)
+    expect_matches(tree, model)
+  }
+}

@@ -1,5 +1,5 @@
 import random
-import ranked { Cursor, Entry, SortedMap, ascending, descending }
+import ranked { Cursor, Entry, NotSorted, SortedMap, ascending, descending }
 import ./array { Array, Order, bounds_at }
 
 test "a map stores, replaces and removes a value" {
@@ -162,4 +162,36 @@ test "a map agrees with a sorted array as it grows to many nodes and shrinks aga
       if rng.below(50) == 0 { expect_same_ranges(map, array, order, key, other) }
     }
   }
+}
+
+type Keys = List<i16> where it.size <= 300
+
+test "bulk loading gives the same contents as putting one by one" (order: Order, keys: Keys) {
+  entries = List.filled_by(keys.size, value => Entry { key: Int(keys[value]), value })
+  before = Order.before(order, _, _)
+  var array = Array.new(order), one_by_one = SortedMap<Int, Int>.new()
+  for entry in entries {
+    _ = array.put(entry.key, entry.value)
+    _ = one_by_one.put(entry.key, entry.value, before)
+  }
+
+  var sorted = copy entries
+  sorted.sort_with((a, b) => before(a.key, b.key))
+  expect_walk(one_by_one.cursor(), array.entries)
+  expect_walk(SortedMap.from_sorted(sorted, before).cursor(), array.entries)
+  expect_walk(SortedMap.of(entries, before).cursor(), array.entries)
+}
+
+test "a repeated key keeps its first spelling and its last value" {
+  entries = List.filled_by(2000, key => Entry { key, value: -key })
+  map = SortedMap.from_sorted(entries, (x, y) => Order.before(:by_tens, x, y))
+  expect_walk(map.cursor(), List.filled_by(200, n => Entry { key: 10 * n, value: -10 * n - 9 }))
+}
+
+test "input that's out of order is refused, wherever that is" {
+  index = each(1..100)
+  var entries = List.filled_by(100, key => Entry { key, value: 0 })
+  entries.swap(index - 1, index)
+  expect SortedMap.from_sorted(entries, ascending) fails NotSorted { index }
+  expect "{NotSorted { index }}" == "the key at index {index} is out of order"
 }
