@@ -6,7 +6,7 @@
 
 pub module
 
-part map
+part map, set
 
 import ./cursor
 import ./tree { Gap, Tree }

@@ -1,0 +1,145 @@
+part of ranked
+
+// A set whose keys are kept in the order of a comparator. It holds each key once.
+pub type SortedSet<K: Owned> { tree: Tree<K> }
+
+pub fn SortedSet.new() -> SortedSet<K> { SortedSet { tree: Tree.new(node_width) } }
+
+// Builds a set in linear time from keys that are in order, and fails if they aren't. The result is
+// as if each had been added in turn.
+pub fn SortedSet.from_sorted(take keys: List<K>, before: fn(K, K) -> Bool) -> SortedSet<K>
+    fails NotSorted {
+  check_sorted(keys, before)
+  SortedSet.load(keys, before)
+}
+
+// Builds a set from keys in any order, as if each had been added in turn.
+pub fn SortedSet.of(take keys: List<K>, before: fn(K, K) -> Bool) -> SortedSet<K> {
+  keys.sort_with(before)
+  SortedSet.load(keys, before)
+}
+
+fn SortedSet.load(take keys: List<K>, before: fn(K, K) -> Bool) -> SortedSet<K> {
+  SortedSet { tree: load(keys, before, (edit _, take _) => {}) }
+}
+
+pub fn SortedSet.size(self) -> Size { @tree.size() }
+
+pub fn SortedSet.is_empty(self) -> Bool { @size() == 0 }
+
+pub fn SortedSet.clear(edit self) { self = SortedSet.new() }
+
+pub fn SortedSet.has(self, key: K, before: fn(K, K) -> Bool) -> Bool {
+  @ceiling(key, before) is some(stored) and not before(key, stored)
+}
+
+// Adds a key, and returns true if it's new. Otherwise the stored key stays, and this one is
+// dropped.
+pub fn SortedSet.add(edit self, take key: K, before: fn(K, K) -> Bool) -> Bool {
+  (rank, is_stored) = @locate(key, before)
+  if not is_stored { @tree.insert(rank, key) }
+  not is_stored
+}
+
+// Removes a key, and returns true if it was there.
+pub fn SortedSet.remove(edit self, key: K, before: fn(K, K) -> Bool) -> Bool {
+  (rank, is_stored) = @locate(key, before)
+  if is_stored { _ = @tree.remove(rank) }
+  is_stored
+}
+
+// Returns the number of stored keys that come before a key, whether or not that one is stored.
+pub fn SortedSet.rank(self, key: K, before: fn(K, K) -> Bool) -> Size {
+  @gap_before(key, before).position
+}
+
+// Returns the key that has this many before it, or none if the rank is out of range.
+pub fn SortedSet.select(self, rank: Int) -> read K? { @tree.get(rank) }
+
+// Removes and returns the key that `select` would find.
+pub fn SortedSet.remove_at(edit self, rank: Int) -> K? { @tree.remove(rank) }
+
+pub fn SortedSet.first(self) -> read K? { @select(0) }
+
+pub fn SortedSet.last(self) -> read K? { @select(@size() - 1) }
+
+pub fn SortedSet.pop_first(edit self) -> K? { @remove_at(0) }
+
+pub fn SortedSet.pop_last(edit self) -> K? { @remove_at(@size() - 1) }
+
+// Returns the last stored key at or before a key.
+pub fn SortedSet.floor(self, key: K, before: fn(K, K) -> Bool) -> read K? {
+  from self
+
+  @gap_after(key, before).previous
+}
+
+// Returns the first stored key at or after a key.
+pub fn SortedSet.ceiling(self, key: K, before: fn(K, K) -> Bool) -> read K? {
+  from self
+
+  @gap_before(key, before).next
+}
+
+// Returns the last stored key strictly before a key.
+pub fn SortedSet.predecessor(self, key: K, before: fn(K, K) -> Bool) -> read K? {
+  from self
+
+  @gap_before(key, before).previous
+}
+
+// Returns the first stored key strictly after a key.
+pub fn SortedSet.successor(self, key: K, before: fn(K, K) -> Bool) -> read K? {
+  from self
+
+  @gap_after(key, before).next
+}
+
+// Returns the number of keys between two bounds, without visiting them.
+pub fn SortedSet.count(self, low: Bound<K>, high: Bound<K>, before: fn(K, K) -> Bool) -> Size {
+  @range(low, high, before).remaining()
+}
+
+// Returns a cursor at the start of all the keys.
+pub fn SortedSet.cursor(self) -> Cursor<K> { @tree.cursor(0, @size()) }
+
+// Returns a cursor at the start of the keys between two bounds. There are none if the bounds cross.
+pub fn SortedSet.range(self, low: Bound<K>, high: Bound<K>, before: fn(K, K) -> Bool) -> Cursor<K> {
+  from self
+
+  start = match low {
+    :unbounded => 0
+    :included(key) => @gap_before(key, before).position
+    :excluded(key) => @gap_after(key, before).position
+  }
+
+  end = match high {
+    :unbounded => @size()
+    :included(key) => @gap_after(key, before).position
+    :excluded(key) => @gap_before(key, before).position
+  }
+
+  @tree.cursor(start, end)
+}
+
+// Returns a cursor at the start of the keys whose ranks are at least `start` and less than `end`.
+// So `range_by_rank(0, 10)` is the first ten, or all of them if there are fewer.
+pub fn SortedSet.range_by_rank(self, start: Int, end: Int) -> Cursor<K> { @tree.cursor(start, end) }
+
+// Returns the rank that a key has or would have, and whether it's stored.
+fn SortedSet.locate(self, key: K, before: fn(K, K) -> Bool) -> (Int, Bool) {
+  gap = @gap_before(key, before)
+  (gap.position, gap.next is some(stored) and not before(key, stored))
+}
+
+fn SortedSet.gap_before(self, key: K, before: fn(K, K) -> Bool) -> Gap<K> {
+  from self
+
+  @tree.search(stored => before(stored, key))
+}
+
+fn SortedSet.gap_after(self, key: K, before: fn(K, K) -> Bool) -> Gap<K> {
+  from self
+
+  @tree.search(stored => not before(key, stored))
+}
