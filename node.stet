@@ -88,6 +88,7 @@ fn shift(edit starts: List<Int>, first: Int, distance: Int) {
 
 fn Node.split_child(edit self, child: Int, width: Width) {
   (separator, right) = @children[child].split_off(width)
+  @children[child].shrink_to_fit()
   @starts.insert(child + 1, @starts[child] + @children[child].size() + 1)
   @items.insert(child, separator)
   @children.insert(child + 1, right)
@@ -154,7 +155,8 @@ internal fn Node.raised(take self, width: Width) -> Node<T> {
   Node { items, children, starts }
 }
 
-// Without this, the first node of a bulk load would keep room for the whole input.
+// Gives back the room that a split has left. Keys that arrive in order would never fill it again,
+// and the first node of a bulk load would keep room for the whole input.
 fn Node.shrink_to_fit(edit self) {
   @items.shrink_to_fit()
   @children.shrink_to_fit()
