@@ -4,22 +4,44 @@ import ./cursor { Cursor }
 import ./node { Node, Width }
 
 internal type Tree<T: Owned> { root: Node<T>, width: Width }
+  claim @root.is_balanced(@width) and @root.items.size <= @width
+  claim @root.is_leaf() or @root.items.size > 0
 
 // A point between two items, or at either end. Its position is the number of items before it.
 internal data Gap<T: Owned> { position: Int, previous: read T?, next: read T? }
 
-internal fn Tree.new(width: Width) -> Tree<T> { Tree { root: Node.leaf([]), width } }
+internal fn Tree.new(width: Width) -> Tree<T> {
+  claim result.items().size == 0
+
+  Tree { root: Node.leaf([]), width }
+}
 
 // Builds a tree in linear time.
 internal fn Tree.of(take items: List<T>, width: Width) -> Tree<T> {
+  claim identical(result.items(), items)
+
   var root = Node.leaf(items)
-  while root.items.size > width { root = root.raised(width) }
+  spec leaf = root
+  while root.items.size > width {
+    invariant root.is_like(leaf)
+      and root.is_balanced(width)
+      and (root.is_leaf() or root.items.size > 0)
+
+    root = root.raised(width)
+  }
+
   Tree { root, width }
 }
 
-internal fn Tree.size(self) -> Size { @root.size() }
+internal fn Tree.size(self) -> Size {
+  claim result == @items().size
+
+  @root.size()
+}
 
 internal fn Tree.get(self, position: Int) -> read T? {
+  claim identical(result, @items().get(position))
+
   if 0 <= position < @size() { @root.get(position) } else { none }
 }
 
@@ -27,8 +49,21 @@ internal fn Tree.get(self, position: Int) -> read T? {
 internal fn Tree.search(self, is_early: fn(T) -> Bool) -> Gap<T> {
   from self
 
+  // If the items that pass do come first, only one gap is like this.
+  claim 0 <= result.position <= @items().size
+  claim identical(result.previous, @items().get(result.position - 1))
+  claim identical(result.next, @items().get(result.position))
+  claim if result.previous is some(item) { is_early(item) }
+  claim if result.next is some(item) { not is_early(item) }
+
   var node: read Node<T> = @root, gap = Gap<T> { position: 0, previous: none, next: none }
   loop {
+    invariant node.is_part_of(@root, gap.position)
+    invariant identical(gap.previous, @items().get(gap.position - 1))
+    invariant identical(gap.next, @items().get(gap.position + node.count()))
+    invariant if gap.previous is some(item) { is_early(item) }
+    invariant if gap.next is some(item) { not is_early(item) }
+
     index = node.items.partition_point(is_early)
     if index > 0 { gap.previous = node.items[index - 1] }
     if index < node.items.size { gap.next = node.items[index] }
@@ -50,20 +85,40 @@ internal fn Tree.update<T: Owned, R: Owned, E>(
   change: fn(edit T) -> R fails E,
 ) -> R fails E {
   require 0 <= position < @size()
+  claim @items().size == (old self).items().size
+  claim every p, item in @items() { p == position or identical(item, (old self).items()[p]) }
 
   @root.update(position, change)
 }
 
 internal fn Tree.insert(edit self, position: Int, take item: T) {
   require 0 <= position <= @size()
+  spec was = (old self).items()
+  claim identical(@items(), was[..position] + [item] + was[position..])
 
   @root.insert(position, item, @width)
   if @root.items.size > @width { @root = replace(edit @root, Node.leaf([])).raised(@width) }
 }
 
 internal fn Tree.remove(edit self, position: Int) -> T? {
+  spec was = (old self).items()
+  claim identical(result, was.get(position))
+  claim identical(@items(), if result is none { was } else { was.without(position) })
+
   if not 0 <= position < @size() { return none }
   item = @root.remove(position, @width)
   if @root.items.is_empty() and not @root.is_leaf() { @root.lower() }
   item
+}
+
+// All the items, in order.
+internal spec fn Tree.items(self) -> [T] {
+  range_list(0, @root.count()).map(position => @root.at(position))
+}
+
+// However it was built, a tree's depth is at most the logarithm of its size.
+pub proof fn depth_is_logarithmic<T: Owned>(tree: Tree<T>) {
+  claim tree.items().size == 0 or 1 << tree.root.height() <= tree.items().size
+
+  if tree.root.items.size > 0 { node.each_level_doubles(tree.root, tree.width) }
 }
