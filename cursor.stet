@@ -46,8 +46,8 @@ pub fn Cursor.previous(edit self) -> read T? {
 // item that `next` would give.
 pub fn Cursor.rank(self) -> Size { @position }
 
-// Returns the number of items that `next` has yet to give.
-pub fn Cursor.remaining(self) -> Size { @end - @position }
+// Returns the number of items that `next` has yet to give, without visiting them.
+pub fn Cursor.count(self) -> Size { @end - @position }
 
 // Moves to just before the item that has a rank, or to the nearer end of the range if that's
 // outside it. To go to a key, pass that key's rank.

@@ -55,7 +55,7 @@ test "a cursor moves as an index does" (width: NarrowWidth, a: u8, b: u8, moves:
       }
     }
 
-    expect cursor.rank() == index and cursor.remaining() == end - index
+    expect cursor.rank() == index and cursor.count() == end - index
   }
 
   expect cursor.reversed().map(item => Int(item))

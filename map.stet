@@ -133,7 +133,7 @@ pub fn SortedMap.successor(self, key: K, before: fn(K, K) -> Bool) -> read Entry
 
 // Returns the number of keys between two bounds, without visiting them.
 pub fn SortedMap.count(self, low: Bound<K>, high: Bound<K>, before: fn(K, K) -> Bool) -> Size {
-  @range(low, high, before).remaining()
+  @range(low, high, before).count()
 }
 
 // Returns a cursor at the start of all the entries.

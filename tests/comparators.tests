@@ -45,7 +45,7 @@ test "a bulk load compares each key twice, and a walk only searches for its boun
 
   calls = 0
   cursor = set.range(:included(100), :excluded(8000), (a, b) => counted(edit calls, a, b))
-  expect cursor.count() == 7900 and calls <= 2 * (2 * 13)
+  expect cursor.list().size == 7900 and calls <= 2 * (2 * 13)
 }
 
 test "a comparator that answers at random can't damage the tree" (seed: Int) {
@@ -59,8 +59,8 @@ test "a comparator that answers at random can't damage the tree" (seed: Int) {
   for key in 0..400 {
     if set.remove(key, (_, _) => rng.below(2) == 0) { size -= 1 }
     cursor = set.range(:included(key), :included(key), (_, _) => rng.below(2) == 0)
-    expect set.size() == size and cursor.remaining() <= size
+    expect set.size() == size and cursor.count() <= size
   }
 
-  expect set.cursor().count() == size
+  expect set.cursor().list().size == size
 }

@@ -34,7 +34,7 @@ test "a range of text keys can be paged, reversed and resumed at a key" {
   }
 
   expect stock.range_by_rank(3, 10).map(entry => entry.key).join(" ") == "kiwi pear"
-  expect stock.range_by_rank(Int.min_value(), Int.max_value()).remaining() == 5
+  expect stock.range_by_rank(Int.min_value(), Int.max_value()).count() == 5
   expect stock.cursor().reversed().map(entry => entry.value) == [4, 2, 0, 3, 1]
 
   var cursor = stock.range(:included("b"), :excluded("pear"), ascending)
