@@ -290,6 +290,11 @@ internal spec fn Node.height(self) -> Int {
   if @children.size == 0 { 0 } else { @children[0].height() + 1 }
 }
 
+// All the items in and under a node, in order.
+internal spec fn Node.sequence(self) -> [T] {
+  range_list(0, @count()).map(position => @at(position))
+}
+
 // The item at a position in a node's sequence.
 internal spec fn Node.at(self, position: Int) -> T {
   require 0 <= position < @count()

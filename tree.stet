@@ -112,9 +112,7 @@ internal fn Tree.remove(edit self, position: Int) -> T? {
 }
 
 // All the items, in order.
-internal spec fn Tree.items(self) -> [T] {
-  range_list(0, @root.count()).map(position => @root.at(position))
-}
+internal spec fn Tree.items(self) -> [T] { @root.sequence() }
 
 // However it was built, a tree's depth is at most the logarithm of its size.
 pub proof fn depth_is_logarithmic<T: Owned>(tree: Tree<T>) {
