@@ -187,3 +187,6 @@ fn SortedMap.gap_after(self, key: K, before: fn(K, K) -> Bool) -> Gap<Entry<K, V
 
   @tree.search(entry => not before(key, entry.key))
 }
+
+// All the entries, in order. This is for claims.
+pub spec fn SortedMap.entries(self) -> [Entry<K, V>] { @tree.items() }

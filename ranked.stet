@@ -46,9 +46,18 @@ fn load<T: Owned>(
   before: fn(T, T) -> Bool,
   merge: fn(edit T, take T),
 ) -> Tree<T> {
+  claim if every i in 1..items.size { before(items[i - 1], items[i]) } {
+    identical(result.items(), items)
+  }
+
   var distinct = List<T>()
   distinct.reserve_exact(items.size)
-  for item in take items {
+  spec given = items
+  for index, item in take items {
+    invariant if every i in 1..given.size { before(given[i - 1], given[i]) } {
+      identical(distinct, given[..index])
+    }
+
     if edit distinct.last() is some(last) and not before(last, item) {
       merge(edit last, item)
     } else {

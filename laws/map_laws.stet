@@ -1,0 +1,103 @@
+// A claim on a function covers the calls that return, so most laws here wrap one call.
+
+part of proved
+
+pub type Pair = Entry<Key, Int>
+pub type Dictionary = SortedMap<Key, Int>
+
+// In order, with no key twice.
+spec fn is_sorted(entries: [Pair]) -> Bool {
+  every j in 0..entries.size {
+    every i in 0..j { entries[i].key.weight < entries[j].key.weight }
+  }
+}
+
+spec fn lookup(entries: [Pair], key: Key) -> Int? {
+  entries.first_where(entry => entry.key.weight == key.weight)?.value
+}
+
+spec fn rank_in(entries: [Pair], key: Key) -> Int {
+  entries.find_where(entry => entry.key.weight >= key.weight) else entries.size
+}
+
+pub proof fn map_searches(map: Dictionary, key: Key) {
+  require is_sorted(map.entries())
+
+  spec entries = map.entries()
+  claim map.get(key, before) == lookup(entries, key)
+  claim map.has(key, before) == entries.any(it => it.key.weight == key.weight)
+  claim map.floor(key, before) == entries.last_where(it => it.key.weight <= key.weight)
+  claim map.ceiling(key, before) == entries.first_where(it => it.key.weight >= key.weight)
+  claim map.predecessor(key, before) == entries.last_where(it => it.key.weight < key.weight)
+  claim map.successor(key, before) == entries.first_where(it => it.key.weight > key.weight)
+}
+
+pub fn map_rank(map: Dictionary, key: Key) -> Size {
+  proved require is_sorted(map.entries())
+  claim result == rank_in(map.entries(), key)
+
+  map.rank(key, before)
+}
+
+pub fn map_select(map: Dictionary, rank: Int) -> Pair? {
+  claim result == map.entries().get(rank)
+
+  map.select(rank)
+}
+
+// Selecting at a stored key's rank returns that key.
+pub fn map_select_at_rank(map: Dictionary, entry: Pair) -> Pair? {
+  proved require is_sorted(map.entries()) and map.entries().has(entry)
+  claim result == entry
+
+  map.select(map.rank(entry.key, before))
+}
+
+pub fn map_range(map: Dictionary, low: Bound<Key>, high: Bound<Key>) -> Cursor<Pair> {
+  proved require is_sorted(map.entries())
+  claim result.range() == map.entries().filter(it => is_within(it.key, low, high))
+  claim result.index() == 0
+
+  map.range(low, high, before)
+}
+
+pub fn map_count(map: Dictionary, low: Bound<Key>, high: Bound<Key>) -> Size {
+  proved require is_sorted(map.entries())
+  claim result == map.entries().filter(it => is_within(it.key, low, high)).size
+
+  _ = map_range(map, low, high)
+  map.count(low, high, before)
+}
+
+// This doesn't say what becomes of an entry that's overwritten, since a proof can't follow a
+// closure down the tree.
+pub fn map_put(edit map: Dictionary, key: Key, value: Int) -> Int? {
+  proved require is_sorted(map.entries())
+  spec was = (old map).entries()
+  spec rank = rank_in(was, key)
+  claim (result is none) == (lookup(was, key) is none)
+  claim if result is none {
+    map.entries() == was[..rank] + [Pair { key, value }] + was[rank..] and is_sorted(map.entries())
+  } else {
+    map.entries().size == was.size
+      and every i, entry in map.entries() { i == rank or entry == was[i] }
+  }
+
+  map.put(key, value, before)
+}
+
+pub fn map_remove(edit map: Dictionary, key: Key) -> Int? {
+  proved require is_sorted(map.entries())
+  spec was = (old map).entries()
+  claim result == lookup(was, key) and is_sorted(map.entries())
+  claim map.entries() == was.filter(it => it.key.weight != key.weight)
+
+  map.remove(key, before)
+}
+
+pub fn map_from_sorted(take entries: List<Pair>) -> Dictionary {
+  claim fails == any i in 1..entries.size { entries[i].key.weight < entries[i - 1].key.weight }
+  claim if is_sorted(entries) { succeeds and result.entries() == entries }
+
+  SortedMap.from_sorted(entries, before)
+}

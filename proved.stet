@@ -1,0 +1,28 @@
+// Proves that the package's calls give what a sorted array would. This file is only here for its
+// proofs, and the package's users can't import it.
+
+part laws/map_laws
+
+import ./ranked { Bound, Cursor, Entry, SortedMap }
+
+// A proof needs a particular comparator. Any consistent order amounts to giving each key a weight,
+// so this one stands for the rest. The label tells apart two keys that it treats as the same.
+pub data Key { weight: Int, label: Int }
+
+fn before(a: Key, b: Key) -> Bool { a.weight < b.weight }
+
+spec fn is_within(key: Key, low: Bound<Key>, high: Bound<Key>) -> Bool {
+  is_high_enough = match low {
+    :unbounded => true
+    :included(limit) => key.weight >= limit.weight
+    :excluded(limit) => key.weight > limit.weight
+  }
+
+  is_low_enough = match high {
+    :unbounded => true
+    :included(limit) => key.weight <= limit.weight
+    :excluded(limit) => key.weight < limit.weight
+  }
+
+  is_high_enough and is_low_enough
+}
