@@ -143,3 +143,6 @@ fn SortedSet.gap_after(self, key: K, before: fn(K, K) -> Bool) -> Gap<K> {
 
   @tree.search(stored => not before(key, stored))
 }
+
+// All the keys, in order. This is for claims.
+pub spec fn SortedSet.keys(self) -> [K] { @tree.items() }

@@ -65,7 +65,7 @@ pub fn map_count(map: Dictionary, low: Bound<Key>, high: Bound<Key>) -> Size {
   proved require is_sorted(map.entries())
   claim result == map.entries().filter(it => is_within(it.key, low, high)).size
 
-  _ = map_range(map, low, high)
+  _ = map_range(map, low, high)  // This brings in the law above.
   map.count(low, high, before)
 }
 
