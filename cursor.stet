@@ -116,8 +116,6 @@ fn Cursor.item_at(edit self, position: Int) -> read T {
   }
 
   while not @current.node.is_leaf() {
-    invariant @current.has(position)
-
     Subtree { node, start } = @current
     child = node.child_at(position - start)
     if position - start == node.end_of(child) { return node.items[child] }

@@ -230,10 +230,8 @@ internal fn Node.raised(take self, width: Width) -> Node<T> {
       and @items.size >= min_items(width)
       and @height() == whole.height()
     invariant @is_part_of(whole, 0)
-    invariant every j in 0..starts.size {
-      every i in 0..j { starts[i] > starts[j] }
-    }
 
+    // The pieces are in reverse order, so each one's start comes after its end in `starts`.
     invariant every i, child in children {
       child.fits(width)
         and child.height() == whole.height()

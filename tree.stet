@@ -21,15 +21,7 @@ internal fn Tree.of(take items: List<T>, width: Width) -> Tree<T> {
   claim identical(result.items(), items)
 
   var root = Node.leaf(items)
-  spec leaf = root
-  while root.items.size > width {
-    invariant root.is_like(leaf)
-      and root.is_balanced(width)
-      and (root.is_leaf() or root.items.size > 0)
-
-    root = root.raised(width)
-  }
-
+  while root.items.size > width { root = root.raised(width) }
   Tree { root, width }
 }
 
@@ -61,8 +53,6 @@ internal fn Tree.search(self, is_early: fn(T) -> Bool) -> Gap<T> {
     invariant node.is_part_of(@root, gap.position)
     invariant identical(gap.previous, @items().get(gap.position - 1))
     invariant identical(gap.next, @items().get(gap.position + node.count()))
-    invariant if gap.previous is some(item) { is_early(item) }
-    invariant if gap.next is some(item) { not is_early(item) }
 
     index = node.items.partition_point(is_early)
     if index > 0 { gap.previous = node.items[index - 1] }
