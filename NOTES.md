@@ -1,7 +1,7 @@
 # Notes
 
 ## Open questions
-None.
+None. README.md gives the choices that the spec leaves to the builder.
 
 ## Rules that must always hold
 1. Every answer is the one that a sorted array would give, and an edit never loses, repeats or
@@ -12,3 +12,10 @@ None.
 4. No order of inserts and removals makes a lookup or an edit worse than logarithmic, and walking a
    range adds only time in proportion to the entries visited.
 5. Bulk loading sorted input takes linear time, and gives the same contents as inserting one by one.
+
+## Other rules
+- `range_by_rank` and `seek` keep to the ranks that exist, so one that's out of range isn't an error.
+- `NotSorted` gives the index of the first key that belongs before the previous one.
+- If the closure that's given to `update` fails, the failure passes on, and what it had changed stays.
+- A cursor that turns back and forth at one spot may take logarithmic time for each step.
+- Keys and values needn't be copyable, but they have to own their data, so use Text and not Str.
