@@ -120,7 +120,7 @@ fn Cursor.item_at(edit self, position: Int) -> read T {
     child = node.child_at(position - start)
     if position - start == node.end_of(child) { return node.items[child] }
     @ancestors.push(@current)
-    @current = Subtree { node: node.children[child], start: start + node.starts[child] }
+    @current = Subtree { node: node.children()[child], start: start + node.starts()[child] }
   }
 
   @current.node.items[position - @current.start]

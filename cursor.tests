@@ -1,10 +1,11 @@
+import ./node { Widths }
 import ./tree { Tree }
 
 type NarrowWidth = Int where 3 <= it <= 9
 
 // Each item is equal to its position.
 fn numbers(size: Int, width: Int) -> Tree<Int> {
-  var tree = Tree<Int>.new(width)
+  var tree = Tree<Int>.new(Widths { leaf: width, branch: width })
   for item in 0..size { tree.insert(item, item) }
   tree
 }

@@ -5,7 +5,7 @@ pub data Entry<K: Owned, V: Owned> { key: K, value: V }
 // A map whose keys are kept in the order of a comparator. It holds each key once.
 pub type SortedMap<K: Owned, V: Owned> { tree: Tree<Entry<K, V>> }
 
-pub fn SortedMap.new() -> SortedMap<K, V> { SortedMap { tree: Tree.new(node_width) } }
+pub fn SortedMap.new() -> SortedMap<K, V> { SortedMap { tree: Tree.new(node_widths) } }
 
 // Builds a map in linear time from entries that are in order, and fails if they aren't. The result
 // is as if each had been `put` in turn, so a repeated key has its last value.

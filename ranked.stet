@@ -9,10 +9,11 @@ pub module
 part map, set
 
 import ./cursor
+import ./node { Widths }
 import ./tree { Gap, Tree }
 
-// The most entries in one node.
-const node_width = 63
+// The most entries in one node. Wide leaves keep the branches few enough to stay in the cache.
+const node_widths = Widths { leaf: 127, branch: 63 }
 
 pub type Cursor<T> = cursor.Cursor<T>
 pub type Reversed<T> = cursor.Reversed<T>
@@ -65,5 +66,5 @@ fn load<T: Owned>(
     }
   }
 
-  Tree.of(distinct, node_width)
+  Tree.of(distinct, node_widths)
 }

@@ -3,7 +3,7 @@ part of ranked
 // A set whose keys are kept in the order of a comparator. It holds each key once.
 pub type SortedSet<K: Owned> { tree: Tree<K> }
 
-pub fn SortedSet.new() -> SortedSet<K> { SortedSet { tree: Tree.new(node_width) } }
+pub fn SortedSet.new() -> SortedSet<K> { SortedSet { tree: Tree.new(node_widths) } }
 
 // Builds a set in linear time from keys that are in order, and fails if they aren't. The result is
 // as if each had been added in turn.

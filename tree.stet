@@ -1,28 +1,29 @@
 // A sequence that can be read and edited at any position in logarithmic time.
 
 import ./cursor { Cursor }
-import ./node { Node, Width }
+import ./node { Node, Widths }
+import ./search
 
-internal type Tree<T: Owned> { root: Node<T>, width: Width }
-  claim @root.is_balanced(@width) and @root.items.size <= @width
+internal type Tree<T: Owned> { root: Node<T>, widths: Widths }
+  claim @root.is_balanced(@widths) and not @root.is_overfull(@widths)
   claim @root.is_leaf() or @root.items.size > 0
 
 // A point between two items, or at either end. Its position is the number of items before it.
 internal data Gap<T: Owned> { position: Int, previous: read T?, next: read T? }
 
-internal fn Tree.new(width: Width) -> Tree<T> {
+internal fn Tree.new(widths: Widths) -> Tree<T> {
   claim result.items().size == 0
 
-  Tree { root: Node.leaf([]), width }
+  Tree { root: Node.leaf([]), widths }
 }
 
 // Builds a tree in linear time.
-internal fn Tree.of(take items: List<T>, width: Width) -> Tree<T> {
+internal fn Tree.of(take items: List<T>, widths: Widths) -> Tree<T> {
   claim identical(result.items(), items)
 
   var root = Node.leaf(items)
-  while root.items.size > width { root = root.raised(width) }
-  Tree { root, width }
+  while root.is_overfull(widths) { root = root.raised(widths) }
+  Tree { root, widths }
 }
 
 internal fn Tree.size(self) -> Size {
@@ -42,11 +43,11 @@ internal fn Tree.search(self, is_early: fn(T) -> Bool) -> Gap<T> {
   from self
 
   // If the items that pass do come first, only one gap is like this.
-  claim 0 <= result.position <= @items().size
-  claim identical(result.previous, @items().get(result.position - 1))
-  claim identical(result.next, @items().get(result.position))
-  claim if result.previous is some(item) { is_early(item) }
-  claim if result.next is some(item) { not is_early(item) }
+  tested claim 0 <= result.position <= @items().size
+  tested claim identical(result.previous, @items().get(result.position - 1))
+  tested claim identical(result.next, @items().get(result.position))
+  tested claim if result.previous is some(item) { is_early(item) }
+  tested claim if result.next is some(item) { not is_early(item) }
 
   var node: read Node<T> = @root, gap = Gap<T> { position: 0, previous: none, next: none }
   loop {
@@ -54,12 +55,12 @@ internal fn Tree.search(self, is_early: fn(T) -> Bool) -> Gap<T> {
     invariant identical(gap.previous, @items().get(gap.position - 1))
     invariant identical(gap.next, @items().get(gap.position + node.count()))
 
-    index = node.items.partition_point(is_early)
+    index = search.in_two_rounds(node.items, is_early)
     if index > 0 { gap.previous = node.items[index - 1] }
     if index < node.items.size { gap.next = node.items[index] }
     if node.is_leaf() { return Gap { ..gap, position: gap.position + index } }
-    gap.position += node.starts[index]
-    node = node.children[index]
+    gap.position += node.starts()[index]
+    node = node.children()[index]
   }
 }
 
@@ -86,8 +87,8 @@ internal fn Tree.insert(edit self, position: Int, take item: T) {
   spec was = (old self).items()
   claim identical(@items(), was[..position] + [item] + was[position..])
 
-  @root.insert(position, item, @width)
-  if @root.items.size > @width { @root = replace(edit @root, Node.leaf([])).raised(@width) }
+  @root.insert(position, item, @widths)
+  if @root.is_overfull(@widths) { @root = replace(edit @root, Node.leaf([])).raised(@widths) }
 }
 
 internal fn Tree.remove(edit self, position: Int) -> T? {
@@ -96,7 +97,7 @@ internal fn Tree.remove(edit self, position: Int) -> T? {
   claim identical(@items(), if result is none { was } else { was.without(position) })
 
   if not 0 <= position < @size() { return none }
-  item = @root.remove(position, @width)
+  item = @root.remove(position, @widths)
   if @root.items.is_empty() and not @root.is_leaf() { @root.lower() }
   item
 }
@@ -108,5 +109,5 @@ internal spec fn Tree.items(self) -> [T] { @root.sequence() }
 pub proof fn depth_is_logarithmic<T: Owned>(tree: Tree<T>) {
   claim tree.items().size == 0 or 1 << tree.root.height() <= tree.items().size
 
-  if tree.root.items.size > 0 { node.each_level_doubles(tree.root, tree.width) }
+  if tree.root.items.size > 0 { node.each_level_doubles(tree.root, tree.widths) }
 }

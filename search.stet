@@ -1,0 +1,38 @@
+// Binary searches of a node's items. In a large tree, most of a search's time goes in waiting for
+// memory, so these ask for several cache lines at once.
+
+// How many items are taken to share a cache line. It's right for items of 16 bytes.
+const items_per_line = 4
+
+// Starts loading all of a short list.
+internal inline fn prefetch_all<T>(items: [T]) {
+  for start in 0..items.size by 8 * items_per_line {
+    for line in 0..8 { items.prefetch(start + line * items_per_line) }
+  }
+}
+
+// Counts the items that pass a test, which have to come before those that don't. This waits for
+// memory twice: once for the seven items that pick an eighth of the list, and once for that eighth.
+internal inline fn in_two_rounds<T>(items: [T], is_early: fn(T) -> Bool) -> Int {
+  if not 64 <= items.size < 128 {
+    prefetch_all(items)
+    return items.partition_point(is_early)
+  }
+
+  // The two halves have 63 items each, so they may overlap.
+  upper = items.size - 63
+  items.prefetch(63)
+  for eighth in 1..4 {
+    items.prefetch(16 * eighth - 1)
+    items.prefetch(upper + 16 * eighth - 1)
+  }
+
+  var start = if is_early(items[63]) { upper } else { 0 }
+  start = if is_early(items[start + 31]) { start + 32 } else { start }
+  start = if is_early(items[start + 15]) { start + 16 } else { start }
+  for line in 0..4 { items.prefetch(start + line * items_per_line) }
+  start = if is_early(items[start + 7]) { start + 8 } else { start }
+  start = if is_early(items[start + 3]) { start + 4 } else { start }
+  start = if is_early(items[start + 1]) { start + 2 } else { start }
+  if is_early(items[start]) { start + 1 } else { start }
+}
