@@ -46,21 +46,19 @@ pub fn SortedMap.has(self, key: K, before: fn(K, K) -> Bool) -> Bool {
 pub fn SortedMap.get(self, key: K, before: fn(K, K) -> Bool) -> read V? {
   from self
 
-  entry = try @gap_before(key, before).next
+  entry = try @tree.first_not_early(entry => before(entry.key, key))
   if before(key, entry.key) { none } else { entry.value }
 }
 
 // Stores a value, and returns the one that it replaced, if any. A key that's already stored stays,
 // and the given one is dropped.
 pub fn SortedMap.put(edit self, take key: K, take value: V, before: fn(K, K) -> Bool) -> V? {
-  (rank, is_stored) = @locate(key, before)
-  if is_stored {
-    @tree.update(rank, (edit entry) => swap(edit entry.value, edit value))
-    return value
-  }
+  replaced = try @tree.put(Entry { key, value }, (a, b) => before(a.key, b.key), swap_values)
+  replaced.value
+}
 
-  @tree.insert(rank, Entry { key, value })
-  none
+fn swap_values<K: Owned, V: Owned>(edit a: Entry<K, V>, edit b: Entry<K, V>) {
+  swap(edit a.value, edit b.value)
 }
 
 // Lets `change` edit a key's value in place. Returns false, without calling it, if there's no such
@@ -71,29 +69,28 @@ pub fn SortedMap.update<K: Owned, V: Owned, E>(
   before: fn(K, K) -> Bool,
   change: fn(edit V) fails E,
 ) -> Bool fails E {
-  (rank, is_stored) = @locate(key, before)
-  if is_stored { @tree.update(rank, (edit entry) => change(edit entry.value)) }
-  is_stored
+  @tree.update(
+    (entry, side) => lies(entry.key, side, key, before),
+    (edit entry) => change(edit entry.value),
+  )
 }
 
 // Removes a key and returns its value, or returns none if there's no such key.
 pub fn SortedMap.remove(edit self, key: K, before: fn(K, K) -> Bool) -> V? {
-  (rank, is_stored) = @locate(key, before)
-  if not is_stored { return none }
-  entry = try @tree.remove(rank)
-  entry.value
+  removed = try @tree.remove((entry, side) => lies(entry.key, side, key, before))
+  removed.value
 }
 
 // Returns the number of stored keys that come before a key, whether or not that one is stored.
 pub fn SortedMap.rank(self, key: K, before: fn(K, K) -> Bool) -> Size {
-  @gap_before(key, before).position
+  @tree.count_early(entry => before(entry.key, key))
 }
 
 // Returns the entry that has this many before it, or none if the rank is out of range.
 pub fn SortedMap.select(self, rank: Int) -> read Entry<K, V>? { @tree.get(rank) }
 
 // Removes and returns the entry that `select` would find.
-pub fn SortedMap.remove_at(edit self, rank: Int) -> Entry<K, V>? { @tree.remove(rank) }
+pub fn SortedMap.remove_at(edit self, rank: Int) -> Entry<K, V>? { @tree.remove_at(rank) }
 
 pub fn SortedMap.first(self) -> read Entry<K, V>? { @select(0) }
 
@@ -107,28 +104,28 @@ pub fn SortedMap.pop_last(edit self) -> Entry<K, V>? { @remove_at(@size() - 1) }
 pub fn SortedMap.floor(self, key: K, before: fn(K, K) -> Bool) -> read Entry<K, V>? {
   from self
 
-  @gap_after(key, before).previous
+  @tree.last_early(entry => not before(key, entry.key))
 }
 
 // Returns the first entry at or after a key.
 pub fn SortedMap.ceiling(self, key: K, before: fn(K, K) -> Bool) -> read Entry<K, V>? {
   from self
 
-  @gap_before(key, before).next
+  @tree.first_not_early(entry => before(entry.key, key))
 }
 
 // Returns the last entry strictly before a key.
 pub fn SortedMap.predecessor(self, key: K, before: fn(K, K) -> Bool) -> read Entry<K, V>? {
   from self
 
-  @gap_before(key, before).previous
+  @tree.last_early(entry => before(entry.key, key))
 }
 
 // Returns the first entry strictly after a key.
 pub fn SortedMap.successor(self, key: K, before: fn(K, K) -> Bool) -> read Entry<K, V>? {
   from self
 
-  @gap_after(key, before).next
+  @tree.first_not_early(entry => not before(key, entry.key))
 }
 
 // Returns the number of keys between two bounds, without visiting them.
@@ -151,14 +148,14 @@ pub fn SortedMap.range(
 
   start = match low {
     :unbounded => 0
-    :included(key) => @gap_before(key, before).position
-    :excluded(key) => @gap_after(key, before).position
+    :included(key) => @rank(key, before)
+    :excluded(key) => @tree.count_early(entry => not before(key, entry.key))
   }
 
   end = match high {
     :unbounded => @size()
-    :included(key) => @gap_after(key, before).position
-    :excluded(key) => @gap_before(key, before).position
+    :included(key) => @tree.count_early(entry => not before(key, entry.key))
+    :excluded(key) => @rank(key, before)
   }
 
   @tree.cursor(start, end)
@@ -168,24 +165,6 @@ pub fn SortedMap.range(
 // `end`. So `range_by_rank(0, 10)` is the first ten, or all of them if there are fewer.
 pub fn SortedMap.range_by_rank(self, start: Int, end: Int) -> Cursor<Entry<K, V>> {
   @tree.cursor(start, end)
-}
-
-// Returns the rank that a key has or would have, and whether it's stored.
-fn SortedMap.locate(self, key: K, before: fn(K, K) -> Bool) -> (Int, Bool) {
-  gap = @gap_before(key, before)
-  (gap.position, gap.next is some(entry) and not before(key, entry.key))
-}
-
-fn SortedMap.gap_before(self, key: K, before: fn(K, K) -> Bool) -> Gap<Entry<K, V>> {
-  from self
-
-  @tree.search(entry => before(entry.key, key))
-}
-
-fn SortedMap.gap_after(self, key: K, before: fn(K, K) -> Bool) -> Gap<Entry<K, V>> {
-  from self
-
-  @tree.search(entry => not before(key, entry.key))
 }
 
 // All the entries, in order. This is for claims.

@@ -1,11 +1,14 @@
-// The nodes of a counted B-tree. They hold a sequence of items and find them by position. Nothing
-// here compares items, so no comparator can damage a tree.
+// The nodes of a counted B-tree. They hold a sequence of items, and find them by position or by a
+// search. A comparator only chooses the way down, so a broken one can't damage a tree.
 
 import ./search
 
 // The most items that a node may keep.
 internal type Width = Int where it >= 3
 internal data Widths { leaf: Width, branch: Width }
+
+// Where an item can lie, as seen from one that's being looked for.
+internal type Side = early | late
 
 // A leaf has only items. A branch also has a child on each side of every item, so that its sequence
 // is children[0], items[0], children[1], and so on. Nearly all nodes are leaves, so the rest of a
@@ -94,53 +97,134 @@ internal fn Node.get(self, position: Int) -> read T {
   node.items[offset]
 }
 
-internal fn Node.update<T: Owned, R: Owned, E>(
+// The searches below take a test, `is_early`. The items that pass it have to come first.
+
+// Returns the number of items that pass a test.
+internal fn Node.count_early(self, is_early: fn(T) -> Bool) -> Int {
+  tested claim is_gap(@sequence(), result, is_early)
+
+  var node: read Node<T> = self, position = 0
+  while node.branch is some(branch) {
+    child = search.in_one_round(node.items, is_early)
+    position += branch.starts[child]
+    node = branch.children[child]
+  }
+
+  position + search.in_two_rounds(node.items, is_early)
+}
+
+// Returns the last item that passes a test.
+internal fn Node.last_early(self, is_early: fn(T) -> Bool) -> read T? {
+  from self
+
+  index = @search(is_early)
+  if @branch is some(branch) and branch.children[index].last_early(is_early) is some(item) {
+    return item
+  }
+
+  @items.get(index - 1)
+}
+
+// Returns the first item that doesn't pass a test.
+internal fn Node.first_not_early(self, is_early: fn(T) -> Bool) -> read T? {
+  from self
+
+  index = @search(is_early)
+  if @branch is some(branch) and branch.children[index].first_not_early(is_early) is some(item) {
+    return item
+  }
+
+  @items.get(index)
+}
+
+// Returns how many of this node's own items pass a test.
+inline fn Node.search(self, is_early: fn(T) -> Bool) -> Int {
+  if @is_leaf() {
+    search.in_two_rounds(@items, is_early)
+  } else {
+    search.in_one_round(@items, is_early)
+  }
+}
+
+// Lets `change` edit the item that lies on neither side, and says whether there is one.
+internal fn Node.update<T: Owned, E>(
   edit self,
-  position: Int,
-  change: fn(edit T) -> R fails E,
-) -> R fails E {
-  proved require 0 <= position < @count()
-  claim @count() == (old self).count() and @height() == (old self).height()
-  claim @items.size == old @items.size and @is_leaf() == (old self).is_leaf()
-  claim every widths: Widths {
-    if (old self).is_balanced(widths) { @is_balanced(widths) }
+  lies: fn(T, Side) -> Bool,
+  change: fn(edit T) fails E,
+) -> Bool fails E {
+  tested claim @count() == (old self).count() and @height() == (old self).height()
+  tested claim @items.size == old @items.size and @is_leaf() == (old self).is_leaf()
+
+  index = @search(item => lies(item, :early))
+  if edit @items.get(index) is some(item) and not lies(item, :late) {
+    change(edit item)
+    return true
   }
 
-  claim every p in 0..@count() { p == position or identical(@at(p), (old self).at(p)) }
-
-  if @is_leaf() { return change(edit @items[position]) }
-  child = @child_at(position)
-  if position == @end_of(child) { return change(edit @items[child]) }
-  @below().children[child].update(position - @starts()[child], change)
+  edit branch = @branch else return false
+  branch.children[index].update(lies, change)
 }
 
-// This node may be left with an item too many, for its parent to deal with.
-internal fn Node.insert(edit self, position: Int, take item: T, widths: Widths) {
-  proved require 0 <= position <= @count() and @is_balanced(widths)
-  claim @is_balanced(widths) and old @items.size <= @items.size <= old @items.size + 1
-  claim @count() == (old self).count() + 1 and @height() == (old self).height()
-  claim every p in 0..@count() {
-    identical(
-      @at(p),
-      if p < position {
-        (old self).at(p)
-      } else if p == position {
-        item
-      } else {
-        (old self).at(p - 1)
-      },
-    )
+// Inserts an item in order. If it ties with one that's here, `merge` gets the two instead, the
+// stored one first, and the other is then returned. This node may be left with an item too many,
+// for its parent to deal with.
+internal fn Node.put(
+  edit self,
+  take item: T,
+  before: fn(T, T) -> Bool,
+  merge: fn(edit T, edit T),
+  widths: Widths,
+) -> T? {
+  proved require @is_balanced(widths)
+  tested claim @is_balanced(widths) and old @items.size <= @items.size <= old @items.size + 1
+  tested claim @count() == (old self).count() + Int(result is none)
+    and @height() == (old self).height()
+
+  index = @search(stored => before(stored, item))
+  if edit @items.get(index) is some(stored) and not before(item, stored) {
+    merge(edit stored, edit item)
+    return item
   }
 
-  if @is_leaf() { return @items.insert(position, item) }
-  child = @child_at(position)
-  @below().children[child].insert(position - @starts()[child], item, widths)
-  shift(edit @below().starts, child + 1, 1)
-  if @children()[child].is_overfull(widths) { @split_child(child, widths) }
+  if @is_leaf() {
+    @items.insert(index, item)
+    return none
+  }
+
+  left_over = @below().children[index].put(item, before, merge, widths)
+  if left_over is none {
+    shift(edit @below().starts, index + 1, 1)
+    if @children()[index].is_overfull(widths) { @split_child(index, widths) }
+  }
+
+  left_over
 }
 
-// This node may be left with an item too few, for its parent to deal with.
-internal fn Node.remove(edit self, position: Int, widths: Widths) -> T {
+// Removes the item that lies on neither side, if there is one. This node may be left with an
+// item too few, for its parent to deal with.
+internal fn Node.remove(edit self, lies: fn(T, Side) -> Bool, widths: Widths) -> T? {
+  proved require @is_balanced(widths)
+  tested claim @is_balanced(widths) and old @items.size - 1 <= @items.size <= old @items.size
+  tested claim @count() == (old self).count() - Int(result is not none)
+    and @height() == (old self).height()
+
+  index = @search(item => lies(item, :early))
+  if @items.get(index) is some(item) and not lies(item, :late) {
+    return if @is_leaf() { @items.remove(index) } else { @remove_at(@end_of(index), widths) }
+  }
+
+  edit branch = @branch else return none
+  removed = branch.children[index].remove(lies, widths)
+  if removed is not none {
+    shift(edit branch.starts, index + 1, -1)
+    if branch.children[index].is_underfull(widths) { @refill_child(index, widths) }
+  }
+
+  removed
+}
+
+// The same, for the item at a position.
+internal fn Node.remove_at(edit self, position: Int, widths: Widths) -> T {
   proved require 0 <= position < @count() and @is_balanced(widths)
   claim @is_balanced(widths) and old @items.size - 1 <= @items.size <= old @items.size
   claim @count() == (old self).count() - 1 and @height() == (old self).height()
@@ -154,7 +238,8 @@ internal fn Node.remove(edit self, position: Int, widths: Widths) -> T {
   is_own_item = position == @end_of(child)
 
   // A branch can't lose an item without losing a child, so the item before it moves up instead.
-  var item = @below().children[child].remove(position - @starts()[child] - Int(is_own_item), widths)
+  var item =
+    @below().children[child].remove_at(position - @starts()[child] - Int(is_own_item), widths)
   if is_own_item { swap(edit item, edit @items[child]) }
   shift(edit @below().starts, child + 1, -1)
   if @children()[child].is_underfull(widths) { @refill_child(child, widths) }
@@ -357,6 +442,14 @@ spec fn Node.child_of(self, position: Int) -> Int {
   claim 0 <= result < @children().size and @starts()[result] <= position < @starts()[result + 1]
 
   (@starts().find_where(start => start > position) else 0) - 1
+}
+
+// Whether the item before a position passes a test, and the one at it doesn't. If the items that
+// pass do come first, only one position is like this.
+internal spec fn is_gap<T>(items: [T], position: Int, is_early: fn(T) -> Bool) -> Bool {
+  0 <= position <= items.size
+    and (position == 0 or is_early(items[position - 1]))
+    and (position == items.size or not is_early(items[position]))
 }
 
 // Whether two nodes have the same sequence.

@@ -9,8 +9,8 @@ pub module
 part map, set
 
 import ./cursor
-import ./node { Widths }
-import ./tree { Gap, Tree }
+import ./node { Side, Widths }
+import ./tree { Tree }
 
 // The most entries in one node. Wide leaves keep the branches few enough to stay in the cache.
 const node_widths = Widths { leaf: 127, branch: 63 }
@@ -34,6 +34,14 @@ pub fn ascending<K: Ordered>(a: K, b: K) -> Bool { a < b }
 
 // The comparator for largest first.
 pub fn descending<K: Ordered>(a: K, b: K) -> Bool { b < a }
+
+// Whether a stored key lies on the given side of another key.
+inline fn lies<K>(stored: K, side: Side, key: K, before: fn(K, K) -> Bool) -> Bool {
+  match side {
+    :early => before(stored, key)
+    :late => before(key, stored)
+  }
+}
 
 fn check_sorted<T>(items: [T], before: fn(T, T) -> Bool) fails NotSorted {
   for index in 1..items.size {

@@ -11,13 +11,16 @@ internal inline fn prefetch_all<T>(items: [T]) {
   }
 }
 
-// Counts the items that pass a test, which have to come before those that don't. This waits for
-// memory twice: once for the seven items that pick an eighth of the list, and once for that eighth.
+// Counts the items that pass a test, which have to come before those that don't.
+internal inline fn in_one_round<T>(items: [T], is_early: fn(T) -> Bool) -> Int {
+  prefetch_all(items)
+  items.partition_point(is_early)
+}
+
+// The same, for a list that's too long to load whole. This waits for memory twice: once for the
+// seven items that pick an eighth of the list, and once for that eighth.
 internal inline fn in_two_rounds<T>(items: [T], is_early: fn(T) -> Bool) -> Int {
-  if not 64 <= items.size < 128 {
-    prefetch_all(items)
-    return items.partition_point(is_early)
-  }
+  if not 64 <= items.size < 128 { return in_one_round(items, is_early) }
 
   // The two halves have 63 items each, so they may overlap.
   upper = items.size - 63

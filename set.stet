@@ -36,28 +36,24 @@ pub fn SortedSet.has(self, key: K, before: fn(K, K) -> Bool) -> Bool {
 // Adds a key, and returns true if it's new. Otherwise the stored key stays, and this one is
 // dropped.
 pub fn SortedSet.add(edit self, take key: K, before: fn(K, K) -> Bool) -> Bool {
-  (rank, is_stored) = @locate(key, before)
-  if not is_stored { @tree.insert(rank, key) }
-  not is_stored
+  @tree.put(key, before, (edit _, edit _) => {}) is none
 }
 
 // Removes a key, and returns true if it was there.
 pub fn SortedSet.remove(edit self, key: K, before: fn(K, K) -> Bool) -> Bool {
-  (rank, is_stored) = @locate(key, before)
-  if is_stored { _ = @tree.remove(rank) }
-  is_stored
+  @tree.remove((stored, side) => lies(stored, side, key, before)) is not none
 }
 
 // Returns the number of stored keys that come before a key, whether or not that one is stored.
 pub fn SortedSet.rank(self, key: K, before: fn(K, K) -> Bool) -> Size {
-  @gap_before(key, before).position
+  @tree.count_early(stored => before(stored, key))
 }
 
 // Returns the key that has this many before it, or none if the rank is out of range.
 pub fn SortedSet.select(self, rank: Int) -> read K? { @tree.get(rank) }
 
 // Removes and returns the key that `select` would find.
-pub fn SortedSet.remove_at(edit self, rank: Int) -> K? { @tree.remove(rank) }
+pub fn SortedSet.remove_at(edit self, rank: Int) -> K? { @tree.remove_at(rank) }
 
 pub fn SortedSet.first(self) -> read K? { @select(0) }
 
@@ -71,28 +67,28 @@ pub fn SortedSet.pop_last(edit self) -> K? { @remove_at(@size() - 1) }
 pub fn SortedSet.floor(self, key: K, before: fn(K, K) -> Bool) -> read K? {
   from self
 
-  @gap_after(key, before).previous
+  @tree.last_early(stored => not before(key, stored))
 }
 
 // Returns the first stored key at or after a key.
 pub fn SortedSet.ceiling(self, key: K, before: fn(K, K) -> Bool) -> read K? {
   from self
 
-  @gap_before(key, before).next
+  @tree.first_not_early(stored => before(stored, key))
 }
 
 // Returns the last stored key strictly before a key.
 pub fn SortedSet.predecessor(self, key: K, before: fn(K, K) -> Bool) -> read K? {
   from self
 
-  @gap_before(key, before).previous
+  @tree.last_early(stored => before(stored, key))
 }
 
 // Returns the first stored key strictly after a key.
 pub fn SortedSet.successor(self, key: K, before: fn(K, K) -> Bool) -> read K? {
   from self
 
-  @gap_after(key, before).next
+  @tree.first_not_early(stored => not before(key, stored))
 }
 
 // Returns the number of keys between two bounds, without visiting them.
@@ -109,14 +105,14 @@ pub fn SortedSet.range(self, low: Bound<K>, high: Bound<K>, before: fn(K, K) -> 
 
   start = match low {
     :unbounded => 0
-    :included(key) => @gap_before(key, before).position
-    :excluded(key) => @gap_after(key, before).position
+    :included(key) => @rank(key, before)
+    :excluded(key) => @tree.count_early(stored => not before(key, stored))
   }
 
   end = match high {
     :unbounded => @size()
-    :included(key) => @gap_after(key, before).position
-    :excluded(key) => @gap_before(key, before).position
+    :included(key) => @tree.count_early(stored => not before(key, stored))
+    :excluded(key) => @rank(key, before)
   }
 
   @tree.cursor(start, end)
@@ -125,24 +121,6 @@ pub fn SortedSet.range(self, low: Bound<K>, high: Bound<K>, before: fn(K, K) -> 
 // Returns a cursor at the start of the keys whose ranks are at least `start` and less than `end`.
 // So `range_by_rank(0, 10)` is the first ten, or all of them if there are fewer.
 pub fn SortedSet.range_by_rank(self, start: Int, end: Int) -> Cursor<K> { @tree.cursor(start, end) }
-
-// Returns the rank that a key has or would have, and whether it's stored.
-fn SortedSet.locate(self, key: K, before: fn(K, K) -> Bool) -> (Int, Bool) {
-  gap = @gap_before(key, before)
-  (gap.position, gap.next is some(stored) and not before(key, stored))
-}
-
-fn SortedSet.gap_before(self, key: K, before: fn(K, K) -> Bool) -> Gap<K> {
-  from self
-
-  @tree.search(stored => before(stored, key))
-}
-
-fn SortedSet.gap_after(self, key: K, before: fn(K, K) -> Bool) -> Gap<K> {
-  from self
-
-  @tree.search(stored => not before(key, stored))
-}
 
 // All the keys, in order. This is for claims.
 pub spec fn SortedSet.keys(self) -> [K] { @tree.items() }

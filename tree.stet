@@ -1,15 +1,11 @@
 // A sequence that can be read and edited at any position in logarithmic time.
 
 import ./cursor { Cursor }
-import ./node { Node, Widths }
-import ./search
+import ./node { Node, Side, Widths }
 
 internal type Tree<T: Owned> { root: Node<T>, widths: Widths }
   claim @root.is_balanced(@widths) and not @root.is_overfull(@widths)
   claim @root.is_leaf() or @root.items.size > 0
-
-// A point between two items, or at either end. Its position is the number of items before it.
-internal data Gap<T: Owned> { position: Int, previous: read T?, next: read T? }
 
 internal fn Tree.new(widths: Widths) -> Tree<T> {
   claim result.items().size == 0
@@ -38,30 +34,26 @@ internal fn Tree.get(self, position: Int) -> read T? {
   if 0 <= position < @size() { @root.get(position) } else { none }
 }
 
-// Returns the gap after the items that pass a test, which have to come before those that don't.
-internal fn Tree.search(self, is_early: fn(T) -> Bool) -> Gap<T> {
+// The searches take a test, `is_early`. The items that pass it have to come first.
+
+internal fn Tree.count_early(self, is_early: fn(T) -> Bool) -> Size {
+  tested claim node.is_gap(@items(), result, is_early)
+
+  @root.count_early(is_early)
+}
+
+internal fn Tree.last_early(self, is_early: fn(T) -> Bool) -> read T? {
   from self
+  tested claim identical(result, @items().get(@count_early(is_early) - 1))
 
-  // If the items that pass do come first, only one gap is like this.
-  tested claim 0 <= result.position <= @items().size
-  tested claim identical(result.previous, @items().get(result.position - 1))
-  tested claim identical(result.next, @items().get(result.position))
-  tested claim if result.previous is some(item) { is_early(item) }
-  tested claim if result.next is some(item) { not is_early(item) }
+  @root.last_early(is_early)
+}
 
-  var node: read Node<T> = @root, gap = Gap<T> { position: 0, previous: none, next: none }
-  loop {
-    invariant node.is_part_of(@root, gap.position)
-    invariant identical(gap.previous, @items().get(gap.position - 1))
-    invariant identical(gap.next, @items().get(gap.position + node.count()))
+internal fn Tree.first_not_early(self, is_early: fn(T) -> Bool) -> read T? {
+  from self
+  tested claim identical(result, @items().get(@count_early(is_early)))
 
-    index = search.in_two_rounds(node.items, is_early)
-    if index > 0 { gap.previous = node.items[index - 1] }
-    if index < node.items.size { gap.next = node.items[index] }
-    if node.is_leaf() { return Gap { ..gap, position: gap.position + index } }
-    gap.position += node.starts()[index]
-    node = node.children()[index]
-  }
+  @root.first_not_early(is_early)
 }
 
 // Returns a cursor over the items whose positions are at least `start` and less than `end`.
@@ -70,34 +62,44 @@ internal fn Tree.cursor(self, start: Int, end: Int) -> Cursor<T> {
   Cursor.new(@root, first, end.clamp(first, @size()))
 }
 
-internal fn Tree.update<T: Owned, R: Owned, E>(
+// Lets `change` edit the item that lies on neither side, and says whether there is one.
+internal fn Tree.update<T: Owned, E>(
   edit self,
-  position: Int,
-  change: fn(edit T) -> R fails E,
-) -> R fails E {
-  require 0 <= position < @size()
-  claim @items().size == (old self).items().size
-  claim every p, item in @items() { p == position or identical(item, (old self).items()[p]) }
+  lies: fn(T, Side) -> Bool,
+  change: fn(edit T) fails E,
+) -> Bool fails E {
+  tested claim @items().size == (old self).items().size
 
-  @root.update(position, change)
+  @root.update(lies, change)
 }
 
-internal fn Tree.insert(edit self, position: Int, take item: T) {
-  require 0 <= position <= @size()
-  spec was = (old self).items()
-  claim identical(@items(), was[..position] + [item] + was[position..])
-
-  @root.insert(position, item, @widths)
+// Inserts an item in order. If it ties with one that's here, `merge` gets the two instead, the
+// stored one first, and the other is then returned.
+internal fn Tree.put(
+  edit self,
+  take item: T,
+  before: fn(T, T) -> Bool,
+  merge: fn(edit T, edit T),
+) -> T? {
+  left_over = @root.put(item, before, merge, @widths)
   if @root.is_overfull(@widths) { @root = replace(edit @root, Node.leaf([])).raised(@widths) }
+  left_over
 }
 
-internal fn Tree.remove(edit self, position: Int) -> T? {
+// Removes the item that lies on neither side, if there is one.
+internal fn Tree.remove(edit self, lies: fn(T, Side) -> Bool) -> T? {
+  item = @root.remove(lies, @widths)
+  if @root.items.is_empty() and not @root.is_leaf() { @root.lower() }
+  item
+}
+
+internal fn Tree.remove_at(edit self, position: Int) -> T? {
   spec was = (old self).items()
   claim identical(result, was.get(position))
   claim identical(@items(), if result is none { was } else { was.without(position) })
 
   if not 0 <= position < @size() { return none }
-  item = @root.remove(position, @widths)
+  item = @root.remove_at(position, @widths)
   if @root.items.is_empty() and not @root.is_leaf() { @root.lower() }
   item
 }

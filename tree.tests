@@ -30,12 +30,29 @@ fn expect_matches(tree: Tree<Int>, model: [Int]) {
   for position in -1..=model.size { expect tree.get(position) == model.get(position) }
 }
 
+fn lies(item: Int, side: Side, sought: Int) -> Bool {
+  if side is :early { item < sought } else { item > sought }
+}
+
+fn add(edit tree: Tree<Int>, item: Int) {
+  expect tree.put(item, (a, b) => a < b, (edit _, edit _) => {}) is none
+}
+
+// Inserts a new item at a position in both, by a comparator that follows the model's order.
+fn insert(edit tree: Tree<Int>, edit model: List<Int>, position: Int, item: Int) {
+  model.insert(position, item)
+  expect tree.put(
+    item,
+    (a, b) => (model.find(a) else never) < (model.find(b) else never),
+    (edit _, edit _) => {},
+  ) is none
+}
+
 test "inserts match a list's" (narrow: Narrow, picks: Picks) {
   var tree = Tree<Int>.new(widths_of(narrow)), model = List<Int>()
   for item, pick in picks {
     position = Int(pick) % (model.size + 1)
-    tree.insert(position, item)
-    model.insert(position, item)
+    insert(edit tree, edit model, position, item)
     expect_matches(tree, model)
   }
 }
@@ -51,8 +68,7 @@ test "a tree stays balanced when every insert is at the same spot" {
   var tree = Tree<Int>.new(widths_of(each(some_widths))), model = List<Int>()
   for item in 0..300 {
     position = model.size * spot.percent / 100
-    tree.insert(position, item)
-    model.insert(position, item)
+    insert(edit tree, edit model, position, item)
     expect_matches(tree, model)
   }
 }
@@ -63,7 +79,7 @@ type Edits = List<Edit> where it.size <= 200
 test "a mix of inserts and removals matches a list's" (narrow: Narrow, size: u8, edits: Edits) {
   var tree = Tree<Int>.new(widths_of(narrow)), model = List<Int>()
   for item in 0..Int(size) {
-    tree.insert(item, item)
+    add(edit tree, item)
     model.push(item)
   }
 
@@ -71,14 +87,13 @@ test "a mix of inserts and removals matches a list's" (narrow: Narrow, size: u8,
     match change {
       :insert(pick) => {
         position = Int(pick) % (model.size + 1)
-        tree.insert(position, 1000 + step)
-        model.insert(position, 1000 + step)
+        insert(edit tree, edit model, position, 1000 + step)
       }
       :remove(pick) => {
         // This reaches one position beyond each end.
         position = Int(pick) % (model.size + 2) - 1
         expected: Int? = if 0 <= position < model.size { model.remove(position) } else { none }
-        expect tree.remove(position) == expected
+        expect tree.remove_at(position) == expected
       }
     }
 
@@ -89,10 +104,10 @@ test "a mix of inserts and removals matches a list's" (narrow: Narrow, size: u8,
 test "a tree stays balanced when it's emptied from one spot" {
   spot = each(Spot.all)
   var tree = Tree<Int>.new(widths_of(each(some_widths))), model = List.filled_by(300, item => item)
-  for item in model { tree.insert(item, item) }
+  for item in model { add(edit tree, item) }
   while not model.is_empty() {
     position = (model.size - 1) * spot.percent / 100
-    expect tree.remove(position) == model.remove(position)
+    expect tree.remove_at(position) == model.remove(position)
     expect_matches(tree, model)
   }
 
@@ -104,10 +119,7 @@ fn shuffled_tree(size: Int, narrow: Narrow, seed: Int) -> Tree<Int> {
   var items = List.filled_by(size, item => item), tree = Tree<Int>.new(widths_of(narrow))
   var rng = random.new(seed)
   rng.shuffle(edit items)
-  for item in items {
-    tree.insert(tree.search(other => other < item).position, item)
-  }
-
+  for item in items { add(edit tree, item) }
   tree
 }
 
@@ -116,19 +128,28 @@ test "a search finds each gap and its neighbors" (narrow: Narrow, size: u8, seed
   model = List.filled_by(size, item => item)
   expect_matches(tree, model)
   for position in 0..=model.size {
-    gap = tree.search(item => item < position)
-    expect gap.position == position
-    expect gap.previous == model.get(position - 1) and gap.next == model.get(position)
+    expect tree.count_early(item => item < position) == position
+    expect tree.last_early(item => item < position) == model.get(position - 1)
+    expect tree.first_not_early(item => item < position) == model.get(position)
   }
 }
 
 test "an update reaches the item at each position" (narrow: Narrow, size: u8, seed: Int) {
   var tree = shuffled_tree(size, narrow, seed)
   for position in 0..Int(size) {
-    expect tree.update(position, (edit item) => replace(edit item, -position)) == position
+    expect tree.update((item, side) => lies(item, side, position), (edit item) => item = -item)
   }
 
   expect_matches(tree, List.filled_by(size, position => -position))
+}
+
+test "a removal by search takes just its item" (narrow: Narrow, size: u8, seed: Int, picks: Picks) {
+  var tree = shuffled_tree(size, narrow, seed), model = List.filled_by(size, item => item)
+  for pick in picks {
+    expected = model.find(pick).map(position => model.remove(position))
+    expect tree.remove((item, side) => lies(item, side, pick)) == expected
+    expect_matches(tree, model)
+  }
 }
 
 test "a bulk load of any size is balanced, and can then be edited" {
@@ -136,9 +157,8 @@ test "a bulk load of any size is balanced, and can then be edited" {
   for size in 0..300 {
     var model = List.filled_by(size, item => item), tree = Tree.of(model, widths)
     expect_matches(tree, model)
-    tree.insert(size / 2, -1)
-    model.insert(size / 2, -1)
-    expect tree.remove(0) == model.remove(0)
+    insert(edit tree, edit model, size / 2, -1)
+    expect tree.remove_at(0) == model.remove(0)
     expect_matches(tree, model)
   }
 }
