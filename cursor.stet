@@ -1,6 +1,7 @@
 // Walks part of a tree in either direction.
 
-import ./node { Node }
+import ./run { Run }
+import ./tree { Tree }
 
 // Moves both ways over a range of a map's entries or a set's keys. It rests between two items, as a
 // text cursor does, so `previous` just after `next` gives the same item again. It borrows its map
@@ -9,35 +10,24 @@ pub type Cursor<T: Owned> {
   start: Int,
   end: Int,
   position: Int,
-  // The node that was last read, and those above it. The next read starts from there, so a walk
-  // enters each node only once.
-  current: Subtree<T>,
-  ancestors: List<Subtree<T>>,
-  root: ProofOnly<Node<T>>,
+  tree: read Tree<T>,
+  // The run that was last read. A walk only goes back to the root when it leaves that. A leaf has
+  // about as many items as the longest way down has steps, so that's constant time for each item.
+  run: Run<T>,
+  // Always none. It makes this a type that moves, without which `var walker = cursor` can be
+  // refused in a caller's code as an edit to a copy.
+  moves: Box<()>? = none,
 }
   // A cursor never leaves its bounds.
-  claim 0 <= @start <= @position <= @end <= @root.count()
-  claim @current.node.is_part_of(@root, @current.start)
-  claim every ancestor in @ancestors { ancestor.node.is_part_of(@root, ancestor.start) }
+  claim 0 <= @start <= @position <= @end <= @tree.items().size
+  claim @tree.has_run(@run)
 
-// A node, and the position in the whole tree of the first item under it.
-type Subtree<T: Owned> { node: read Node<T>, start: Int }
-
-fn Subtree.has(self, position: Int) -> Bool { 0 <= position - @start < @node.size() }
-
-internal fn Cursor.new(root: read Node<T>, start: Int, end: Int) -> Cursor<T> {
-  require 0 <= start <= end <= root.size()
-  claim identical(result.range(), root.sequence()[start..end])
+internal fn Cursor.new(tree: read Tree<T>, start: Int, end: Int) -> Cursor<T> {
+  require 0 <= start <= end <= tree.size()
+  claim identical(result.range(), tree.items()[start..end])
   claim result.index() == 0
 
-  Cursor {
-    start,
-    end,
-    position: start,
-    current: Subtree { node: root, start: 0 },
-    ancestors: [],
-    root: proof_only(root),
-  }
+  Cursor { start, end, position: start, tree, run: Run.new([], 0) }
 }
 
 pub Cursor<T> is Iterator {
@@ -49,7 +39,7 @@ pub Cursor<T> is Iterator {
 
     if @position == @end { return none }
     @position += 1
-    @item_at(@position - 1)
+    @item_at(@position - 1, @end - 1)
   }
 }
 
@@ -61,7 +51,7 @@ pub fn Cursor.previous(edit self) -> read T? {
 
   if @position == @start { return none }
   @position -= 1
-  @item_at(@position)
+  @item_at(@position, @start)
 }
 
 // Returns the number of items before the cursor in the whole map or set, which is the rank of the
@@ -106,28 +96,22 @@ pub Reversed<T> is Iterator {
   }
 }
 
-fn Cursor.item_at(edit self, position: Int) -> read T {
-  proved require 0 <= position < @root.count()
-  claim identical(result, @root.at(position))
-  claim @has_range_of(old self) and @position == old @position
+// Returns the item at a position, for a walk that may go on as far as `farthest`.
+inline fn Cursor.item_at(edit self, position: Int, farthest: Int) -> read T {
+  proved require 0 <= position < @tree.items().size
+  tested claim identical(result, @tree.items()[position])
+  tested claim @has_range_of(old self) and @position == old @position
 
-  while not @current.has(position) {
-    @current = @ancestors.pop() else panic("the root has every position in the range")
+  if not @run.has(position) {
+    @run = @tree.run_at(position)
+    @run.prefetch(position, farthest)
   }
 
-  while not @current.node.is_leaf() {
-    Subtree { node, start } = @current
-    child = node.child_at(position - start)
-    if position - start == node.end_of(child) { return node.items[child] }
-    @ancestors.push(@current)
-    @current = Subtree { node: node.children()[child], start: start + node.starts()[child] }
-  }
-
-  @current.node.items[position - @current.start]
+  @run.get(position)
 }
 
 // All the items within a cursor's bounds, in order.
-pub spec fn Cursor.range(self) -> [T] { @root.sequence()[@start..@end] }
+pub spec fn Cursor.range(self) -> [T] { @tree.items()[@start..@end] }
 
 // How many of those are behind it.
 pub spec fn Cursor.index(self) -> Int { @position - @start }
@@ -136,5 +120,5 @@ pub spec fn Cursor.index(self) -> Int { @position - @start }
 pub spec fn Reversed.remaining(self) -> [T] { @cursor.range()[..@cursor.index()].reversed() }
 
 spec fn Cursor.has_range_of(self, other: Cursor<T>) -> Bool {
-  identical(@root, other.root) and @start == other.start and @end == other.end
+  identical(@tree, other.tree) and @start == other.start and @end == other.end
 }

@@ -1,6 +1,7 @@
 // The nodes of a counted B-tree. They hold a sequence of items, and find them by position or by a
 // search. A comparator only chooses the way down, so a broken one can't damage a tree.
 
+import ./run { Run }
 import ./search
 
 // The most items that a node may keep.
@@ -68,10 +69,10 @@ internal fn Node.size(self) -> Int {
 }
 
 // Returns the position at which a child ends, which is that of the item after it, if there is one.
-internal fn Node.end_of(self, child: Int) -> Int { @starts()[child + 1] - 1 }
+fn Node.end_of(self, child: Int) -> Int { @starts()[child + 1] - 1 }
 
 // Returns the child that has a position, or that ends there.
-internal fn Node.child_at(self, position: Int) -> Int {
+fn Node.child_at(self, position: Int) -> Int {
   claim if not @is_leaf() and 0 <= position <= @count() {
     0 <= result < @children().size and @starts()[result] <= position < @starts()[result + 1]
   }
@@ -79,22 +80,24 @@ internal fn Node.child_at(self, position: Int) -> Int {
   @starts().partition_point(start => start <= position) - 1
 }
 
-internal fn Node.get(self, position: Int) -> read T {
-  proved require 0 <= position < @count()
-  claim identical(result, @at(position))
+// Returns the leaf that has a position, or a run of just the item there if that's a branch's own.
+// Positions count from `start` at this node's first item.
+internal inline fn Node.run_at(self, position: Int, start: Int) -> Run<T> {
+  proved require 0 <= position - start < @count()
 
-  var node: read Node<T> = self, offset = position
-  while not node.is_leaf() {
-    invariant 0 <= offset < node.count() and identical(node.at(offset), @at(position))
+  var node: read Node<T> = self, first = start
+  while node.branch is some(branch) {
+    search.prefetch_all(branch.starts)
+    child = node.child_at(position - first)
+    if position - first == node.end_of(child) {
+      return Run.new(node.items[child..=child], position)
+    }
 
-    search.prefetch_all(node.starts())
-    child = node.child_at(offset)
-    if offset == node.end_of(child) { return node.items[child] }
-    offset -= node.starts()[child]
-    node = node.children()[child]
+    first += branch.starts[child]
+    node = branch.children[child]
   }
 
-  node.items[offset]
+  Run.new(node.items, first)
 }
 
 // The searches below take a test, `is_early`. The items that pass it have to come first.

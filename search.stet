@@ -2,7 +2,7 @@
 // memory, so these ask for several cache lines at once.
 
 // How many items are taken to share a cache line. It's right for items of 16 bytes.
-const items_per_line = 4
+internal const items_per_line = 4
 
 // Starts loading all of a short list.
 internal inline fn prefetch_all<T>(items: [T]) {

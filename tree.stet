@@ -2,6 +2,7 @@
 
 import ./cursor { Cursor }
 import ./node { Node, Side, Widths }
+import ./run { Run }
 
 internal type Tree<T: Owned> { root: Node<T>, widths: Widths }
   claim @root.is_balanced(@widths) and not @root.is_overfull(@widths)
@@ -29,9 +30,17 @@ internal fn Tree.size(self) -> Size {
 }
 
 internal fn Tree.get(self, position: Int) -> read T? {
-  claim identical(result, @items().get(position))
+  tested claim identical(result, @items().get(position))
 
-  if 0 <= position < @size() { @root.get(position) } else { none }
+  if 0 <= position < @size() { @run_at(position).get(position) } else { none }
+}
+
+// Returns the run that has a position.
+internal fn Tree.run_at(self, position: Int) -> Run<T> {
+  proved require 0 <= position < @items().size
+  tested claim result.has(position) and @has_run(result)
+
+  @root.run_at(position, 0)
 }
 
 // The searches take a test, `is_early`. The items that pass it have to come first.
@@ -59,7 +68,7 @@ internal fn Tree.first_not_early(self, is_early: fn(T) -> Bool) -> read T? {
 // Returns a cursor over the items whose positions are at least `start` and less than `end`.
 internal fn Tree.cursor(self, start: Int, end: Int) -> Cursor<T> {
   first = start.clamp(0, @size())
-  Cursor.new(@root, first, end.clamp(first, @size()))
+  Cursor.new(self, first, end.clamp(first, @size()))
 }
 
 // Lets `change` edit the item that lies on neither side, and says whether there is one.
@@ -106,6 +115,11 @@ internal fn Tree.remove_at(edit self, position: Int) -> T? {
 
 // All the items, in order.
 internal spec fn Tree.items(self) -> [T] { @root.sequence() }
+
+// Whether a run has the tree's own item at each of its positions.
+internal spec fn Tree.has_run(self, run: Run<T>) -> Bool {
+  every position, item in @items() { not run.has(position) or identical(run.get(position), item) }
+}
 
 // However it was built, a tree's depth is at most the logarithm of its size.
 pub proof fn depth_is_logarithmic<T: Owned>(tree: Tree<T>) {

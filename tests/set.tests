@@ -71,3 +71,14 @@ test "a set agrees with a sorted array" (order: Order, loaded: Keys, steps: Step
     expect_same_answers(set, array, order, key, other)
   }
 }
+
+test "a cursor can be moved to a variable, and a copy walks by itself" {
+  set = SortedSet<Int>.of([1, 2, 3], ascending)
+  cursor = set.cursor()
+  var walker = cursor
+  expect walker.next() == 1
+  var scout = copy walker
+  expect scout.next() == 2 and scout.next() == 3 and walker.next() == 2
+  var moved = walker
+  expect moved.next() == 3
+}
