@@ -27,7 +27,7 @@ internal fn Cursor.new(tree: read Tree<T>, start: Int, end: Int) -> Cursor<T> {
   claim identical(result.range(), tree.items()[start..end])
   claim result.index() == 0
 
-  Cursor { start, end, position: start, tree, run: Run.new([], 0) }
+  Cursor { start, end, position: start, tree, run: tree.first_run() }
 }
 
 pub Cursor<T> is Iterator {

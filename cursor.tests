@@ -4,7 +4,7 @@ import ./tree { Tree }
 type NarrowWidth = Int where 3 <= it <= 9
 
 // Each item is equal to its position.
-fn numbers(size: Int, width: Int) -> Tree<Int> {
+fn numbers(size: u8, width: NarrowWidth) -> Tree<Int> {
   var tree = Tree<Int>.new(Widths { leaf: width, branch: width })
   for item in 0..size {
     _ = tree.put(item, (a, b) => a < b, (edit _, edit _) => {})

@@ -8,7 +8,7 @@ import ./search
 internal type Width = Int where it >= 3
 internal data Widths { leaf: Width, branch: Width }
 
-// Where an item can lie, as seen from one that's being looked for.
+// Toward the start of the sequence, or toward its end.
 internal type Side = early | late
 
 // A leaf has only items. A branch also has a child on each side of every item, so that its sequence
@@ -59,7 +59,7 @@ fn Node.is_underfull(self, widths: Widths) -> Bool { @items.size < @min_items(wi
 
 // How many items a node gets when there are plenty. The room that's left keeps the first few
 // inserts from splitting it.
-fn usual_items(width: Width) -> Int { width - width / 16 }
+internal fn usual_items(width: Width) -> Int { width - width / 16 }
 
 // Returns the number of items in and under this node.
 internal fn Node.size(self) -> Int {
@@ -249,6 +249,49 @@ internal fn Node.remove_at(edit self, position: Int, widths: Widths) -> T {
   item
 }
 
+// Adds a leaf's worth of items at one side. This node may be left with too many, for its parent to
+// deal with.
+internal fn Node.attach(edit self, side: Side, take items: List<T>, widths: Widths) {
+  outermost = if side is :early { 0 } else { @items.size }
+  edit branch = @branch else return @items.replace_range(outermost, outermost, items)
+  added = items.size
+  if not branch.children[outermost].is_leaf() {
+    branch.children[outermost].attach(side, items, widths)
+    shift(edit branch.starts, outermost + 1, added)
+    if branch.children[outermost].is_overfull(widths) { @split_child(outermost, widths) }
+    return
+  }
+
+  child = outermost + Int(side is :late)
+  @items.insert(outermost, items.remove(if side is :early { added - 1 } else { 0 }))
+  branch.children.insert(child, Node.leaf(with_room(items, widths.leaf + 1)))
+  branch.starts.insert(child + 1, branch.starts[child])
+  shift(edit branch.starts, child + 1, added)
+}
+
+// Removes the leaf at one side and the item next to it, and returns all of those items in order.
+// This node may be left with an item too few, for its parent to deal with.
+internal fn Node.detach(edit self, side: Side, widths: Widths) -> List<T> {
+  edit branch = @branch else return @items.take()
+  outermost = if side is :early { 0 } else { @items.size }
+  if not branch.children[outermost].is_leaf() {
+    items = branch.children[outermost].detach(side, widths)
+    shift(edit branch.starts, outermost + 1, -items.size)
+    if branch.children[outermost].is_underfull(widths) { @refill_child(outermost, widths) }
+    return items
+  }
+
+  var items = branch.children.remove(outermost).items
+  next = outermost - Int(side is :late)
+  items.insert(if side is :early { items.size } else { 0 }, @items.remove(next))
+  branch.starts.remove(outermost + 1)
+  shift(edit branch.starts, outermost + 1, -items.size)
+
+  // A queue will want the next leaf soon.
+  search.prefetch_all(branch.children[next].items)
+  items
+}
+
 // Adds a distance to every start from the given one on.
 fn shift(edit starts: List<Int>, first: Int, distance: Int) {
   claim starts.size == old starts.size
@@ -330,8 +373,14 @@ fn Node.split_off(edit self, widths: Widths) -> (T, Node<T>) {
   (separator, Node { items, branch: Box.of(Branch { children, starts }) })
 }
 
+// Adds levels above a root that has too many items, or drops one that has none.
+internal inline fn Node.fit_height(edit self, widths: Widths) {
+  while @is_overfull(widths) { self = replace(edit self, Node.leaf([])).raised(widths) }
+  if @items.is_empty() and not @is_leaf() { @lower() }
+}
+
 // Cuts an overfull root into nodes that fit, and returns their new parent.
-internal fn Node.raised(take self, widths: Widths) -> Node<T> {
+fn Node.raised(take self, widths: Widths) -> Node<T> {
   proved require @is_balanced(widths) and @is_overfull(widths)
   tested claim result.is_like(self) and result.is_balanced(widths)
   tested claim 1 <= result.items.size <= @items.size - @max_items(widths)
@@ -399,7 +448,7 @@ fn with_room<T>(take items: List<T>, capacity: Int) -> List<T> {
 }
 
 // Replaces a root that has run out of items with its only child.
-internal fn Node.lower(edit self) {
+fn Node.lower(edit self) {
   proved require @children().size == 1
   claim @is_like(old self) and identical(self, (old self).children()[0])
 

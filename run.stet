@@ -2,18 +2,25 @@
 
 import ./search
 
-// `start` is the position in the tree of the first item.
-internal type Run<T: Owned> { items: [T], start: Int }
+// `origin` is the position in the tree of items[0], and `step` is 1, or -1 if they're in reverse.
+internal type Run<T: Owned> { items: [T], origin: Int, step: Int }
 
-internal fn Run.new(items: [T], start: Int) -> Run<T> { Run { items, start } }
+internal fn Run.new(items: [T], start: Int) -> Run<T> { Run { items, origin: start, step: 1 } }
 
-internal fn Run.has(self, position: Int) -> Bool { 0 <= position - @start < @items.size }
+internal fn Run.reversed(items: [T], start: Int) -> Run<T> {
+  Run { items, origin: start + items.size - 1, step: -1 }
+}
 
-internal fn Run.get(take self, position: Int) -> read T { @items[position - @start] }
+fn Run.index_of(self, position: Int) -> Int { (position - @origin) * @step }
+
+internal fn Run.has(self, position: Int) -> Bool { 0 <= @index_of(position) < @items.size }
+
+internal fn Run.get(take self, position: Int) -> read T { @items[@index_of(position)] }
 
 // Starts loading the items from one position to another, as far as this run has them.
 internal fn Run.prefetch(self, one: Int, another: Int) {
-  low = max(min(one, another) - @start, 0)
-  high = min(max(one, another) - @start + 1, @items.size)
-  for index in low..high by search.items_per_line { @items.prefetch(index) }
+  (a, b) = (@index_of(one), @index_of(another))
+  for index in max(min(a, b), 0)..min(max(a, b) + 1, @items.size) by search.items_per_line {
+    @items.prefetch(index)
+  }
 }

@@ -39,3 +39,20 @@ internal inline fn in_two_rounds<T>(items: [T], is_early: fn(T) -> Bool) -> Int 
   start = if is_early(items[start + 1]) { start + 2 } else { start }
   if is_early(items[start]) { start + 1 } else { start }
 }
+
+// The same, for a list that's in the cache, where the answer is likely to be near the end. Each
+// step makes three tests that don't wait for each other, and keeps a quarter of the items.
+internal inline fn near_end<T>(items: [T], is_early: fn(T) -> Bool) -> Int {
+  if items.size < 64 { return items.partition_point(is_early) }
+  var start = items.size - 63
+  if not is_early(items[start - 1]) { return items[..start - 1].partition_point(is_early) }
+  start += 16 * quarters_passed(items, start, 16, is_early)
+  start += 4 * quarters_passed(items, start, 4, is_early)
+  start + quarters_passed(items, start, 1, is_early)
+}
+
+inline fn quarters_passed<T>(items: [T], start: Int, quarter: Int, is_early: fn(T) -> Bool) -> Int {
+  Int(is_early(items[start + quarter - 1]))
+    + Int(is_early(items[start + 2 * quarter - 1]))
+    + Int(is_early(items[start + 3 * quarter - 1]))
+}

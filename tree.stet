@@ -1,37 +1,61 @@
-// A sequence that can be read and edited at any position in logarithmic time.
+// A sorted sequence that can be searched, read and edited anywhere in logarithmic time.
 
+import hint
 import ./cursor { Cursor }
 import ./node { Node, Side, Widths }
 import ./run { Run }
+import ./search
 
-internal type Tree<T: Owned> { root: Node<T>, widths: Widths }
+// A counted B-tree whose first and last leaves, its ends, are kept beside the root. Queues, windows
+// and order books do most of their work there, and so seldom go down the tree or change a count.
+internal type Tree<T: Owned> {
+  // The first items, in reverse order, so that an edit near the start moves few others. A small
+  // tree has nothing else.
+  front: List<T>,
+  root: Node<T>,
+  back: List<T>,
+  widths: Widths,
+}
   claim @root.is_balanced(@widths) and not @root.is_overfull(@widths)
   claim @root.is_leaf() or @root.items.size > 0
+  // The back is only used after the front, and the root after both.
+  claim @back.is_empty() or not @front.is_empty()
+  claim @root.items.is_empty() or not @back.is_empty()
+
+// An end takes a leaf from the root when a removal leaves it with fewer items than this.
+fn min_end(widths: Widths) -> Int { (widths.leaf >> 1) + 1 }
+
+// It gives one back when it has more than this. That's a leaf more, and some slack, so that a leaf
+// doesn't go straight back.
+fn max_end(widths: Widths) -> Int { min_end(widths) + widths.leaf + (widths.leaf >> 2) }
 
 internal fn Tree.new(widths: Widths) -> Tree<T> {
   claim result.items().size == 0
 
-  Tree { root: Node.leaf([]), widths }
+  Tree { front: [], root: Node.leaf([]), back: [], widths }
 }
 
 // Builds a tree in linear time.
 internal fn Tree.of(take items: List<T>, widths: Widths) -> Tree<T> {
-  claim identical(result.items(), items)
+  tested claim identical(result.items(), items)
 
-  var root = Node.leaf(items)
-  while root.is_overfull(widths) { root = root.raised(widths) }
-  Tree { root, widths }
+  var front = List<T>(), root = Node.leaf(items), back = List<T>()
+  root.fit_height(widths)
+  refill(edit front, :early, edit root, widths)
+  refill(edit back, :late, edit root, widths)
+  Tree { front, root, back, widths }
 }
 
 internal fn Tree.size(self) -> Size {
   claim result == @items().size
 
-  @root.size()
+  @front.size + @root.size() + @back.size
 }
 
-internal fn Tree.get(self, position: Int) -> read T? {
+internal inline fn Tree.get(self, position: Int) -> read T? {
   tested claim identical(result, @items().get(position))
 
+  if 0 <= position < @front.size { return @front[@front.size - 1 - position] }
   if 0 <= position < @size() { @run_at(position).get(position) } else { none }
 }
 
@@ -40,81 +64,208 @@ internal fn Tree.run_at(self, position: Int) -> Run<T> {
   proved require 0 <= position < @items().size
   tested claim result.has(position) and @has_run(result)
 
-  @root.run_at(position, 0)
+  if position < @front.size { return @first_run() }
+  back_start = @front.size + @root.size()
+  if position < back_start {
+    @root.run_at(position, @front.size)
+  } else {
+    Run.new(@back, back_start)
+  }
+}
+
+internal fn Tree.first_run(self) -> Run<T> { Run.reversed(@front, 0) }
+
+// Returns a cursor over the items whose positions are at least `start` and less than `end`.
+internal inline fn Tree.cursor(self, start: Int, end: Int) -> Cursor<T> {
+  size = @size()
+  first = start.clamp(0, size)
+  Cursor.new(self, first, end.clamp(first, size))
 }
 
 // The searches take a test, `is_early`. The items that pass it have to come first.
 
-internal fn Tree.count_early(self, is_early: fn(T) -> Bool) -> Size {
-  tested claim node.is_gap(@items(), result, is_early)
+internal inline fn Tree.count_early(self, is_early: fn(T) -> Bool) -> Size {
+  tested claim if @items().is_partitioned(is_early) { node.is_gap(@items(), result, is_early) }
 
-  @root.count_early(is_early)
+  if @stops_in_front(is_early) { return @front.size - @search_front(is_early) }
+  if is_early(@back[0]) { return @front.size + @root.size() + @search_back(is_early) }
+  @front.size + @root.count_early(is_early)
 }
 
-internal fn Tree.last_early(self, is_early: fn(T) -> Bool) -> read T? {
+internal inline fn Tree.last_early(self, is_early: fn(T) -> Bool) -> read T? {
   from self
   tested claim identical(result, @items().get(@count_early(is_early) - 1))
 
-  @root.last_early(is_early)
+  if @stops_in_front(is_early) { return @front.get(@search_front(is_early)) }
+  if is_early(@back[0]) { return @back.get(@search_back(is_early) - 1) }
+  @root.last_early(is_early) else @front.first()
 }
 
-internal fn Tree.first_not_early(self, is_early: fn(T) -> Bool) -> read T? {
+internal inline fn Tree.first_not_early(self, is_early: fn(T) -> Bool) -> read T? {
   from self
   tested claim identical(result, @items().get(@count_early(is_early)))
 
-  @root.first_not_early(is_early)
+  if @stops_in_front(is_early) { return @front.get(@search_front(is_early) - 1) }
+  if is_early(@back[0]) { return @back.get(@search_back(is_early)) }
+  @root.first_not_early(is_early) else @back.first()
 }
 
-// Returns a cursor over the items whose positions are at least `start` and less than `end`.
-internal fn Tree.cursor(self, start: Int, end: Int) -> Cursor<T> {
-  first = start.clamp(0, @size())
-  Cursor.new(self, first, end.clamp(first, @size()))
+// Whether a search needn't look past the front.
+inline fn Tree.stops_in_front(self, is_early: fn(T) -> Bool) -> Bool {
+  @back.is_empty() or not is_early(@front[0])
+}
+
+// Returns how many items of the front don't pass a test, which is the index of the last that does.
+inline fn Tree.search_front(self, is_early: fn(T) -> Bool) -> Int {
+  search.near_end(@front, item => not is_early(item))
+}
+
+// Returns how many items of the back pass a test. Keys often arrive in order, and then they all do.
+inline fn Tree.search_back(self, is_early: fn(T) -> Bool) -> Int {
+  if is_early(@back[@back.size - 1]) { @back.size } else { @back.partition_point(is_early) }
 }
 
 // Lets `change` edit the item that lies on neither side, and says whether there is one.
-internal fn Tree.update<T: Owned, E>(
+internal inline fn Tree.update<T: Owned, E>(
   edit self,
   lies: fn(T, Side) -> Bool,
   change: fn(edit T) fails E,
 ) -> Bool fails E {
   tested claim @items().size == (old self).items().size
 
-  @root.update(lies, change)
+  is_in_front = @stops_in_front(item => lies(item, :early))
+  if not is_in_front and lies(@back[0], :late) { return @root.update(lies, change) }
+  index = if is_in_front {
+    @search_front(item => lies(item, :early)) - 1
+  } else {
+    @search_back(item => lies(item, :early))
+  }
+
+  edit end = if is_in_front { @front } else { @back }
+  edit item = end.get(index) else return false
+  if lies(item, :late) { return false }
+  change(edit item)
+  true
 }
 
 // Inserts an item in order. If it ties with one that's here, `merge` gets the two instead, the
 // stored one first, and the other is then returned.
-internal fn Tree.put(
+internal inline fn Tree.put(
   edit self,
   take item: T,
   before: fn(T, T) -> Bool,
   merge: fn(edit T, edit T),
 ) -> T? {
-  left_over = @root.put(item, before, merge, @widths)
-  if @root.is_overfull(@widths) { @root = replace(edit @root, Node.leaf([])).raised(@widths) }
-  left_over
+  if @stops_in_front(stored => before(stored, item)) {
+    index = @search_front(stored => before(stored, item))
+    if edit @front.get(index - 1) is some(stored) and not before(item, stored) {
+      merge(edit stored, edit item)
+      return item
+    }
+
+    @front.insert(index, item)
+    if @front.size > max_end(@widths) { @spill(:early) }
+  } else if before(item, @back[0]) {
+    left_over = @root.put(item, before, merge, @widths)
+    @root.fit_height(@widths)
+    return left_over
+  } else {
+    index = @search_back(stored => before(stored, item))
+    if index == @back.size {
+      @back.push(item)
+    } else if before(item, @back[index]) {
+      @back.insert(index, item)
+    } else {
+      merge(edit @back[index], edit item)
+      return item
+    }
+
+    if @back.size > max_end(@widths) { @spill(:late) }
+  }
+
+  none
 }
 
 // Removes the item that lies on neither side, if there is one.
-internal fn Tree.remove(edit self, lies: fn(T, Side) -> Bool) -> T? {
-  item = @root.remove(lies, @widths)
-  if @root.items.is_empty() and not @root.is_leaf() { @root.lower() }
-  item
+internal inline fn Tree.remove(edit self, lies: fn(T, Side) -> Bool) -> T? {
+  if @stops_in_front(item => lies(item, :early)) {
+    index = @search_front(item => lies(item, :early)) - 1
+    if lies(try @front.get(index), :late) { none } else { @remove_from(:early, index) }
+  } else if lies(@back[0], :late) {
+    removed = @root.remove(lies, @widths)
+    @root.fit_height(@widths)
+    removed
+  } else {
+    index = @search_back(item => lies(item, :early))
+    if lies(try @back.get(index), :late) { none } else { @remove_from(:late, index) }
+  }
 }
 
-internal fn Tree.remove_at(edit self, position: Int) -> T? {
+internal inline fn Tree.remove_at(edit self, position: Int) -> T? {
   spec was = (old self).items()
-  claim identical(result, was.get(position))
-  claim identical(@items(), if result is none { was } else { was.without(position) })
+  tested claim identical(result, was.get(position))
+  tested claim identical(@items(), if result is none { was } else { was.without(position) })
 
-  if not 0 <= position < @size() { return none }
-  item = @root.remove_at(position, @widths)
-  if @root.items.is_empty() and not @root.is_leaf() { @root.lower() }
-  item
+  if position < 0 { return none }
+  if position < @front.size { return @remove_from(:early, @front.size - 1 - position) }
+  if position >= @size() { return none }
+  offset = position - @front.size
+  if offset >= @root.size() { return @remove_from(:late, offset - @root.size()) }
+  removed = @root.remove_at(offset, @widths)
+  @root.fit_height(@widths)
+  removed
+}
+
+// Either end has its innermost item at index 0.
+fn Tree.end(self, side: Side) -> edit List<T> {
+  if side is :early { @front } else { @back }
+}
+
+inline fn Tree.remove_from(edit self, side: Side, index: Int) -> T {
+  edit end = @end(side)
+  removed = if index == end.size - 1 { end.pop() else never } else { end.remove(index) }
+  if end.size >= min_end(@widths) { return removed }
+  if not @root.items.is_empty() {
+    refill(edit end, side, edit @root, @widths)
+  } else if @front.is_empty() and not @back.is_empty() {
+    swap(edit @front, edit @back)
+    @front.reverse()
+  }
+
+  removed
+}
+
+// Moves leaves from the root to an end until it has enough.
+fn refill<T: Owned>(edit end: List<T>, side: Side, edit root: Node<T>, widths: Widths) {
+  hint.no_inline()
+  while end.size < min_end(widths) and not root.items.is_empty() {
+    var items = root.detach(side, widths)
+    root.fit_height(widths)
+    if side is :early { items.reverse() }
+    end.replace_range(0, 0, items)
+  }
+}
+
+// Moves a leaf's worth of items out of an end that has too many.
+fn Tree.spill(edit self, side: Side) {
+  proved require @end(side).size == max_end(@widths) + 1
+
+  hint.no_inline()
+  edit end = @end(side)
+  kept = end.split_off(node.usual_items(@widths.leaf) + 1)
+  var items = end.split_off(0)
+  end.append(kept)
+  if side is :early { items.reverse() }
+  if @back.is_empty() {
+    @back.append(items)
+  } else {
+    @root.attach(side, items, @widths)
+    @root.fit_height(@widths)
+  }
 }
 
 // All the items, in order.
-internal spec fn Tree.items(self) -> [T] { @root.sequence() }
+internal spec fn Tree.items(self) -> [T] { @front.reversed() + @root.sequence() + @back }
 
 // Whether a run has the tree's own item at each of its positions.
 internal spec fn Tree.has_run(self, run: Run<T>) -> Bool {

@@ -26,6 +26,10 @@ fn checked_height(node: Node<Int>, is_root: Bool, widths: Widths) -> Int {
 
 fn expect_matches(tree: Tree<Int>, model: [Int]) {
   _ = checked_height(tree.root, true, tree.widths)
+  fewest = Int(not tree.root.items.is_empty())
+  expect fewest <= tree.front.size <= max_end(tree.widths)
+  expect fewest <= tree.back.size <= max_end(tree.widths)
+  expect tree.front.is_empty() == model.is_empty()
   expect tree.size() == model.size
   for position in -1..=model.size { expect tree.get(position) == model.get(position) }
 }
@@ -115,7 +119,7 @@ test "a tree stays balanced when it's emptied from one spot" {
 }
 
 // Returns a tree of the numbers from 0 up to a size, inserted in an order that the seed decides.
-fn shuffled_tree(size: Int, narrow: Narrow, seed: Int) -> Tree<Int> {
+fn shuffled_tree(size: u8, narrow: Narrow, seed: Int) -> Tree<Int> {
   var items = List.filled_by(size, item => item), tree = Tree<Int>.new(widths_of(narrow))
   var rng = random.new(seed)
   rng.shuffle(edit items)
