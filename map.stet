@@ -13,24 +13,12 @@ pub fn SortedMap.from_sorted(
   take entries: List<Entry<K, V>>,
   before: fn(K, K) -> Bool,
 ) -> SortedMap<K, V> fails NotSorted {
-  check_sorted(entries, (a, b) => before(a.key, b.key))
-  SortedMap.load(entries, before)
+  SortedMap { tree: load_sorted(entries, (a, b) => before(a.key, b.key), swap_values) }
 }
 
 // Builds a map from entries in any order, as if each had been `put` in turn.
 pub fn SortedMap.of(take entries: List<Entry<K, V>>, before: fn(K, K) -> Bool) -> SortedMap<K, V> {
-  entries.sort_with((a, b) => before(a.key, b.key))
-  SortedMap.load(entries, before)
-}
-
-fn SortedMap.load(take entries: List<Entry<K, V>>, before: fn(K, K) -> Bool) -> SortedMap<K, V> {
-  SortedMap {
-    tree: load(
-      entries,
-      (a, b) => before(a.key, b.key),
-      (edit kept, take later) => kept.value = later.value,
-    ),
-  }
+  SortedMap { tree: load(entries, (a, b) => before(a.key, b.key), swap_values) }
 }
 
 pub fn SortedMap.size(self) -> Size { @tree.size() }

@@ -43,36 +43,58 @@ inline fn lies<K>(stored: K, side: Side, key: K, before: fn(K, K) -> Bool) -> Bo
   }
 }
 
-fn check_sorted<T>(items: [T], before: fn(T, T) -> Bool) fails NotSorted {
+// Returns the index of the first item that doesn't come after the one before it, or else the number
+// of items.
+fn rising_prefix<T>(items: [T], before: fn(T, T) -> Bool) -> Int {
   for index in 1..items.size {
-    if before(items[index], items[index - 1]) { fail NotSorted { index } }
+    if not before(items[index - 1], items[index]) { return index }
   }
+
+  items.size
 }
 
-// Builds a tree from sorted items. One that's the same as the last is passed to `merge` instead.
+// Builds a tree from items that have to be sorted. `merge` is as in `Tree.put`.
+fn load_sorted<T: Owned>(
+  take items: List<T>,
+  before: fn(T, T) -> Bool,
+  merge: fn(edit T, edit T),
+) -> Tree<T> fails NotSorted {
+  rising = rising_prefix(items, before)
+  for index in rising..items.size {
+    if before(items[index], items[index - 1]) { fail NotSorted { index } }
+  }
+
+  merge_repeats(edit items, rising, before, merge)
+  Tree.of(items, node_widths)
+}
+
+// The same, for items in any order.
 fn load<T: Owned>(
   take items: List<T>,
   before: fn(T, T) -> Bool,
-  merge: fn(edit T, take T),
+  merge: fn(edit T, edit T),
 ) -> Tree<T> {
-  claim if every i in 1..items.size { before(items[i - 1], items[i]) } {
-    identical(result.items(), items)
-  }
+  items.sort_with(before)
+  merge_repeats(edit items, rising_prefix(items, before), before, merge)
+  Tree.of(items, node_widths)
+}
 
-  var distinct = List<T>()
-  distinct.reserve_exact(items.size)
-  spec given = items
-  for index, item in take items {
-    invariant if every i in 1..given.size { before(given[i - 1], given[i]) } {
-      identical(distinct, given[..index])
-    }
-
-    if edit distinct.last() is some(last) and not before(last, item) {
-      merge(edit last, item)
+// Merges each of some sorted items into the first that it ties with. The first `rising` don't tie.
+fn merge_repeats<T: Owned>(
+  edit items: List<T>,
+  rising: Int,
+  before: fn(T, T) -> Bool,
+  merge: fn(edit T, edit T),
+) {
+  var kept = rising
+  for index in rising..items.size {
+    if before(items[kept - 1], items[index]) {
+      items.swap(kept, index)
+      kept += 1
     } else {
-      distinct.push(item)
+      items.edit_two(kept - 1, index, merge)
     }
   }
 
-  Tree.of(distinct, node_widths)
+  items.truncate(kept)
 }

@@ -9,19 +9,15 @@ pub fn SortedSet.new() -> SortedSet<K> { SortedSet { tree: Tree.new(node_widths)
 // as if each had been added in turn.
 pub fn SortedSet.from_sorted(take keys: List<K>, before: fn(K, K) -> Bool) -> SortedSet<K>
     fails NotSorted {
-  check_sorted(keys, before)
-  SortedSet.load(keys, before)
+  SortedSet { tree: load_sorted(keys, before, keep_stored) }
 }
 
 // Builds a set from keys in any order, as if each had been added in turn.
 pub fn SortedSet.of(take keys: List<K>, before: fn(K, K) -> Bool) -> SortedSet<K> {
-  keys.sort_with(before)
-  SortedSet.load(keys, before)
+  SortedSet { tree: load(keys, before, keep_stored) }
 }
 
-fn SortedSet.load(take keys: List<K>, before: fn(K, K) -> Bool) -> SortedSet<K> {
-  SortedSet { tree: load(keys, before, (edit _, take _) => {}) }
-}
+fn keep_stored<K>(edit _stored: K, edit _given: K) {}
 
 pub fn SortedSet.size(self) -> Size { @tree.size() }
 
@@ -36,7 +32,7 @@ pub fn SortedSet.has(self, key: K, before: fn(K, K) -> Bool) -> Bool {
 // Adds a key, and returns true if it's new. Otherwise the stored key stays, and this one is
 // dropped.
 pub fn SortedSet.add(edit self, take key: K, before: fn(K, K) -> Bool) -> Bool {
-  @tree.put(key, before, (edit _, edit _) => {}) is none
+  @tree.put(key, before, keep_stored) is none
 }
 
 // Removes a key, and returns true if it was there.
