@@ -108,12 +108,12 @@ internal fn Node.count_early(self, is_early: fn(T) -> Bool) -> Int {
 
   var node: read Node<T> = self, position = 0
   while node.branch is some(branch) {
-    child = search.in_one_round(node.items, is_early)
+    child = search.anywhere(node.items, is_early)
     position += branch.starts[child]
     node = branch.children[child]
   }
 
-  position + search.in_two_rounds(node.items, is_early)
+  position + search.in_leaf(node.items, is_early)
 }
 
 // Returns the last item that passes a test.
@@ -142,11 +142,7 @@ internal fn Node.first_not_early(self, is_early: fn(T) -> Bool) -> read T? {
 
 // Returns how many of this node's own items pass a test.
 inline fn Node.search(self, is_early: fn(T) -> Bool) -> Int {
-  if @is_leaf() {
-    search.in_two_rounds(@items, is_early)
-  } else {
-    search.in_one_round(@items, is_early)
-  }
+  if @is_leaf() { search.in_leaf(@items, is_early) } else { search.anywhere(@items, is_early) }
 }
 
 // Lets `change` edit the item that lies on neither side, and says whether there is one.

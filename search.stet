@@ -12,28 +12,24 @@ internal inline fn prefetch_all<T>(items: [T]) {
 }
 
 // Counts the items that pass a test, which have to come before those that don't.
-internal inline fn in_one_round<T>(items: [T], is_early: fn(T) -> Bool) -> Int {
+internal inline fn anywhere<T>(items: [T], is_early: fn(T) -> Bool) -> Int {
   prefetch_all(items)
   items.partition_point(is_early)
 }
 
-// The same, for a list that's too long to load whole. This waits for memory twice: once for the
-// seven items that pick an eighth of the list, and once for that eighth.
-internal inline fn in_two_rounds<T>(items: [T], is_early: fn(T) -> Bool) -> Int {
-  if not 64 <= items.size < 128 { return in_one_round(items, is_early) }
+// The same, but faster for a leaf of the usual size. The first five steps only test items that were
+// prefetched, however large an item is.
+internal inline fn in_leaf<T>(items: [T], is_early: fn(T) -> Bool) -> Int {
+  if not 64 <= items.size < 128 { return anywhere(items, is_early) }
 
   // The two halves have 63 items each, so they may overlap.
   upper = items.size - 63
-  items.prefetch(63)
-  for eighth in 1..4 {
-    items.prefetch(16 * eighth - 1)
-    items.prefetch(upper + 16 * eighth - 1)
-  }
+  for group in 0..16 { items.prefetch(4 * group + 3) }
+  for group in 0..15 { items.prefetch(upper + 4 * group + 3) }
 
   var start = if is_early(items[63]) { upper } else { 0 }
   start = if is_early(items[start + 31]) { start + 32 } else { start }
   start = if is_early(items[start + 15]) { start + 16 } else { start }
-  for line in 0..4 { items.prefetch(start + line * items_per_line) }
   start = if is_early(items[start + 7]) { start + 8 } else { start }
   start = if is_early(items[start + 3]) { start + 4 } else { start }
   start = if is_early(items[start + 1]) { start + 2 } else { start }

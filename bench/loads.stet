@@ -1,10 +1,10 @@
-// Times four typical callers, and two that are unlike them. The argument names the one to run. Each
-// prints a checksum of all its answers, so that two builds can be compared.
+// Times four typical callers, and three that are unlike them. The argument names the one to run.
+// Each prints a checksum of all its answers, so that two builds can be compared.
 
 import random
 import ranked { Entry, SortedMap, SortedSet, ascending, descending }
 
-type Load = leaderboard | book | window | index | tiny | middle
+type Load = leaderboard | book | window | index | tiny | middle | bulky
 
 type Checksum { total: Int = 0 }
 
@@ -145,6 +145,19 @@ fn middle(edit sum: Checksum) {
   while set.remove_at(set.size() / 2) is some(key) { sum.add(key) }
 }
 
+// A map whose values take several cache lines each.
+fn bulky(edit rng: random.Rng, edit sum: Checksum) {
+  var map = SortedMap<Int, [Int; 24]>.new()
+  for step in 0..3_000_000 {
+    key = rng.below(500_000)
+    match rng.below(8) {
+      0..=1 => sum.add(Int(map.put(key, [step; 24], ascending) is none))
+      2 => sum.add(Int(map.remove(key, ascending) is none))
+      else => if map.get(key, ascending) is some(row) { sum.add(row[step % 24]) }
+    }
+  }
+}
+
 fn main() -> u8 {
   [name] = Env.args() else return usage()
   load = Load.from_name(name.utf8_lossy()) else return usage()
@@ -157,6 +170,7 @@ fn main() -> u8 {
     :index => index(edit rng, edit sum)
     :tiny => tiny(edit rng, edit sum)
     :middle => middle(edit sum)
+    :bulky => bulky(edit rng, edit sum)
   }
 
   Log.line("{load.name} took {(Clock.monotonic() - start).ms()} ms")
@@ -165,6 +179,6 @@ fn main() -> u8 {
 }
 
 fn usage() -> u8 {
-  Log.line("usage: loads leaderboard|book|window|index|tiny|middle")
+  Log.line("usage: loads leaderboard|book|window|index|tiny|middle|bulky")
   2
 }
