@@ -260,7 +260,7 @@ internal fn Node.attach(edit self, side: Side, take items: List<T>, widths: Widt
 
   child = outermost + Int(side is :late)
   @items.insert(outermost, items.remove(if side is :early { added - 1 } else { 0 }))
-  branch.children.insert(child, Node.leaf(with_room(items, widths.leaf + 1)))
+  branch.children.insert(child, Node.leaf(with_room(items, widths)))
   branch.starts.insert(child + 1, branch.starts[child])
   shift(edit branch.starts, child + 1, added)
 }
@@ -360,7 +360,7 @@ fn Node.split_off(edit self, widths: Widths) -> (T, Node<T>) {
   kept = max(@items.size / 2, @items.size - usual_items(@max_items(widths)) - 1)
   items = @items.split_off(kept + 1)
   separator = @items.remove(kept)
-  edit branch = @branch else return (separator, Node.leaf(with_room(items, widths.leaf + 1)))
+  edit branch = @branch else return (separator, Node.leaf(with_room(items, widths)))
 
   children = branch.children.split_off(kept + 1)
   base = branch.starts[kept + 1]
@@ -420,9 +420,7 @@ fn Node.raised(take self, widths: Widths) -> Node<T> {
   Node { items, branch: Box.of(Branch { children, starts }) }
 }
 
-// Gives back the room that a split or a merge has left. Every leaf keeps the same room, which is
-// all that it can need, so it never has to move as it grows, and any leaf can reuse another's
-// memory.
+// Gives back the room that a split or a merge has left.
 fn Node.fit_room(edit self, widths: Widths) {
   tested claim identical(self, old self)
 
@@ -431,14 +429,17 @@ fn Node.fit_room(edit self, widths: Widths) {
     branch.children.shrink_to_fit()
     branch.starts.shrink_to_fit()
   } else {
-    @items = with_room(@items.take(), widths.leaf + 1)
+    @items = with_room(@items.take(), widths)
   }
 }
 
-// Moves items to a list that has just the given capacity.
-fn with_room<T>(take items: List<T>, capacity: Int) -> List<T> {
+// Moves a leaf's items to a list that has all the room that a leaf can need, or half of that if
+// it's enough. With only two sizes, a leaf moves at most once as it grows, and can reuse another's
+// memory.
+fn with_room<T>(take items: List<T>, widths: Widths) -> List<T> {
+  full = widths.leaf + 1
   var moved = List<T>()
-  moved.reserve_exact(capacity)
+  moved.reserve_exact(if items.size <= full / 2 { full / 2 } else { full })
   moved.append(items)
   moved
 }
