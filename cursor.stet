@@ -99,8 +99,8 @@ pub Reversed<T> is Iterator {
 // Returns the item at a position, for a walk that may go on as far as `farthest`.
 inline fn Cursor.item_at(edit self, position: Int, farthest: Int) -> read T {
   proved require 0 <= position < @tree.items().size
-  tested claim identical(result, @tree.items()[position])
-  tested claim @has_range_of(old self) and @position == old @position
+  claim identical(result, @tree.items()[position])
+  claim @has_range_of(old self) and @position == old @position
 
   if not @run.has(position) {
     @run = @tree.run_at(position)

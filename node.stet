@@ -84,9 +84,17 @@ fn Node.child_at(self, position: Int) -> Int {
 // Positions count from `start` at this node's first item.
 internal inline fn Node.run_at(self, position: Int, start: Int) -> Run<T> {
   proved require 0 <= position - start < @count()
+  claim result.covers(position)
+  claim every p: Int {
+    if result.covers(p) {
+      0 <= p - start < @count() and identical(result.at(p), @at(p - start))
+    }
+  }
 
   var node: read Node<T> = self, first = start
   while node.branch is some(branch) {
+    invariant node.is_part_of(self, first - start) and 0 <= position - first < node.count()
+
     search.prefetch_all(branch.starts)
     child = node.child_at(position - first)
     if position - first == node.end_of(child) {
@@ -104,21 +112,28 @@ internal inline fn Node.run_at(self, position: Int, start: Int) -> Run<T> {
 
 // Returns the number of items that pass a test.
 internal fn Node.count_early(self, is_early: fn(T) -> Bool) -> Int {
-  tested claim is_gap(@sequence(), result, is_early)
+  claim 0 <= result <= @count()
+  claim if @is_partitioned(is_early) { result == @rank(is_early) }
 
   var node: read Node<T> = self, position = 0
   while node.branch is some(branch) {
-    child = search.anywhere(node.items, is_early)
+    invariant 0 <= position <= @count() - node.count()
+    invariant if @is_partitioned(is_early) {
+      node.is_partitioned(is_early) and position + node.rank(is_early) == @rank(is_early)
+    }
+
+    child = node.search(is_early)
     position += branch.starts[child]
     node = branch.children[child]
   }
 
-  position + search.in_leaf(node.items, is_early)
+  position + node.search(is_early)
 }
 
 // Returns the last item that passes a test.
 internal fn Node.last_early(self, is_early: fn(T) -> Bool) -> read T? {
   from self
+  claim if @is_partitioned(is_early) { identical(result, @sequence().get(@rank(is_early) - 1)) }
 
   index = @search(is_early)
   if @branch is some(branch) and branch.children[index].last_early(is_early) is some(item) {
@@ -131,6 +146,7 @@ internal fn Node.last_early(self, is_early: fn(T) -> Bool) -> read T? {
 // Returns the first item that doesn't pass a test.
 internal fn Node.first_not_early(self, is_early: fn(T) -> Bool) -> read T? {
   from self
+  claim if @is_partitioned(is_early) { identical(result, @sequence().get(@rank(is_early))) }
 
   index = @search(is_early)
   if @branch is some(branch) and branch.children[index].first_not_early(is_early) is some(item) {
@@ -142,6 +158,18 @@ internal fn Node.first_not_early(self, is_early: fn(T) -> Bool) -> read T? {
 
 // Returns how many of this node's own items pass a test.
 inline fn Node.search(self, is_early: fn(T) -> Bool) -> Int {
+  claim 0 <= result <= @items.size
+  claim if @is_partitioned(is_early) {
+    if @is_leaf() {
+      result == @rank(is_early)
+    } else {
+      @children()[result].is_partitioned(is_early)
+        and @starts()[result] + @children()[result].rank(is_early) == @rank(is_early)
+    }
+  }
+
+  proof if not @is_leaf() { parts_are_in_place(self) }
+  prove if @is_partitioned(is_early) { @items.is_partitioned(is_early) }
   if @is_leaf() { search.in_leaf(@items, is_early) } else { search.anywhere(@items, is_early) }
 }
 
@@ -151,10 +179,22 @@ internal fn Node.update<T: Owned, E>(
   lies: fn(T, Side) -> Bool,
   change: fn(edit T) fails E,
 ) -> Bool fails E {
-  tested claim @count() == (old self).count() and @height() == (old self).height()
-  tested claim @items.size == old @items.size and @is_leaf() == (old self).is_leaf()
+  claim @count() == (old self).count() and @height() == (old self).height()
+  claim @items.size == old @items.size and @is_leaf() == (old self).is_leaf()
+  claim every widths: Widths {
+    if (old self).is_balanced(widths) { @is_balanced(widths) }
+  }
+
+  spec rank = (old self).rank(item => lies(item, :early))
+  claim if (old self).is_in_order(item => lies(item, :early), item => lies(item, :late)) {
+    every p in 0..@count() { p == rank or identical(@at(p), (old self).at(p)) }
+  }
 
   index = @search(item => lies(item, :early))
+  proof if not @is_leaf() and @is_in_order(item => lies(item, :early), item => lies(item, :late)) {
+    order_passes_down(self, index, item => lies(item, :early), item => lies(item, :late))
+  }
+
   if edit @items.get(index) is some(item) and not lies(item, :late) {
     change(edit item)
     return true
@@ -175,11 +215,30 @@ internal fn Node.put(
   widths: Widths,
 ) -> T? {
   proved require @is_balanced(widths)
-  tested claim @is_balanced(widths) and old @items.size <= @items.size <= old @items.size + 1
-  tested claim @count() == (old self).count() + Int(result is none)
-    and @height() == (old self).height()
+  claim @is_balanced(widths)
+    and old @items.size <= @items.size <= old @items.size + Int(result is none)
+  claim @count() == (old self).count() + Int(result is none) and @height() == (old self).height()
+  spec given = old item
+  spec rank = (old self).rank(stored => before(stored, given))
+  claim if (old self).is_in_order(
+    stored => before(stored, given),
+    stored => before(given, stored),
+  ) {
+    (result is not none)
+        == (old self).has_tie(stored => before(stored, given), stored => before(given, stored))
+      and (result is not none or identical(@at(rank), given))
+      and every p in 0..@count() {
+        p == rank
+          or identical(@at(p), (old self).at(if p < rank { p } else { p - Int(result is none) }))
+      }
+  }
 
   index = @search(stored => before(stored, item))
+  proof if not @is_leaf()
+      and @is_in_order(stored => before(stored, given), stored => before(given, stored)) {
+    order_passes_down(self, index, stored => before(stored, given), stored => before(given, stored))
+  }
+
   if edit @items.get(index) is some(stored) and not before(item, stored) {
     merge(edit stored, edit item)
     return item
@@ -203,11 +262,26 @@ internal fn Node.put(
 // item too few, for its parent to deal with.
 internal fn Node.remove(edit self, lies: fn(T, Side) -> Bool, widths: Widths) -> T? {
   proved require @is_balanced(widths)
-  tested claim @is_balanced(widths) and old @items.size - 1 <= @items.size <= old @items.size
-  tested claim @count() == (old self).count() - Int(result is not none)
+  claim @is_balanced(widths)
+  claim old @items.size - Int(result is not none) <= @items.size <= old @items.size
+  claim @count() == (old self).count() - Int(result is not none)
     and @height() == (old self).height()
+  claim if result is none { @is_like(old self) }
+  spec rank = (old self).rank(item => lies(item, :early))
+  claim if (old self).is_in_order(item => lies(item, :early), item => lies(item, :late)) {
+    (result is not none)
+        == (old self).has_tie(item => lies(item, :early), item => lies(item, :late))
+      and (result is none
+        or (identical(result, (old self).at(rank)) and every p in 0..@count() {
+          identical(@at(p), (old self).at(if p < rank { p } else { p + 1 }))
+        }))
+  }
 
   index = @search(item => lies(item, :early))
+  proof if not @is_leaf() and @is_in_order(item => lies(item, :early), item => lies(item, :late)) {
+    order_passes_down(self, index, item => lies(item, :early), item => lies(item, :late))
+  }
+
   if @items.get(index) is some(item) and not lies(item, :late) {
     return if @is_leaf() { @items.remove(index) } else { @remove_at(@end_of(index), widths) }
   }
@@ -248,6 +322,11 @@ internal fn Node.remove_at(edit self, position: Int, widths: Widths) -> T {
 // Adds a leaf's worth of items at one side. This node may be left with too many, for its parent to
 // deal with.
 internal fn Node.attach(edit self, side: Side, take items: List<T>, widths: Widths) {
+  proved require @is_balanced(widths) and items.size == usual_items(widths.leaf) + 1
+  claim @is_balanced(widths) and @height() == (old self).height()
+  claim @is_leaf() or old @items.size <= @items.size <= old @items.size + 1
+  claim @is_extended(old self, side, items)
+
   outermost = if side is :early { 0 } else { @items.size }
   edit branch = @branch else return @items.replace_range(outermost, outermost, items)
   added = items.size
@@ -268,6 +347,12 @@ internal fn Node.attach(edit self, side: Side, take items: List<T>, widths: Widt
 // Removes the leaf at one side and the item next to it, and returns all of those items in order.
 // This node may be left with an item too few, for its parent to deal with.
 internal fn Node.detach(edit self, side: Side, widths: Widths) -> List<T> {
+  proved require @is_balanced(widths) and 0 < @items.size <= @max_items(widths)
+  claim 0 < result.size <= widths.leaf + 1
+  claim @is_balanced(widths) and @height() == (old self).height()
+  claim @is_leaf() or old @items.size - 1 <= @items.size <= old @items.size
+  claim (old self).is_extended(self, side, result)
+
   edit branch = @branch else return @items.take()
   outermost = if side is :early { 0 } else { @items.size }
   if not branch.children[outermost].is_leaf() {
@@ -302,24 +387,26 @@ fn Node.split_child(edit self, child: Int, widths: Widths) {
   proved require @is_balanced_except(child, widths)
     and @children()[child].is_overfull(widths)
     and @children()[child].items.size <= 2 * usual_items(@children()[child].max_items(widths))
-  tested claim @is_balanced(widths) and @items.size == old @items.size + 1
-  tested claim @is_like(old self) and @height() == (old self).height()
+  claim @is_balanced(widths) and @items.size == old @items.size + 1
+  claim @is_like(old self) and @height() == (old self).height()
 
-  (separator, right) = @below().children[child].split_off(widths)
-  @below().children[child].fit_room(widths)
-  @below().starts.insert(child + 1, @starts()[child] + @children()[child].size() + 1)
+  edit branch = @below()
+  (separator, right) = branch.children[child].split_off(widths)
+  branch.children[child].fit_room(widths)
+  branch.starts.insert(child + 1, branch.starts[child] + branch.children[child].size() + 1)
+  branch.children.insert(child + 1, right)
   @items.insert(child, separator)
-  @below().children.insert(child + 1, right)
 }
 
 // Merges a child with a neighbor, and shares their items evenly if one node can't hold them all.
 fn Node.refill_child(edit self, child: Int, widths: Widths) {
   proved require @is_balanced_except(child, widths) and @children()[child].is_underfull(widths)
-  tested claim @is_balanced(widths) and old @items.size - 1 <= @items.size <= old @items.size
-  tested claim @is_like(old self) and @height() == (old self).height()
+  claim @is_balanced(widths) and old @items.size - 1 <= @items.size <= old @items.size
+  claim @is_like(old self) and @height() == (old self).height()
 
   left = max(child - 1, 0)
   @merge_children(left)
+  prove @is_balanced_except(left, widths)
   if @children()[left].is_overfull(widths) {
     @split_child(left, widths)
   } else {
@@ -339,7 +426,8 @@ fn Node.merge_children(edit self, left: Int) {
 // Appends an item and then a node of the same height. This undoes `split_off`.
 fn Node.join(edit self, take separator: T, take right: Node<T>) {
   proved require @height() == right.height()
-  tested claim @is_joined(old self, separator, right)
+  claim @is_joined(old self, separator, right)
+  claim @items.size == old @items.size + 1 + right.items.size
 
   if take right.branch is some(branch) {
     base = @size() + 1
@@ -355,7 +443,7 @@ fn Node.join(edit self, take separator: T, take right: Node<T>) {
 // that lies between the two, and the new node.
 fn Node.split_off(edit self, widths: Widths) -> (T, Node<T>) {
   proved require @is_balanced(widths)
-  tested claim (old self).is_joined(self, result.0, result.1)
+  claim (old self).is_joined(self, result.0, result.1)
 
   kept = max(@items.size / 2, @items.size - usual_items(@max_items(widths)) - 1)
   items = @items.split_off(kept + 1)
@@ -371,15 +459,23 @@ fn Node.split_off(edit self, widths: Widths) -> (T, Node<T>) {
 
 // Adds levels above a root that has too many items, or drops one that has none.
 internal inline fn Node.fit_height(edit self, widths: Widths) {
-  while @is_overfull(widths) { self = replace(edit self, Node.leaf([])).raised(widths) }
+  proved require @is_balanced(widths)
+  claim @is_like(old self) and @is_root(widths)
+
+  while @is_overfull(widths) {
+    invariant @is_like(old self) and @is_balanced(widths)
+
+    self = replace(edit self, Node.leaf([])).raised(widths)
+  }
+
   if @items.is_empty() and not @is_leaf() { @lower() }
 }
 
 // Cuts an overfull root into nodes that fit, and returns their new parent.
 fn Node.raised(take self, widths: Widths) -> Node<T> {
   proved require @is_balanced(widths) and @is_overfull(widths)
-  tested claim result.is_like(self) and result.is_balanced(widths)
-  tested claim 1 <= result.items.size <= @items.size - @max_items(widths)
+  claim result.is_like(self) and result.is_balanced(widths)
+  claim 1 <= result.items.size <= @items.size - @max_items(widths)
 
   spec whole = self
   width = @max_items(widths)
@@ -422,7 +518,7 @@ fn Node.raised(take self, widths: Widths) -> Node<T> {
 
 // Gives back the room that a split or a merge has left.
 fn Node.fit_room(edit self, widths: Widths) {
-  tested claim identical(self, old self)
+  claim identical(self, old self)
 
   if edit @branch is some(branch) {
     @items.shrink_to_fit()
@@ -461,7 +557,7 @@ internal spec fn Node.count(self) -> Int {
 }
 
 internal spec fn Node.height(self) -> Int {
-  claim result >= 0
+  claim result >= 0 and (result == 0) == @is_leaf()
 
   if @children().size == 0 { 0 } else { @children()[0].height() + 1 }
 }
@@ -493,12 +589,29 @@ spec fn Node.child_of(self, position: Int) -> Int {
   (@starts().find_where(start => start > position) else 0) - 1
 }
 
-// Whether the item before a position passes a test, and the one at it doesn't. If the items that
-// pass do come first, only one position is like this.
-internal spec fn is_gap<T>(items: [T], position: Int, is_early: fn(T) -> Bool) -> Bool {
-  0 <= position <= items.size
-    and (position == 0 or is_early(items[position - 1]))
-    and (position == items.size or not is_early(items[position]))
+// Whether the items that pass a test come first.
+internal spec fn Node.is_partitioned(self, is_early: fn(T) -> Bool) -> Bool {
+  every p in @rank(is_early)..@count() { not is_early(@at(p)) }
+}
+
+// The position of the first item that doesn't pass a test.
+internal spec fn Node.rank(self, is_early: fn(T) -> Bool) -> Int {
+  opaque
+
+  claim 0 <= result <= @count() and every p in 0..result { is_early(@at(p)) }
+  claim result == @count() or not is_early(@at(result))
+
+  range_list(0, @count()).find_where(p => not is_early(@at(p))) else @count()
+}
+
+// Whether the items before a position are early, the one there isn't, and the rest are just late.
+internal spec fn Node.is_in_order(self, is_early: fn(T) -> Bool, is_late: fn(T) -> Bool) -> Bool {
+  @is_partitioned(is_early) and every p in @rank(is_early) + 1..@count() { is_late(@at(p)) }
+}
+
+// Whether there's an item that's neither early nor late, in a node that's in order.
+internal spec fn Node.has_tie(self, is_early: fn(T) -> Bool, is_late: fn(T) -> Bool) -> Bool {
+  @rank(is_early) < @count() and not is_late(@at(@rank(is_early)))
 }
 
 // Whether two nodes have the same sequence.
@@ -525,6 +638,21 @@ spec fn Node.is_joined(self, left: Node<T>, separator: T, right: Node<T>) -> Boo
     }
 }
 
+// Whether a node's sequence is another's, with more items at one side.
+internal spec fn Node.is_extended(self, core: Node<T>, side: Side, more: [T]) -> Bool {
+  (core_start, more_start) = if side is :early { (more.size, 0) } else { (0, core.count()) }
+  @count() == core.count() + more.size and every p in 0..@count() {
+    identical(
+      @at(p),
+      if 0 <= p - core_start < core.count() {
+        core.at(p - core_start)
+      } else {
+        more[p - more_start]
+      },
+    )
+  }
+}
+
 // Whether a node's sequence appears in another's, at a position.
 internal spec fn Node.is_part_of(self, whole: Node<T>, start: Int) -> Bool {
   0 <= start <= whole.count() - @count()
@@ -539,6 +667,11 @@ internal spec fn Node.is_balanced(self, widths: Widths) -> Bool {
       and child.min_items(widths) <= child.items.size <= child.max_items(widths)
       and child.is_balanced(widths)
   }
+}
+
+// Whether a node can be the root of a tree.
+internal spec fn Node.is_root(self, widths: Widths) -> Bool {
+  @is_balanced(widths) and not @is_overfull(widths) and (@is_leaf() or @items.size > 0)
 }
 
 spec fn Node.fits(self, widths: Widths) -> Bool {
@@ -562,4 +695,39 @@ internal proof fn each_level_doubles<T: Owned>(node: Node<T>, widths: Widths) {
     each_level_doubles(node.children()[0], widths)
     each_level_doubles(node.children()[1], widths)
   }
+}
+
+// Where a branch's own items and its children are in its sequence.
+proof fn parts_are_in_place<T: Owned>(node: Node<T>) {
+  require not node.is_leaf()
+  claim every i, item in node.items {
+    0 <= node.starts()[i + 1] - 1 < node.count()
+      and identical(item, node.at(node.starts()[i + 1] - 1))
+  }
+
+  claim every i, child in node.children() { child.is_part_of(node, node.starts()[i]) }
+}
+
+// A search for a tie goes on in the child that it chose, unless the item after that is the tie.
+proof fn order_passes_down<T: Owned>(
+  node: Node<T>,
+  index: Int,
+  is_early: fn(T) -> Bool,
+  is_late: fn(T) -> Bool,
+) {
+  require not node.is_leaf(), 0 <= index <= node.items.size
+  require node.is_in_order(is_early, is_late)
+
+  spec child = node.children()[index]
+
+  require node.starts()[index] + child.rank(is_early) == node.rank(is_early)
+
+  claim child.is_in_order(is_early, is_late)
+  claim if index < node.items.size and not is_late(node.items[index]) {
+    node.has_tie(is_early, is_late) and node.rank(is_early) == node.starts()[index + 1] - 1
+  } else {
+    node.has_tie(is_early, is_late) == child.has_tie(is_early, is_late)
+  }
+
+  parts_are_in_place(node)
 }

@@ -4,6 +4,7 @@ import ./search
 
 // `origin` is the position in the tree of items[0], and `step` is 1, or -1 if they're in reverse.
 internal type Run<T: Owned> { items: [T], origin: Int, step: Int }
+  claim @step == 1 or @step == -1
 
 internal fn Run.new(items: [T], start: Int) -> Run<T> { Run { items, origin: start, step: 1 } }
 
@@ -11,7 +12,11 @@ internal fn Run.reversed(items: [T], start: Int) -> Run<T> {
   Run { items, origin: start + items.size - 1, step: -1 }
 }
 
-fn Run.index_of(self, position: Int) -> Int { (position - @origin) * @step }
+fn Run.index_of(self, position: Int) -> Int {
+  claim result == @offset_of(position)
+
+  (position - @origin) * @step
+}
 
 internal fn Run.has(self, position: Int) -> Bool { 0 <= @index_of(position) < @items.size }
 
@@ -23,4 +28,18 @@ internal fn Run.prefetch(self, one: Int, another: Int) {
   for index in max(min(a, b), 0)..min(max(a, b) + 1, @items.size) by search.items_per_line {
     @items.prefetch(index)
   }
+}
+
+// The claims say `has` and `get` this way, since a proof's positions have no limit.
+
+spec fn Run.offset_of(self, position: Int) -> Int {
+  if @step == 1 { position - @origin } else { @origin - position }
+}
+
+internal spec fn Run.covers(self, position: Int) -> Bool { 0 <= @offset_of(position) < @items.size }
+
+internal spec fn Run.at(self, position: Int) -> T {
+  require @covers(position)
+
+  @items[@offset_of(position)]
 }

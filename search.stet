@@ -13,6 +13,9 @@ internal inline fn prefetch_all<T>(items: [T]) {
 
 // Counts the items that pass a test, which have to come before those that don't.
 internal inline fn anywhere<T>(items: [T], is_early: fn(T) -> Bool) -> Int {
+  claim 0 <= result <= items.size
+  claim if items.is_partitioned(is_early) { is_gap(items, result, is_early) }
+
   prefetch_all(items)
   items.partition_point(is_early)
 }
@@ -20,6 +23,9 @@ internal inline fn anywhere<T>(items: [T], is_early: fn(T) -> Bool) -> Int {
 // The same, but faster for a leaf of the usual size. The first five steps only test items that were
 // prefetched, however large an item is.
 internal inline fn in_leaf<T>(items: [T], is_early: fn(T) -> Bool) -> Int {
+  claim 0 <= result <= items.size
+  claim if items.is_partitioned(is_early) { is_gap(items, result, is_early) }
+
   if not 64 <= items.size < 128 { return anywhere(items, is_early) }
 
   // The two halves have 63 items each, so they may overlap.
@@ -39,6 +45,9 @@ internal inline fn in_leaf<T>(items: [T], is_early: fn(T) -> Bool) -> Int {
 // The same, for a list that's in the cache, where the answer is likely to be near the end. Each
 // step makes three tests that don't wait for each other, and keeps a quarter of the items.
 internal inline fn near_end<T>(items: [T], is_early: fn(T) -> Bool) -> Int {
+  claim 0 <= result <= items.size
+  claim if items.is_partitioned(is_early) { is_gap(items, result, is_early) }
+
   if items.size < 64 { return items.partition_point(is_early) }
   var start = items.size - 63
   if not is_early(items[start - 1]) { return items[..start - 1].partition_point(is_early) }
@@ -51,4 +60,26 @@ inline fn quarters_passed<T>(items: [T], start: Int, quarter: Int, is_early: fn(
   Int(is_early(items[start + quarter - 1]))
     + Int(is_early(items[start + 2 * quarter - 1]))
     + Int(is_early(items[start + 3 * quarter - 1]))
+}
+
+// Whether the items before a position pass a test, and the rest don't.
+internal spec fn is_gap<T: Exact>(items: [T], position: Int, is_early: fn(T) -> Bool) -> Bool {
+  0 <= position <= items.size and every i, item in items { is_early(item) == (i < position) }
+}
+
+// The position of the first item that doesn't pass a test.
+internal spec fn rank<T: Exact>(items: [T], is_early: fn(T) -> Bool) -> Int {
+  items.find_where(item => not is_early(item)) else items.size
+}
+
+// Whether the early items come first and aren't late, and all the others are late, except perhaps
+// for the first, which is then a tie.
+internal spec fn is_in_order<T: Exact>(
+  items: [T],
+  is_early: fn(T) -> Bool,
+  is_late: fn(T) -> Bool,
+) -> Bool {
+  position = rank(items, is_early)
+  is_gap(items, position, is_early)
+    and every i, item in items { i == position or is_late(item) == (i > position) }
 }

@@ -16,8 +16,8 @@ internal type Tree<T: Owned> {
   back: List<T>,
   widths: Widths,
 }
-  claim @root.is_balanced(@widths) and not @root.is_overfull(@widths)
-  claim @root.is_leaf() or @root.items.size > 0
+  claim @root.is_root(@widths)
+  claim @front.size <= max_end(@widths) and @back.size <= max_end(@widths)
   // The back is only used after the front, and the root after both.
   claim @back.is_empty() or not @front.is_empty()
   claim @root.items.is_empty() or not @back.is_empty()
@@ -37,7 +37,7 @@ internal fn Tree.new(widths: Widths) -> Tree<T> {
 
 // Builds a tree in linear time.
 internal fn Tree.of(take items: List<T>, widths: Widths) -> Tree<T> {
-  tested claim identical(result.items(), items)
+  claim identical(result.items(), items)
 
   var front = List<T>(), root = Node.leaf(items), back = List<T>()
   root.fit_height(widths)
@@ -53,7 +53,7 @@ internal fn Tree.size(self) -> Size {
 }
 
 internal inline fn Tree.get(self, position: Int) -> read T? {
-  tested claim identical(result, @items().get(position))
+  claim identical(result, @items().get(position))
 
   if 0 <= position < @front.size { return @front[@front.size - 1 - position] }
   if 0 <= position < @size() { @run_at(position).get(position) } else { none }
@@ -62,7 +62,7 @@ internal inline fn Tree.get(self, position: Int) -> read T? {
 // Returns the run that has a position.
 internal fn Tree.run_at(self, position: Int) -> Run<T> {
   proved require 0 <= position < @items().size
-  tested claim result.has(position) and @has_run(result)
+  claim result.covers(position) and @has_run(result)
 
   if position < @front.size { return @first_run() }
   back_start = @front.size + @root.size()
@@ -85,7 +85,7 @@ internal inline fn Tree.cursor(self, start: Int, end: Int) -> Cursor<T> {
 // The searches take a test, `is_early`. The items that pass it have to come first.
 
 internal inline fn Tree.count_early(self, is_early: fn(T) -> Bool) -> Size {
-  tested claim if @items().is_partitioned(is_early) { node.is_gap(@items(), result, is_early) }
+  claim if @items().is_partitioned(is_early) { result == search.rank(@items(), is_early) }
 
   if @stops_in_front(is_early) { return @front.size - @search_front(is_early) }
   if is_early(@back[0]) { return @front.size + @root.size() + @search_back(is_early) }
@@ -94,7 +94,9 @@ internal inline fn Tree.count_early(self, is_early: fn(T) -> Bool) -> Size {
 
 internal inline fn Tree.last_early(self, is_early: fn(T) -> Bool) -> read T? {
   from self
-  tested claim identical(result, @items().get(@count_early(is_early) - 1))
+  claim if @items().is_partitioned(is_early) {
+    identical(result, @items().get(search.rank(@items(), is_early) - 1))
+  }
 
   if @stops_in_front(is_early) { return @front.get(@search_front(is_early)) }
   if is_early(@back[0]) { return @back.get(@search_back(is_early) - 1) }
@@ -103,7 +105,9 @@ internal inline fn Tree.last_early(self, is_early: fn(T) -> Bool) -> read T? {
 
 internal inline fn Tree.first_not_early(self, is_early: fn(T) -> Bool) -> read T? {
   from self
-  tested claim identical(result, @items().get(@count_early(is_early)))
+  claim if @items().is_partitioned(is_early) {
+    identical(result, @items().get(search.rank(@items(), is_early)))
+  }
 
   if @stops_in_front(is_early) { return @front.get(@search_front(is_early) - 1) }
   if is_early(@back[0]) { return @back.get(@search_back(is_early)) }
@@ -131,10 +135,23 @@ internal inline fn Tree.update<T: Owned, E>(
   lies: fn(T, Side) -> Bool,
   change: fn(edit T) fails E,
 ) -> Bool fails E {
-  tested claim @items().size == (old self).items().size
+  spec was = (old self).items()
+  spec rank = search.rank(was, item => lies(item, :early))
+  claim @items().size == was.size
+  claim if search.is_in_order(was, item => lies(item, :early), item => lies(item, :late)) {
+    every p, item in @items() { p == rank or identical(item, was[p]) }
+  }
 
   is_in_front = @stops_in_front(item => lies(item, :early))
-  if not is_in_front and lies(@back[0], :late) { return @root.update(lies, change) }
+  if not is_in_front and lies(@back[0], :late) {
+    prove if search.is_in_order(was, item => lies(item, :early), item => lies(item, :late)) {
+      @root.is_in_order(item => lies(item, :early), item => lies(item, :late))
+        and @front.size + @root.rank(item => lies(item, :early)) == rank
+    }
+
+    return @root.update(lies, change)
+  }
+
   index = if is_in_front {
     @search_front(item => lies(item, :early)) - 1
   } else {
@@ -156,6 +173,23 @@ internal inline fn Tree.put(
   before: fn(T, T) -> Bool,
   merge: fn(edit T, edit T),
 ) -> T? {
+  spec was = (old self).items()
+  spec given = old item
+  spec rank = search.rank(was, stored => before(stored, given))
+  claim if search.is_in_order(
+    was,
+    stored => before(stored, given),
+    stored => before(given, stored),
+  ) {
+    if rank < was.size and not before(given, was[rank]) {
+      result is not none
+        and @items().size == was.size
+        and every p, stored in @items() { p == rank or identical(stored, was[p]) }
+    } else {
+      result is none and identical(@items(), was[..rank] + [given] + was[rank..])
+    }
+  }
+
   if @stops_in_front(stored => before(stored, item)) {
     index = @search_front(stored => before(stored, item))
     if edit @front.get(index - 1) is some(stored) and not before(item, stored) {
@@ -164,8 +198,17 @@ internal inline fn Tree.put(
     }
 
     @front.insert(index, item)
-    if @front.size > max_end(@widths) { @spill(:early) }
+    if @front.size > max_end(@widths) { @store(:early, spill(edit @front, @widths)) }
   } else if before(item, @back[0]) {
+    prove if search.is_in_order(
+      was,
+      stored => before(stored, given),
+      stored => before(given, stored),
+    ) {
+      @root.is_in_order(stored => before(stored, given), stored => before(given, stored))
+        and @front.size + @root.rank(stored => before(stored, given)) == rank
+    }
+
     left_over = @root.put(item, before, merge, @widths)
     @root.fit_height(@widths)
     return left_over
@@ -180,7 +223,7 @@ internal inline fn Tree.put(
       return item
     }
 
-    if @back.size > max_end(@widths) { @spill(:late) }
+    if @back.size > max_end(@widths) { @store(:late, spill(edit @back, @widths)) }
   }
 
   none
@@ -188,6 +231,16 @@ internal inline fn Tree.put(
 
 // Removes the item that lies on neither side, if there is one.
 internal inline fn Tree.remove(edit self, lies: fn(T, Side) -> Bool) -> T? {
+  spec was = (old self).items()
+  spec rank = search.rank(was, item => lies(item, :early))
+  claim if search.is_in_order(was, item => lies(item, :early), item => lies(item, :late)) {
+    if rank < was.size and not lies(was[rank], :late) {
+      identical(result, was.get(rank)) and identical(@items(), was.without(rank))
+    } else {
+      result is none and identical(@items(), was)
+    }
+  }
+
   if @stops_in_front(item => lies(item, :early)) {
     index = @search_front(item => lies(item, :early)) - 1
     if lies(try @front.get(index), :late) { none } else { @remove_from(:early, index) }
@@ -203,8 +256,8 @@ internal inline fn Tree.remove(edit self, lies: fn(T, Side) -> Bool) -> T? {
 
 internal inline fn Tree.remove_at(edit self, position: Int) -> T? {
   spec was = (old self).items()
-  tested claim identical(result, was.get(position))
-  tested claim identical(@items(), if result is none { was } else { was.without(position) })
+  claim identical(result, was.get(position))
+  claim identical(@items(), if result is none { was } else { was.without(position) })
 
   if position < 0 { return none }
   if position < @front.size { return @remove_from(:early, @front.size - 1 - position) }
@@ -222,6 +275,16 @@ fn Tree.end(self, side: Side) -> edit List<T> {
 }
 
 inline fn Tree.remove_from(edit self, side: Side, index: Int) -> T {
+  proved require 0 <= index < @end(side).size
+  spec was = (old self).items()
+  spec position = if side is :early {
+    old @front.size - 1 - index
+  } else {
+    was.size - old @back.size + index
+  }
+
+  claim identical(result, was[position]) and identical(@items(), was.without(position))
+
   edit end = @end(side)
   removed = if index == end.size - 1 { end.pop() else never } else { end.remove(index) }
   if end.size >= min_end(@widths) { return removed }
@@ -237,8 +300,16 @@ inline fn Tree.remove_from(edit self, side: Side, index: Int) -> T {
 
 // Moves leaves from the root to an end until it has enough.
 fn refill<T: Owned>(edit end: List<T>, side: Side, edit root: Node<T>, widths: Widths) {
+  proved require root.is_root(widths)
+  claim end.size <= max(old end.size, min_end(widths) + widths.leaf)
+  claim root.is_root(widths) and (root.items.is_empty() or end.size >= min_end(widths))
+  claim identical(joined(end, side, root), joined(old end, side, old root))
+
   hint.no_inline()
   while end.size < min_end(widths) and not root.items.is_empty() {
+    invariant root.is_root(widths) and end.size <= max(old end.size, min_end(widths) + widths.leaf)
+    invariant identical(joined(end, side, root), joined(old end, side, old root))
+
     var items = root.detach(side, widths)
     root.fit_height(widths)
     if side is :early { items.reverse() }
@@ -246,15 +317,26 @@ fn refill<T: Owned>(edit end: List<T>, side: Side, edit root: Node<T>, widths: W
   }
 }
 
-// Moves a leaf's worth of items out of an end that has too many.
-fn Tree.spill(edit self, side: Side) {
-  proved require @end(side).size == max_end(@widths) + 1
+// Takes a leaf's worth of the innermost items out of an end that has too many.
+fn spill<T: Owned>(edit end: List<T>, widths: Widths) -> List<T> {
+  hint.no_inline()
+  kept = end.split_off(node.usual_items(widths.leaf) + 1)
+  items = end.split_off(0)
+  end.append(kept)
+  items
+}
+
+// Puts what an end has spilled next to that end.
+fn Tree.store(edit self, side: Side, take items: List<T>) {
+  proved require items.size == node.usual_items(@widths.leaf) + 1 and not @end(side).is_empty()
+  spec was = (old self).items()
+  spec at = if side is :early { old @front.size } else { was.size - old @back.size }
+  claim identical(
+    @items(),
+    was[..at] + (if side is :early { items.reversed() } else { items }) + was[at..],
+  )
 
   hint.no_inline()
-  edit end = @end(side)
-  kept = end.split_off(node.usual_items(@widths.leaf) + 1)
-  var items = end.split_off(0)
-  end.append(kept)
   if side is :early { items.reverse() }
   if @back.is_empty() {
     @back.append(items)
@@ -267,9 +349,16 @@ fn Tree.spill(edit self, side: Side) {
 // All the items, in order.
 internal spec fn Tree.items(self) -> [T] { @front.reversed() + @root.sequence() + @back }
 
+// The items of one end and of the root, in order.
+spec fn joined<T: Owned>(end: [T], side: Side, root: Node<T>) -> [T] {
+  if side is :early { end.reversed() + root.sequence() } else { root.sequence() + end }
+}
+
 // Whether a run has the tree's own item at each of its positions.
 internal spec fn Tree.has_run(self, run: Run<T>) -> Bool {
-  every position, item in @items() { not run.has(position) or identical(run.get(position), item) }
+  every position, item in @items() {
+    not run.covers(position) or identical(run.at(position), item)
+  }
 }
 
 // However it was built, a tree's depth is at most the logarithm of its size.

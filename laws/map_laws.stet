@@ -92,6 +92,12 @@ pub fn map_remove(edit map: Dictionary, key: Key) -> Int? {
   claim result == lookup(was, key) and is_sorted(map.entries())
   claim map.entries() == was.filter(it => it.key.weight != key.weight)
 
+  spec rank = rank_in(was, key)
+  prove if lookup(was, key) is none { was.filter(it => it.key.weight != key.weight) == was }
+  prove if lookup(was, key) is not none {
+    was.filter(it => it.key.weight != key.weight) == was.without(rank)
+  }
+
   map.remove(key, before)
 }
 

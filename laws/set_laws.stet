@@ -67,8 +67,15 @@ pub fn set_add(edit set: SortedSet<Key>, key: Key) -> Bool {
   proved require is_rising(set.keys())
   spec was = (old set).keys()
   spec rank = rank_among(was, key)
-  claim result == not has_key(was, key) and is_rising(set.keys())
-  claim set.keys() == if result { was[..rank] + [key] + was[rank..] } else { was }
+  claim result == not has_key(was, key)
+  claim if result {
+    set.keys() == was[..rank] + [key] + was[rank..] and is_rising(set.keys())
+  } else {
+    set.keys().size == was.size and every i, stored in set.keys() { i == rank or stored == was[i] }
+  }
+
+  // A proof can't follow `keep_stored` down the tree.
+  tested claim result or set.keys() == was
 
   set.add(key, before)
 }
