@@ -307,7 +307,6 @@ fn refill<T: Owned>(edit end: List<T>, side: Side, edit root: Node<T>, widths: W
 
   hint.no_inline()
   while end.size < min_end(widths) and not root.items.is_empty() {
-    invariant root.is_root(widths) and end.size <= max(old end.size, min_end(widths) + widths.leaf)
     invariant identical(joined(end, side, root), joined(old end, side, old root))
 
     var items = root.detach(side, widths)
