@@ -83,22 +83,38 @@ times for Int keys and values in random order, on one machine:
 
 | Entries | `put` | `get` | `rank` | `select` | `remove` | A step of a walk | Bulk load, for each |
 |-|-|-|-|-|-|-|-|
-| 1 million | 390 ns | 270 ns | 230 ns | 90 ns | 370 ns | 9 ns | 28 ns |
-| 10 million | 1,090 ns | 810 ns | 760 ns | 240 ns | 1,080 ns | 13 ns | 28 ns |
+| 1 million | 260 ns | 160 ns | 160 ns | 80 ns | 270 ns | 4 ns | 16 ns |
+| 10 million | 550 ns | 380 ns | 390 ns | 230 ns | 500 ns | 6 ns | 11 ns |
 
-Such a map took 20 to 32 bytes for each entry, depending on the order of its edits.
+Calls near the first or last key are much faster, because those leaves are kept beside the tree. That
+suits queues, sliding windows and order books. bench/loads.stet times whole callers:
+
+| Caller | Steps | Time | Peak memory |
+|-|-|-|-|
+| A leaderboard of a million players | 2 million score changes | 4.6 s | 127 MB |
+| An order book of 10,000 levels | 20 million edits | 1.4 s | Under 1 MB |
+| A sliding window of a million timestamps | 20 million arrivals | 0.33 s | 17 MB |
+| An index of five million keys | 5 million mixed calls | 2.2 s | 167 MB |
+
+- A map of Int keys and values takes 17 bytes for each entry if it was loaded or filled in order, and
+  about 24 if it was filled at random. After many removals it can take up to about 50.
+- A bulk load holds its input until the tree is built, so for a moment it needs room for both.
+- Nodes are sized for entries of 16 to 32 bytes, and an edit moves up to a leaf's worth of them. So
+  consider keeping a value of hundreds of bytes in a `Box`.
+- In a large map, a comparator that follows a pointer, as comparing Texts does, waits for memory at
+  most steps. That's half of the leaderboard's time.
 
 ## What's proved
 These are about calls that return. That no call panics is only tested.
 
-- The tree under both types acts as a list. Reading, inserting, removing and loading by position give
-  exactly what a list would.
-- The tree stays balanced after any edits. No node outgrows the tree's width, and the tree's depth is
-  at most the logarithm of its size.
+- The tree under both types acts as a list. Reading, removing and loading by position give exactly
+  what a list would.
+- The tree stays balanced after any edits. No node outgrows its width, the leaves at the two ends
+  stay within a fixed size, and the tree's depth is at most the logarithm of its size.
 - While the keys are in order, `get`, `has`, the four nearest-key searches, `rank`, `select`, `count`
   and `range` give what a sorted array would, and selecting at a stored key's rank returns that key.
-- Putting a new key, adding to a set and removing a key change just that entry, and keep the keys in
-  order.
+- Putting or adding a new key and removing a key change just that entry, and keep the keys in order.
+  Putting or adding a key that's already there changes no other entry.
 - A cursor's `next` and `previous`, and its `reversed` walk, give each entry in its range in turn,
   and none from outside it.
 - `from_sorted` fails exactly when its input is out of order. If no key repeats, its result has just
@@ -111,7 +127,7 @@ field, ties included, and not for each user's own.
 The tests compare the public calls with a plain sorted array, under three comparators, and
 test/large.stet checks a map of a million entries. Only tests cover:
 
-- what `put` does to an entry that's already there, and what `update` does to its entry;
+- what `put` and `add` do to an entry that's already there, and what `update` does;
 - loading repeated keys, and `of`;
 - the small calls on top of the proved ones, such as `first`, `pop_last` and `range_by_rank`;
 - running time. The tests limit the number of comparisons, and the rest is measured by the benchmark.
