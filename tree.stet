@@ -1,6 +1,5 @@
 // A sorted sequence that can be searched, read and edited anywhere in logarithmic time.
 
-import hint
 import ./cursor { Cursor }
 import ./node { Node, Side, Widths }
 import ./run { Run }
@@ -305,7 +304,6 @@ fn refill<T: Owned>(edit end: List<T>, side: Side, edit root: Node<T>, widths: W
   claim root.is_root(widths) and (root.items.is_empty() or end.size >= min_end(widths))
   claim identical(joined(end, side, root), joined(old end, side, old root))
 
-  hint.no_inline()
   while end.size < min_end(widths) and not root.items.is_empty() {
     invariant identical(joined(end, side, root), joined(old end, side, old root))
 
@@ -318,7 +316,6 @@ fn refill<T: Owned>(edit end: List<T>, side: Side, edit root: Node<T>, widths: W
 
 // Takes a leaf's worth of the innermost items out of an end that has too many.
 fn spill<T: Owned>(edit end: List<T>, widths: Widths) -> List<T> {
-  hint.no_inline()
   kept = end.split_off(node.usual_items(widths.leaf) + 1)
   items = end.split_off(0)
   end.append(kept)
@@ -335,7 +332,6 @@ fn Tree.store(edit self, side: Side, take items: List<T>) {
     was[..at] + (if side is :early { items.reversed() } else { items }) + was[at..],
   )
 
-  hint.no_inline()
   if side is :early { items.reverse() }
   if @back.is_empty() {
     @back.append(items)
