@@ -114,7 +114,8 @@ These are about calls that return. That no call panics is only tested.
 - While the keys are in order, `get`, `has`, the four nearest-key searches, `rank`, `select`, `count`
   and `range` give what a sorted array would, and selecting at a stored key's rank returns that key.
 - Putting or adding a new key and removing a key change just that entry, and keep the keys in order.
-  Putting or adding a key that's already there changes no other entry.
+- Putting a key that's already there returns the old value, keeps the stored key, stores the new
+  value and changes nothing else. Adding one to a set leaves the set exactly as it was.
 - A cursor's `next` and `previous`, and its `reversed` walk, give each entry in its range in turn,
   and none from outside it.
 - `from_sorted` fails exactly when its input is out of order. If no key repeats, its result has just
@@ -127,7 +128,7 @@ field, ties included, and not for each user's own.
 The tests compare the public calls with a plain sorted array, under three comparators, and
 test/large.stet checks a map of a million entries. Only tests cover:
 
-- what `put` and `add` do to an entry that's already there, and what `update` does;
+- what `update` does;
 - loading repeated keys, and `of`;
 - the small calls on top of the proved ones, such as `first`, `pop_last` and `range_by_rank`;
 - running time. The tests limit the number of comparisons, and the rest is measured by the benchmark.

@@ -3,11 +3,13 @@ import ./tree { Tree }
 
 type NarrowWidth = Int where 3 <= it <= 9
 
+fn unchanged(item: Int, _other: Int) -> ProofOnly<Int> { proof_only(item) }
+
 // Each item is equal to its position.
 fn numbers(size: u8, width: NarrowWidth) -> Tree<Int> {
   var tree = Tree<Int>.new(Widths { leaf: width, branch: width })
   for item in 0..size {
-    _ = tree.put(item, (a, b) => a < b, (edit _, edit _) => {})
+    _ = tree.put(item, (a, b) => a < b, (edit _, edit _) => {}, unchanged)
   }
 
   tree

@@ -41,12 +41,18 @@ pub fn SortedMap.get(self, key: K, before: fn(K, K) -> Bool) -> read V? {
 // Stores a value, and returns the one that it replaced, if any. A key that's already stored stays,
 // and the given one is dropped.
 pub fn SortedMap.put(edit self, take key: K, take value: V, before: fn(K, K) -> Bool) -> V? {
-  replaced = try @tree.put(Entry { key, value }, (a, b) => before(a.key, b.key), swap_values)
+  replaced =
+    try @tree.put(Entry { key, value }, (a, b) => before(a.key, b.key), swap_values, with_value_of)
   replaced.value
 }
 
 fn swap_values<K: Owned, V: Owned>(edit a: Entry<K, V>, edit b: Entry<K, V>) {
   swap(edit a.value, edit b.value)
+}
+
+// What `swap_values` leaves in `a`.
+fn with_value_of<K: Owned, V: Owned>(a: Entry<K, V>, b: Entry<K, V>) -> ProofOnly<Entry<K, V>> {
+  proof_only(Entry { key: a.key, value: b.value })
 }
 
 // Lets `change` edit a key's value in place. Returns false, without calling it, if there's no such

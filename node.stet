@@ -207,11 +207,16 @@ internal fn Node.update<T: Owned, E>(
 // Inserts an item in order. If it ties with one that's here, `merge` gets the two instead, the
 // stored one first, and the other is then returned. This node may be left with an item too many,
 // for its parent to deal with.
+//
+// A claim can't call a closure that edits, so `merged(a, b)` says what `merge` leaves in `a` when
+// the other item is `b`. It's never run. The claims are proved for each pair that's passed, so they
+// fail if the two disagree.
 internal fn Node.put(
   edit self,
   take item: T,
   before: fn(T, T) -> Bool,
   merge: fn(edit T, edit T),
+  merged: fn(T, T) -> ProofOnly<T>,
   widths: Widths,
 ) -> T? {
   proved require @is_balanced(widths)
@@ -233,6 +238,13 @@ internal fn Node.put(
       }
   }
 
+  claim if (old self).is_in_order(stored => before(stored, given), stored => before(given, stored))
+      and result is some(left_over) {
+    rank < @count()
+      and identical(@at(rank), merged((old self).at(rank), given))
+      and identical(left_over, merged(given, (old self).at(rank)))
+  }
+
   index = @search(stored => before(stored, item))
   proof if not @is_leaf()
       and @is_in_order(stored => before(stored, given), stored => before(given, stored)) {
@@ -249,7 +261,7 @@ internal fn Node.put(
     return none
   }
 
-  left_over = @below().children[index].put(item, before, merge, widths)
+  left_over = @below().children[index].put(item, before, merge, merged, widths)
   if left_over is none {
     shift(edit @below().starts, index + 1, 1)
     if @children()[index].is_overfull(widths) { @split_child(index, widths) }

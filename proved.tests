@@ -1,4 +1,4 @@
-// One law is left to tests, and generated sets are too small to have a root.
+// Generated sets are too small to have a root.
 test "adding a key that's there changes nothing, wherever it's stored" {
   keys = List.filled_by(500, weight => Key { weight, label: 0 })
   var set = SortedSet.from_sorted(keys, before)

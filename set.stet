@@ -19,6 +19,9 @@ pub fn SortedSet.of(take keys: List<K>, before: fn(K, K) -> Bool) -> SortedSet<K
 
 fn keep_stored<K>(edit _stored: K, edit _given: K) {}
 
+// What `keep_stored` leaves in `key`.
+fn unchanged<K: Owned>(key: K, _other: K) -> ProofOnly<K> { proof_only(key) }
+
 pub fn SortedSet.size(self) -> Size { @tree.size() }
 
 pub fn SortedSet.is_empty(self) -> Bool { @size() == 0 }
@@ -32,7 +35,7 @@ pub fn SortedSet.has(self, key: K, before: fn(K, K) -> Bool) -> Bool {
 // Adds a key, and returns true if it's new. Otherwise the stored key stays, and this one is
 // dropped.
 pub fn SortedSet.add(edit self, take key: K, before: fn(K, K) -> Bool) -> Bool {
-  @tree.put(key, before, keep_stored) is none
+  @tree.put(key, before, keep_stored, unchanged) is none
 }
 
 // Removes a key, and returns true if it was there.

@@ -165,12 +165,13 @@ internal inline fn Tree.update<T: Owned, E>(
 }
 
 // Inserts an item in order. If it ties with one that's here, `merge` gets the two instead, the
-// stored one first, and the other is then returned.
+// stored one first, and the other is then returned. `merged` is as in `Node.put`.
 internal inline fn Tree.put(
   edit self,
   take item: T,
   before: fn(T, T) -> Bool,
   merge: fn(edit T, edit T),
+  merged: fn(T, T) -> ProofOnly<T>,
 ) -> T? {
   spec was = (old self).items()
   spec given = old item
@@ -181,9 +182,9 @@ internal inline fn Tree.put(
     stored => before(given, stored),
   ) {
     if rank < was.size and not before(given, was[rank]) {
-      result is not none
-        and @items().size == was.size
-        and every p, stored in @items() { p == rank or identical(stored, was[p]) }
+      result is some(left_over)
+        and identical(left_over, merged(given, was[rank]))
+        and identical(@items(), was.with_item_at(rank, merged(was[rank], given)))
     } else {
       result is none and identical(@items(), was[..rank] + [given] + was[rank..])
     }
@@ -208,7 +209,7 @@ internal inline fn Tree.put(
         and @front.size + @root.rank(stored => before(stored, given)) == rank
     }
 
-    left_over = @root.put(item, before, merge, @widths)
+    left_over = @root.put(item, before, merge, merged, @widths)
     @root.fit_height(@widths)
     return left_over
   } else {

@@ -38,8 +38,10 @@ fn lies(item: Int, side: Side, sought: Int) -> Bool {
   if side is :early { item < sought } else { item > sought }
 }
 
+fn unchanged(item: Int, _other: Int) -> ProofOnly<Int> { proof_only(item) }
+
 fn add(edit tree: Tree<Int>, item: Int) {
-  expect tree.put(item, (a, b) => a < b, (edit _, edit _) => {}) is none
+  expect tree.put(item, (a, b) => a < b, (edit _, edit _) => {}, unchanged) is none
 }
 
 // Inserts a new item at a position in both, by a comparator that follows the model's order.
@@ -49,6 +51,7 @@ fn insert(edit tree: Tree<Int>, edit model: List<Int>, position: Int, item: Int)
     item,
     (a, b) => (model.find(a) else never) < (model.find(b) else never),
     (edit _, edit _) => {},
+    unchanged,
   ) is none
 }
 

@@ -69,19 +69,22 @@ pub fn map_count(map: Dictionary, low: Bound<Key>, high: Bound<Key>) -> Size {
   map.count(low, high, before)
 }
 
-// This doesn't say what becomes of an entry that's overwritten, since a proof can't follow a
-// closure down the tree.
+// A key that's already there stays, and gets the new value.
+spec fn after_put(entries: [Pair], entry: Pair) -> [Pair] {
+  rank = rank_in(entries, entry.key)
+  if rank < entries.size and entries[rank].key.weight == entry.key.weight {
+    entries.with_item_at(rank, Pair { key: entries[rank].key, value: entry.value })
+  } else {
+    entries[..rank] + [entry] + entries[rank..]
+  }
+}
+
 pub fn map_put(edit map: Dictionary, key: Key, value: Int) -> Int? {
   proved require is_sorted(map.entries())
   spec was = (old map).entries()
-  spec rank = rank_in(was, key)
-  claim (result is none) == (lookup(was, key) is none)
-  claim if result is none {
-    map.entries() == was[..rank] + [Pair { key, value }] + was[rank..] and is_sorted(map.entries())
-  } else {
-    map.entries().size == was.size
-      and every i, entry in map.entries() { i == rank or entry == was[i] }
-  }
+  claim result == lookup(was, key)
+  claim map.entries() == after_put(was, Pair { key, value })
+  claim is_sorted(map.entries()) and lookup(map.entries(), key) == value
 
   map.put(key, value, before)
 }

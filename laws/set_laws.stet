@@ -63,19 +63,17 @@ pub fn set_count(set: SortedSet<Key>, low: Bound<Key>, high: Bound<Key>) -> Size
   set.count(low, high, before)
 }
 
+// Adding a key that's already there changes nothing.
+spec fn after_add(keys: [Key], key: Key) -> [Key] {
+  rank = rank_among(keys, key)
+  if has_key(keys, key) { keys } else { keys[..rank] + [key] + keys[rank..] }
+}
+
 pub fn set_add(edit set: SortedSet<Key>, key: Key) -> Bool {
   proved require is_rising(set.keys())
   spec was = (old set).keys()
-  spec rank = rank_among(was, key)
   claim result == not has_key(was, key)
-  claim if result {
-    set.keys() == was[..rank] + [key] + was[rank..] and is_rising(set.keys())
-  } else {
-    set.keys().size == was.size and every i, stored in set.keys() { i == rank or stored == was[i] }
-  }
-
-  // A proof can't follow `keep_stored` down the tree.
-  tested claim result or set.keys() == was
+  claim set.keys() == after_add(was, key) and is_rising(set.keys())
 
   set.add(key, before)
 }
