@@ -116,6 +116,9 @@ These are about calls that return. That no call panics is only tested.
 - Putting or adding a new key and removing a key change just that entry, and keep the keys in order.
 - Putting a key that's already there returns the old value, keeps the stored key, stores the new
   value and changes nothing else. Adding one to a set leaves the set exactly as it was.
+- `update` says whether the key is there, and can only change that key's value, even if `change`
+  fails. What `change` leaves is stored, and its failure is passed on. Those two are proved for a
+  `change` that adds any amount and may then fail, on the internal call that is `update`'s one line.
 - A cursor's `next` and `previous`, and its `reversed` walk, give each entry in its range in turn,
   and none from outside it.
 - `from_sorted` fails exactly when its input is out of order. If no key repeats, its result has just
@@ -128,7 +131,6 @@ field, ties included, and not for each user's own.
 The tests compare the public calls with a plain sorted array, under three comparators, and
 test/large.stet checks a map of a million entries. Only tests cover:
 
-- what `update` does;
 - loading repeated keys, and `of`;
 - the small calls on top of the proved ones, such as `first`, `pop_last` and `range_by_rank`;
 - running time. The tests limit the number of comparisons, and the rest is measured by the benchmark.

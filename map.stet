@@ -63,10 +63,32 @@ pub fn SortedMap.update<K: Owned, V: Owned, E>(
   before: fn(K, K) -> Bool,
   change: fn(edit V) fails E,
 ) -> Bool fails E {
+  @update_as_described(key, before, change, is_any_outcome)
+}
+
+// The same, for a law that knows what its `change` does. `is_outcome` is as in `Node.update`.
+internal inline fn SortedMap.update_as_described<K: Owned, V: Owned, E>(
+  edit self,
+  key: K,
+  before: fn(K, K) -> Bool,
+  change: fn(edit V) fails E,
+  is_outcome: fn(V, V, Bool) -> ProofOnly<Bool>,
+) -> Bool fails E {
   @tree.update(
     (entry, side) => lies(entry.key, side, key, before),
     (edit entry) => change(edit entry.value),
+    (was, now, has_failed) => keeps_key(was, now, is_outcome(was.value, now.value, has_failed)),
   )
+}
+
+fn is_any_outcome<V>(_was: V, _now: V, _has_failed: Bool) -> ProofOnly<Bool> { proof_only(true) }
+
+fn keeps_key<K: Owned, V: Owned>(
+  was: Entry<K, V>,
+  now: Entry<K, V>,
+  is_value_right: ProofOnly<Bool>,
+) -> ProofOnly<Bool> {
+  proof_only(identical(now.key, was.key) and is_value_right)
 }
 
 // Removes a key and returns its value, or returns none if there's no such key.

@@ -174,10 +174,15 @@ inline fn Node.search(self, is_early: fn(T) -> Bool) -> Int {
 }
 
 // Lets `change` edit the item that lies on neither side, and says whether there is one.
+//
+// A claim can't call a closure that edits, so `is_outcome(was, now, has_failed)` says what `change`
+// may do. It's never run. The claims are proved for each pair that's passed, so they fail if the
+// two disagree.
 internal fn Node.update<T: Owned, E>(
   edit self,
   lies: fn(T, Side) -> Bool,
   change: fn(edit T) fails E,
+  is_outcome: fn(T, T, Bool) -> ProofOnly<Bool>,
 ) -> Bool fails E {
   claim @count() == (old self).count() and @height() == (old self).height()
   claim @items.size == old @items.size and @is_leaf() == (old self).is_leaf()
@@ -187,7 +192,13 @@ internal fn Node.update<T: Owned, E>(
 
   spec rank = (old self).rank(item => lies(item, :early))
   claim if (old self).is_in_order(item => lies(item, :early), item => lies(item, :late)) {
-    every p in 0..@count() { p == rank or identical(@at(p), (old self).at(p)) }
+    if (old self).has_tie(item => lies(item, :early), item => lies(item, :late)) {
+      (fails or result)
+        and is_outcome((old self).at(rank), @at(rank), fails)
+        and every p in 0..@count() { p == rank or identical(@at(p), (old self).at(p)) }
+    } else {
+      succeeds and not result and @is_like(old self)
+    }
   }
 
   index = @search(item => lies(item, :early))
@@ -201,16 +212,15 @@ internal fn Node.update<T: Owned, E>(
   }
 
   edit branch = @branch else return false
-  branch.children[index].update(lies, change)
+  branch.children[index].update(lies, change, is_outcome)
 }
 
 // Inserts an item in order. If it ties with one that's here, `merge` gets the two instead, the
 // stored one first, and the other is then returned. This node may be left with an item too many,
 // for its parent to deal with.
 //
-// A claim can't call a closure that edits, so `merged(a, b)` says what `merge` leaves in `a` when
-// the other item is `b`. It's never run. The claims are proved for each pair that's passed, so they
-// fail if the two disagree.
+// `merged(a, b)` says what `merge` leaves in `a` when the other item is `b`. It's only for the
+// claims, as `is_outcome` is above.
 internal fn Node.put(
   edit self,
   take item: T,

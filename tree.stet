@@ -129,16 +129,24 @@ inline fn Tree.search_back(self, is_early: fn(T) -> Bool) -> Int {
 }
 
 // Lets `change` edit the item that lies on neither side, and says whether there is one.
+// `is_outcome` is as in `Node.update`.
 internal inline fn Tree.update<T: Owned, E>(
   edit self,
   lies: fn(T, Side) -> Bool,
   change: fn(edit T) fails E,
+  is_outcome: fn(T, T, Bool) -> ProofOnly<Bool>,
 ) -> Bool fails E {
   spec was = (old self).items()
   spec rank = search.rank(was, item => lies(item, :early))
   claim @items().size == was.size
   claim if search.is_in_order(was, item => lies(item, :early), item => lies(item, :late)) {
-    every p, item in @items() { p == rank or identical(item, was[p]) }
+    if rank < was.size and not lies(was[rank], :late) {
+      (fails or result)
+        and is_outcome(was[rank], @items()[rank], fails)
+        and every p, item in @items() { p == rank or identical(item, was[p]) }
+    } else {
+      succeeds and not result and identical(@items(), was)
+    }
   }
 
   is_in_front = @stops_in_front(item => lies(item, :early))
@@ -148,7 +156,7 @@ internal inline fn Tree.update<T: Owned, E>(
         and @front.size + @root.rank(item => lies(item, :early)) == rank
     }
 
-    return @root.update(lies, change)
+    return @root.update(lies, change, is_outcome)
   }
 
   index = if is_in_front {

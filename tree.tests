@@ -141,10 +141,16 @@ test "a search finds each gap and its neighbors" (narrow: Narrow, size: u8, seed
   }
 }
 
+fn is_any_outcome(_was: Int, _now: Int, _has_failed: Bool) -> ProofOnly<Bool> { proof_only(true) }
+
 test "an update reaches the item at each position" (narrow: Narrow, size: u8, seed: Int) {
   var tree = shuffled_tree(size, narrow, seed)
   for position in 0..Int(size) {
-    expect tree.update((item, side) => lies(item, side, position), (edit item) => item = -item)
+    expect tree.update(
+      (item, side) => lies(item, side, position),
+      (edit item) => item = -item,
+      is_any_outcome,
+    )
   }
 
   expect_matches(tree, List.filled_by(size, position => -position))

@@ -89,6 +89,45 @@ pub fn map_put(edit map: Dictionary, key: Key, value: Int) -> Int? {
   map.put(key, value, before)
 }
 
+// Whatever `change` does, and even if it fails, only its key's value can change.
+pub fn map_update<E>(edit map: Dictionary, key: Key, change: fn(edit Int) fails E) -> Bool fails E {
+  proved require is_sorted(map.entries())
+  spec was = (old map).entries()
+  claim (fails or result) == (lookup(was, key) is not none)
+  claim map.entries().size == was.size and every i, entry in map.entries() {
+    entry.key == was[i].key and (entry.value == was[i].value or entry.key.weight == key.weight)
+  }
+
+  claim is_sorted(map.entries())
+
+  map.update(key, before, change)
+}
+
+pub data Refused {}
+
+// `change` gets the stored value, what it leaves is stored, and its failure is passed on. A proof
+// needs a particular edit, so this one adds any amount.
+pub fn map_update_stores(edit map: Dictionary, key: Key, amount: Int, should_fail: Bool) -> Bool {
+  proved require is_sorted(map.entries())
+  spec was = (old map).entries()
+  claim fails == (should_fail and lookup(was, key) is not none)
+  claim if lookup(was, key) is some(value) {
+    map.entries() == after_put(was, Pair { key, value: value +% amount })
+  }
+
+  map.update_as_described(
+    key,
+    before,
+    (edit value) => {
+      value +%= amount
+      if should_fail { fail Refused {} }
+    },
+    (value, now, has_failed) => holds(now == value +% amount and has_failed == should_fail),
+  )
+}
+
+fn holds(fact: Bool) -> ProofOnly<Bool> { proof_only(fact) }
+
 pub fn map_remove(edit map: Dictionary, key: Key) -> Int? {
   proved require is_sorted(map.entries())
   spec was = (old map).entries()

@@ -55,6 +55,23 @@ test "an update edits in place, and passes a failure on" {
   expect orders.get(100, descending) is some(queue) and queue.join(",") == "a,b"
 }
 
+test "a failing update passes its failure on and keeps its edit, wherever the key is" {
+  // That's enough entries for both ends, and for a root of three levels between them.
+  size = 10_000
+  var map =
+    SortedMap.from_sorted(List.filled_by(size, n => Entry { key: 2 * n, value: n }), ascending)
+  for rank in 0..size {
+    expect map.update(2 * rank, ascending, (edit value) => {
+      value = -value
+      fail Refused {}
+    }) fails Refused {}
+
+    expect not map.update(2 * rank + 1, ascending, (edit _) => { fail Refused {} })
+  }
+
+  expect_walk(map.cursor(), List.filled_by(size, n => Entry { key: 2 * n, value: -n }))
+}
+
 unique type Ticket { number: Int }
 
 fn by_number(a: Ticket, b: Ticket) -> Bool { a.number < b.number }
