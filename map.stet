@@ -13,12 +13,14 @@ pub fn SortedMap.from_sorted(
   take entries: List<Entry<K, V>>,
   before: fn(K, K) -> Bool,
 ) -> SortedMap<K, V> fails NotSorted {
-  SortedMap { tree: load_sorted(entries, (a, b) => before(a.key, b.key), swap_values) }
+  SortedMap {
+    tree: load_sorted(entries, (a, b) => before(a.key, b.key), swap_values, with_value_of),
+  }
 }
 
 // Builds a map from entries in any order, as if each had been `put` in turn.
 pub fn SortedMap.of(take entries: List<Entry<K, V>>, before: fn(K, K) -> Bool) -> SortedMap<K, V> {
-  SortedMap { tree: load(entries, (a, b) => before(a.key, b.key), swap_values) }
+  SortedMap { tree: load(entries, (a, b) => before(a.key, b.key), swap_values, with_value_of) }
 }
 
 pub fn SortedMap.size(self) -> Size { @tree.size() }
@@ -51,7 +53,10 @@ fn swap_values<K: Owned, V: Owned>(edit a: Entry<K, V>, edit b: Entry<K, V>) {
 }
 
 // What `swap_values` leaves in `a`.
-fn with_value_of<K: Owned, V: Owned>(a: Entry<K, V>, b: Entry<K, V>) -> ProofOnly<Entry<K, V>> {
+internal fn with_value_of<K: Owned, V: Owned>(
+  a: Entry<K, V>,
+  b: Entry<K, V>,
+) -> ProofOnly<Entry<K, V>> {
   proof_only(Entry { key: a.key, value: b.value })
 }
 

@@ -1,9 +1,9 @@
 // Proves that the package's calls give what a sorted array would. This file is only here for its
 // proofs, and the package's users can't import it.
 
-part laws/map_laws, laws/set_laws
+part laws/map_laws, laws/set_laws, laws/loading
 
-import ./ranked { Bound, Cursor, Entry, SortedMap, SortedSet }
+import ./ranked { Bound, Cursor, Entry, NotSorted, SortedMap, SortedSet }
 
 // A proof needs a particular comparator. Any consistent order amounts to giving each key a weight,
 // so this one stands for the rest. The label tells apart two keys that it treats as the same.

@@ -9,18 +9,18 @@ pub fn SortedSet.new() -> SortedSet<K> { SortedSet { tree: Tree.new(node_widths)
 // as if each had been added in turn.
 pub fn SortedSet.from_sorted(take keys: List<K>, before: fn(K, K) -> Bool) -> SortedSet<K>
     fails NotSorted {
-  SortedSet { tree: load_sorted(keys, before, keep_stored) }
+  SortedSet { tree: load_sorted(keys, before, keep_stored, unchanged) }
 }
 
 // Builds a set from keys in any order, as if each had been added in turn.
 pub fn SortedSet.of(take keys: List<K>, before: fn(K, K) -> Bool) -> SortedSet<K> {
-  SortedSet { tree: load(keys, before, keep_stored) }
+  SortedSet { tree: load(keys, before, keep_stored, unchanged) }
 }
 
 fn keep_stored<K>(edit _stored: K, edit _given: K) {}
 
 // What `keep_stored` leaves in `key`.
-fn unchanged<K: Owned>(key: K, _other: K) -> ProofOnly<K> { proof_only(key) }
+internal fn unchanged<K: Owned>(key: K, _other: K) -> ProofOnly<K> { proof_only(key) }
 
 pub fn SortedSet.size(self) -> Size { @tree.size() }
 

@@ -145,7 +145,20 @@ pub fn map_remove(edit map: Dictionary, key: Key) -> Int? {
 
 pub fn map_from_sorted(take entries: List<Pair>) -> Dictionary {
   claim fails == any i in 1..entries.size { entries[i].key.weight < entries[i - 1].key.weight }
+  claim if fails NotSorted { index } {
+    0 < index < entries.size and every i in 1..=index {
+      (entries[i].key.weight < entries[i - 1].key.weight) == (i == index)
+    }
+  }
+
   claim if is_sorted(entries) { succeeds and result.entries() == entries }
+  claim if succeeds {
+    result.entries() == one_by_one(entries, after_put) and is_sorted(result.entries())
+  }
+
+  proof if never_falls(entries, (a, b) => before(a.key, b.key)) {
+    sorted_load_inserts(entries, (a, b) => before(a.key, b.key), ranked.with_value_of, after_put)
+  }
 
   SortedMap.from_sorted(entries, before)
 }

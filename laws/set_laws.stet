@@ -89,7 +89,19 @@ pub fn set_remove(edit set: SortedSet<Key>, key: Key) -> Bool {
 
 pub fn set_from_sorted(take keys: List<Key>) -> SortedSet<Key> {
   claim fails == any i in 1..keys.size { keys[i].weight < keys[i - 1].weight }
+  claim if fails NotSorted { index } {
+    0 < index < keys.size
+      and every i in 1..=index { (keys[i].weight < keys[i - 1].weight) == (i == index) }
+  }
+
   claim if is_rising(keys) { succeeds and result.keys() == keys }
+  claim if succeeds {
+    result.keys() == one_by_one(keys, after_add) and is_rising(result.keys())
+  }
+
+  proof if never_falls(keys, before) {
+    sorted_load_inserts(keys, before, ranked.unchanged, after_add)
+  }
 
   SortedSet.from_sorted(keys, before)
 }
