@@ -123,6 +123,7 @@ These are about calls that return. That no call panics is only tested.
   and none from outside it.
 - `from_sorted` fails exactly when its input is out of order, and gives the first index at which it
   is. Otherwise its result is what inserting the entries one by one gives, even if keys repeat.
+  So is `of`'s, for input in any order.
 
 The rules about keys (proved.stet and laws/) are proved for a comparator that orders records by an Int
 field, ties included, and not for each user's own.
@@ -131,6 +132,5 @@ field, ties included, and not for each user's own.
 The tests compare the public calls with a plain sorted array, under three comparators, and
 test/large.stet checks a map of a million entries. Only tests cover:
 
-- `of`;
 - the small calls on top of the proved ones, such as `first`, `pop_last` and `range_by_rank`;
 - running time. The tests limit the number of comparisons, and the rest is measured by the benchmark.

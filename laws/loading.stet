@@ -33,3 +33,130 @@ proof fn sorted_load_inserts<T: Owned>(
     sorted_load_inserts(items[..items.size - 1], before, merged, insert)
   }
 }
+
+// Unsorted input is given a stable sort first, and there's only one such order. So it's enough to
+// show that an insertion sort gives it, and that this makes no difference to inserting one by one.
+proof fn any_load_inserts<T: Owned>(
+  items: [T],
+  sorted: [T],
+  before: fn(T, T) -> Bool,
+  merged: fn(T, T) -> ProofOnly<T>,
+  insert: fn([T], T) -> [T],
+) {
+  require sorted.sorted(before), keeps_ties(sorted, items, before)
+  claim identical(ranked.without_repeats(sorted, before, merged), one_by_one(items, insert))
+
+  sort_is_stable(items, before)
+  keeps_ties_by_indexes(insertion_sorted(items, before), items, sources(items, before), before)
+  stable_sorts_agree(sorted, insertion_sorted(items, before), items, before)
+  sorted_load_inserts(sorted, before, merged, insert)
+  sorting_changes_nothing(items, before, insert)
+}
+
+// Where an insertion sort puts an item, which is after any that it ties with.
+spec fn place_of<T: Owned>(item: T, sorted: [T], before: fn(T, T) -> Bool) -> Int {
+  sorted.find_where(other => before(item, other)) else sorted.size
+}
+
+spec fn insertion_sorted<T: Owned>(items: [T], before: fn(T, T) -> Bool) -> [T] {
+  claim result.size == items.size
+  claim every j in 0..result.size {
+    every i in 0..j { not before(result[j], result[i]) }
+  }
+
+  last = items.last() else return []
+  sorted = insertion_sorted(items[..items.size - 1], before)
+  place = place_of(last, sorted, before)
+  sorted[..place] + [last] + sorted[place..]
+}
+
+// The index that each of those came from.
+spec fn sources<T: Owned>(items: [T], before: fn(T, T) -> Bool) -> [Int] {
+  claim result.size == items.size and every source in result { 0 <= source < items.size }
+
+  last = items.last() else return []
+  earlier = sources(items[..items.size - 1], before)
+  place = place_of(last, insertion_sorted(items[..items.size - 1], before), before)
+  earlier[..place] + [items.size - 1] + earlier[place..]
+}
+
+proof fn sort_is_stable<T: Owned>(items: [T], before: fn(T, T) -> Bool) {
+  spec sorted = insertion_sorted(items, before)
+  spec indexes = sources(items, before)
+  claim every i, item in sorted { identical(item, items[indexes[i]]) }
+  claim every index in 0..items.size { indexes.count_of(index) == 1 }
+  claim every j in 0..sorted.size {
+    every i in 0..j { indexes[i] < indexes[j] or before(sorted[i], sorted[j]) }
+  }
+
+  if items.size > 0 { sort_is_stable(items[..items.size - 1], before) }
+}
+
+proof fn sorting_changes_nothing<T: Owned>(
+  items: [T],
+  before: fn(T, T) -> Bool,
+  insert: fn([T], T) -> [T],
+) {
+  claim identical(one_by_one(insertion_sorted(items, before), insert), one_by_one(items, insert))
+
+  if items.last() is some(last) {
+    sorting_changes_nothing(items[..items.size - 1], before, insert)
+    sorted = insertion_sorted(items[..items.size - 1], before)
+    insert_can_wait(sorted, place_of(last, sorted, before), last, before, insert)
+  }
+}
+
+// An item can just as well be inserted last, if it's before all those that it waits for.
+proof fn insert_can_wait<T: Owned>(
+  items: [T],
+  place: Int,
+  item: T,
+  before: fn(T, T) -> Bool,
+  insert: fn([T], T) -> [T],
+) {
+  require 0 <= place <= items.size, every i in place..items.size { before(item, items[i]) }
+  claim identical(
+    one_by_one(items[..place] + [item] + items[place..], insert),
+    insert(one_by_one(items, insert), item),
+  )
+
+  if place < items.size {
+    rest = items[..items.size - 1]
+    insert_can_wait(rest, place, item, before, insert)
+    inserts_keep_order(rest, before, insert)
+    inserts_commute(one_by_one(rest, insert), item, items[items.size - 1], before, insert)
+    prove identical(
+      (items[..place] + [item] + items[place..])[..items.size],
+      rest[..place] + [item] + rest[place..],
+    )
+  } else {
+    prove identical((items[..place] + [item] + items[place..])[..items.size], items)
+  }
+}
+
+spec fn rises<T: Owned>(items: [T], before: fn(T, T) -> Bool) -> Bool {
+  every j in 0..items.size {
+    every i in 0..j { before(items[i], items[j]) }
+  }
+}
+
+proof fn inserts_keep_order<T: Owned>(
+  items: [T],
+  before: fn(T, T) -> Bool,
+  insert: fn([T], T) -> [T],
+) {
+  claim rises(one_by_one(items, insert), before)
+
+  if items.size > 0 { inserts_keep_order(items[..items.size - 1], before, insert) }
+}
+
+proof fn inserts_commute<T: Owned>(
+  items: [T],
+  a: T,
+  b: T,
+  before: fn(T, T) -> Bool,
+  insert: fn([T], T) -> [T],
+) {
+  require rises(items, before), before(a, b)
+  claim identical(insert(insert(items, a), b), insert(insert(items, b), a))
+}

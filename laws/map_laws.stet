@@ -162,3 +162,26 @@ pub fn map_from_sorted(take entries: List<Pair>) -> Dictionary {
 
   SortedMap.from_sorted(entries, before)
 }
+
+pub fn map_of(take entries: List<Pair>) -> Dictionary {
+  claim result.entries() == one_by_one(entries, after_put) and is_sorted(result.entries())
+
+  proof inserts_keep_order(entries, (a, b) => before(a.key, b.key), after_put)
+  prove every sorted: List<Pair> {
+    if sorted.sorted((a, b) => before(a.key, b.key))
+        and keeps_ties(sorted, entries, (a, b) => before(a.key, b.key)) {
+      ranked.without_repeats(sorted, (a, b) => before(a.key, b.key), ranked.with_value_of)
+        == one_by_one(entries, after_put)
+    }
+  } by {
+    any_load_inserts(
+      entries,
+      sorted,
+      (a, b) => before(a.key, b.key),
+      ranked.with_value_of,
+      after_put,
+    )
+  }
+
+  SortedMap.of(entries, before)
+}

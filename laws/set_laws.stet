@@ -105,3 +105,18 @@ pub fn set_from_sorted(take keys: List<Key>) -> SortedSet<Key> {
 
   SortedSet.from_sorted(keys, before)
 }
+
+pub fn set_of(take keys: List<Key>) -> SortedSet<Key> {
+  claim result.keys() == one_by_one(keys, after_add) and is_rising(result.keys())
+
+  proof inserts_keep_order(keys, before, after_add)
+  prove every sorted: List<Key> {
+    if sorted.sorted(before) and keeps_ties(sorted, keys, before) {
+      ranked.without_repeats(sorted, before, ranked.unchanged) == one_by_one(keys, after_add)
+    }
+  } by {
+    any_load_inserts(keys, sorted, before, ranked.unchanged, after_add)
+  }
+
+  SortedSet.of(keys, before)
+}
