@@ -113,6 +113,7 @@ These are about calls that return. That no call panics is only tested.
   stay within a fixed size, and the tree's depth is at most the logarithm of its size.
 - While the keys are in order, `get`, `has`, the four nearest-key searches, `rank`, `select`, `count`
   and `range` give what a sorted array would, and selecting at a stored key's rank returns that key.
+- So do the calls that go by position, such as `first`, `pop_last`, `remove_at` and `range_by_rank`.
 - Putting or adding a new key and removing a key change just that entry, and keep the keys in order.
 - Putting a key that's already there returns the old value, keeps the stored key, stores the new
   value and changes nothing else. Adding one to a set leaves the set exactly as it was.
@@ -120,7 +121,7 @@ These are about calls that return. That no call panics is only tested.
   fails. What `change` leaves is stored, and its failure is passed on. Those two are proved for a
   `change` that adds any amount and may then fail, on the internal call that is `update`'s one line.
 - A cursor's `next` and `previous`, and its `reversed` walk, give each entry in its range in turn,
-  and none from outside it.
+  and none from outside it. Its seeks go where they say.
 - `from_sorted` fails exactly when its input is out of order, and gives the first index at which it
   is. Otherwise its result is what inserting the entries one by one gives, even if keys repeat.
   So is `of`'s, for input in any order.
@@ -132,5 +133,4 @@ field, ties included, and not for each user's own.
 The tests compare the public calls with a plain sorted array, under three comparators, and
 test/large.stet checks a map of a million entries. Only tests cover:
 
-- the small calls on top of the proved ones, such as `first`, `pop_last` and `range_by_rank`;
 - running time. The tests limit the number of comparisons, and the rest is measured by the benchmark.

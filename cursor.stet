@@ -56,7 +56,11 @@ pub fn Cursor.previous(edit self) -> read T? {
 
 // Returns the number of items before the cursor in the whole map or set, which is the rank of the
 // item that `next` would give.
-pub fn Cursor.rank(self) -> Size { @position }
+pub fn Cursor.rank(self) -> Size {
+  claim result == @start + @index()
+
+  @position
+}
 
 // Returns the number of items that `next` has yet to give, without visiting them.
 pub fn Cursor.count(self) -> Size {
@@ -73,9 +77,17 @@ pub fn Cursor.seek(edit self, rank: Int) {
   @position = rank.clamp(@start, @end)
 }
 
-pub fn Cursor.seek_start(edit self) { @position = @start }
+pub fn Cursor.seek_start(edit self) {
+  claim @has_range_of(old self) and @index() == 0
 
-pub fn Cursor.seek_end(edit self) { @position = @end }
+  @position = @start
+}
+
+pub fn Cursor.seek_end(edit self) {
+  claim @has_range_of(old self) and @index() == @range().size
+
+  @position = @end
+}
 
 // Returns an iterator over the items that `next` has yet to give, from last to first.
 pub fn Cursor.reversed(take self) -> Reversed<T> {

@@ -26,3 +26,9 @@ spec fn is_within(key: Key, low: Bound<Key>, high: Bound<Key>) -> Bool {
 
   is_high_enough and is_low_enough
 }
+
+// The items whose ranks are at least `start` and less than `end`.
+spec fn between_ranks<T: Owned>(items: [T], start: Int, end: Int) -> [T] {
+  (first, limit) = (max(start, 0), min(end, items.size))
+  if first < limit { items[first..limit] } else { [] }
+}

@@ -45,6 +45,18 @@ pub fn map_select(map: Dictionary, rank: Int) -> Pair? {
   map.select(rank)
 }
 
+pub fn map_size(map: Dictionary) -> (Size, Bool) {
+  claim result.0 == map.entries().size and result.1 == (map.entries().size == 0)
+
+  (map.size(), map.is_empty())
+}
+
+pub fn map_ends(map: Dictionary) -> (Pair?, Pair?) {
+  claim result.0 == map.entries().first() and result.1 == map.entries().last()
+
+  (map.first(), map.last())
+}
+
 // Selecting at a stored key's rank returns that key.
 pub fn map_select_at_rank(map: Dictionary, entry: Pair) -> Pair? {
   proved require is_sorted(map.entries()) and map.entries().has(entry)
@@ -59,6 +71,18 @@ pub fn map_range(map: Dictionary, low: Bound<Key>, high: Bound<Key>) -> Cursor<P
   claim result.index() == 0
 
   map.range(low, high, before)
+}
+
+pub fn map_cursor(map: Dictionary) -> Cursor<Pair> {
+  claim result.range() == map.entries() and result.index() == 0
+
+  map.cursor()
+}
+
+pub fn map_range_by_rank(map: Dictionary, start: Int, end: Int) -> Cursor<Pair> {
+  claim result.range() == between_ranks(map.entries(), start, end) and result.index() == 0
+
+  map.range_by_rank(start, end)
 }
 
 pub fn map_count(map: Dictionary, low: Bound<Key>, high: Bound<Key>) -> Size {
@@ -141,6 +165,41 @@ pub fn map_remove(edit map: Dictionary, key: Key) -> Int? {
   }
 
   map.remove(key, before)
+}
+
+pub fn map_remove_at(edit map: Dictionary, rank: Int) -> Pair? {
+  spec was = (old map).entries()
+  claim result == was.get(rank)
+  claim map.entries() == if result is none { was } else { was.without(rank) }
+  claim if is_sorted(was) { is_sorted(map.entries()) }
+
+  map.remove_at(rank)
+}
+
+pub fn map_pop_first(edit map: Dictionary) -> Pair? {
+  spec was = (old map).entries()
+  claim result == was.first() and map.entries() == was[min(1, was.size)..]
+
+  map.pop_first()
+}
+
+pub fn map_pop_last(edit map: Dictionary) -> Pair? {
+  spec was = (old map).entries()
+  claim result == was.last() and map.entries() == was[..max(was.size - 1, 0)]
+
+  map.pop_last()
+}
+
+pub fn map_clear(edit map: Dictionary) {
+  claim map.entries().size == 0
+
+  map.clear()
+}
+
+pub fn map_new() -> Dictionary {
+  claim result.entries().size == 0
+
+  SortedMap.new()
 }
 
 pub fn map_from_sorted(take entries: List<Pair>) -> Dictionary {

@@ -39,6 +39,18 @@ pub fn set_select(set: SortedSet<Key>, rank: Int) -> Key? {
   set.select(rank)
 }
 
+pub fn set_size(set: SortedSet<Key>) -> (Size, Bool) {
+  claim result.0 == set.keys().size and result.1 == (set.keys().size == 0)
+
+  (set.size(), set.is_empty())
+}
+
+pub fn set_ends(set: SortedSet<Key>) -> (Key?, Key?) {
+  claim result.0 == set.keys().first() and result.1 == set.keys().last()
+
+  (set.first(), set.last())
+}
+
 // Selecting at a stored key's rank returns that key.
 pub fn set_select_at_rank(set: SortedSet<Key>, key: Key) -> Key? {
   proved require is_rising(set.keys()) and set.keys().has(key)
@@ -53,6 +65,18 @@ pub fn set_range(set: SortedSet<Key>, low: Bound<Key>, high: Bound<Key>) -> Curs
   claim result.index() == 0
 
   set.range(low, high, before)
+}
+
+pub fn set_cursor(set: SortedSet<Key>) -> Cursor<Key> {
+  claim result.range() == set.keys() and result.index() == 0
+
+  set.cursor()
+}
+
+pub fn set_range_by_rank(set: SortedSet<Key>, start: Int, end: Int) -> Cursor<Key> {
+  claim result.range() == between_ranks(set.keys(), start, end) and result.index() == 0
+
+  set.range_by_rank(start, end)
 }
 
 pub fn set_count(set: SortedSet<Key>, low: Bound<Key>, high: Bound<Key>) -> Size {
@@ -85,6 +109,41 @@ pub fn set_remove(edit set: SortedSet<Key>, key: Key) -> Bool {
   claim set.keys() == was.filter(it => it.weight != key.weight)
 
   set.remove(key, before)
+}
+
+pub fn set_remove_at(edit set: SortedSet<Key>, rank: Int) -> Key? {
+  spec was = (old set).keys()
+  claim result == was.get(rank)
+  claim set.keys() == if result is none { was } else { was.without(rank) }
+  claim if is_rising(was) { is_rising(set.keys()) }
+
+  set.remove_at(rank)
+}
+
+pub fn set_pop_first(edit set: SortedSet<Key>) -> Key? {
+  spec was = (old set).keys()
+  claim result == was.first() and set.keys() == was[min(1, was.size)..]
+
+  set.pop_first()
+}
+
+pub fn set_pop_last(edit set: SortedSet<Key>) -> Key? {
+  spec was = (old set).keys()
+  claim result == was.last() and set.keys() == was[..max(was.size - 1, 0)]
+
+  set.pop_last()
+}
+
+pub fn set_clear(edit set: SortedSet<Key>) {
+  claim set.keys().size == 0
+
+  set.clear()
+}
+
+pub fn set_new() -> SortedSet<Key> {
+  claim result.keys().size == 0
+
+  SortedSet.new()
 }
 
 pub fn set_from_sorted(take keys: List<Key>) -> SortedSet<Key> {
