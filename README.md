@@ -105,8 +105,9 @@ suits queues, sliding windows and order books. bench/loads.stet times whole call
   most steps. That's half of the leaderboard's time.
 
 ## What's proved
-These are about calls that return. That no call panics is only tested.
-
+- No call panics or runs forever, whatever its arguments are and whatever the comparator answers.
+  That leaves out a panic in your own closure, and running out of memory or of stack. A recursion
+  only goes as deep as the tree.
 - The tree under both types acts as a list. Reading, removing and loading by position give exactly
   what a list would.
 - The tree stays balanced after any edits. No node outgrows its width, the leaves at the two ends

@@ -110,7 +110,7 @@ pub Reversed<T> is Iterator {
 
 // Returns the item at a position, for a walk that may go on as far as `farthest`.
 inline fn Cursor.item_at(edit self, position: Int, farthest: Int) -> read T {
-  proved require 0 <= position < @tree.items().size
+  proved require 0 <= position < @tree.items().size and 0 <= farthest < @tree.items().size
   claim identical(result, @tree.items()[position])
   claim @has_range_of(old self) and @position == old @position
 

@@ -4,9 +4,12 @@
 import ./run { Run }
 import ./search
 
-// The most items that a node may keep.
-internal type Width = Int where it >= 3
+// The most items that a node may keep. No list is longer than the upper limit.
+internal type Width = Int where 3 <= it <= 1 << 48
 internal data Widths { leaf: Width, branch: Width }
+
+// No memory could hold this many items. Keeping to it shows that positions never overflow.
+internal const max_count = 1 << 55
 
 // Toward the start of the sequence, or toward its end.
 internal type Side = early | late
@@ -23,6 +26,7 @@ internal type Node<T: Owned> { internal readonly items: List<T>, branch: Box<Bra
   claim every j in 0..@starts().size {
     every i in 0..j { @starts()[i] < @starts()[j] }
   }
+  claim @count() <= max_count
 
 type Branch<T: Owned> {
   children: List<Node<T>>,
@@ -42,8 +46,6 @@ internal fn Node.children(self) -> [Node<T>] {
 internal fn Node.starts(self) -> [Int] {
   if @branch is some(branch) { branch.starts } else { [] }
 }
-
-fn Node.below(self) -> edit Branch<T> { @branch else panic("only a branch has children") }
 
 internal fn Node.max_items(self, widths: Widths) -> Width {
   if @is_leaf() { widths.leaf } else { widths.branch }
@@ -69,7 +71,11 @@ internal fn Node.size(self) -> Int {
 }
 
 // Returns the position at which a child ends, which is that of the item after it, if there is one.
-fn Node.end_of(self, child: Int) -> Int { @starts()[child + 1] - 1 }
+fn Node.end_of(self, child: Int) -> Int {
+  proved require 0 <= child < @children().size
+
+  @starts()[child + 1] - 1
+}
 
 // Returns the child that has a position, or that ends there.
 fn Node.child_at(self, position: Int) -> Int {
@@ -83,7 +89,7 @@ fn Node.child_at(self, position: Int) -> Int {
 // Returns the leaf that has a position, or a run of just the item there if that's a branch's own.
 // Positions count from `start` at this node's first item.
 internal inline fn Node.run_at(self, position: Int, start: Int) -> Run<T> {
-  proved require 0 <= position - start < @count()
+  proved require 0 <= position - start < @count() and 0 <= start <= max_count
   claim result.covers(position)
   claim every p: Int {
     if result.covers(p) {
@@ -229,7 +235,7 @@ internal fn Node.put(
   merged: fn(T, T) -> ProofOnly<T>,
   widths: Widths,
 ) -> T? {
-  proved require @is_balanced(widths)
+  proved require @is_balanced(widths) and @count() < max_count
   claim @is_balanced(widths)
     and old @items.size <= @items.size <= old @items.size + Int(result is none)
   claim @count() == (old self).count() + Int(result is none) and @height() == (old self).height()
@@ -266,15 +272,15 @@ internal fn Node.put(
     return item
   }
 
-  if @is_leaf() {
+  edit branch = @branch else {
     @items.insert(index, item)
     return none
   }
 
-  left_over = @below().children[index].put(item, before, merge, merged, widths)
+  left_over = branch.children[index].put(item, before, merge, merged, widths)
   if left_over is none {
-    shift(edit @below().starts, index + 1, 1)
-    if @children()[index].is_overfull(widths) { @split_child(index, widths) }
+    shift(edit branch.starts, index + 1, 1)
+    if branch.children[index].is_overfull(widths) { @split_child(index, widths) }
   }
 
   left_over
@@ -283,7 +289,7 @@ internal fn Node.put(
 // Removes the item that lies on neither side, if there is one. This node may be left with an
 // item too few, for its parent to deal with.
 internal fn Node.remove(edit self, lies: fn(T, Side) -> Bool, widths: Widths) -> T? {
-  proved require @is_balanced(widths)
+  proved require @is_balanced(widths) and (@is_leaf() or @items.size > 0)
   claim @is_balanced(widths)
   claim old @items.size - Int(result is not none) <= @items.size <= old @items.size
   claim @count() == (old self).count() - Int(result is not none)
@@ -320,7 +326,8 @@ internal fn Node.remove(edit self, lies: fn(T, Side) -> Bool, widths: Widths) ->
 
 // The same, for the item at a position.
 internal fn Node.remove_at(edit self, position: Int, widths: Widths) -> T {
-  proved require 0 <= position < @count() and @is_balanced(widths)
+  proved require 0 <= position < @count()
+  proved require @is_balanced(widths) and (@is_leaf() or @items.size > 0)
   claim @is_balanced(widths) and old @items.size - 1 <= @items.size <= old @items.size
   claim @count() == (old self).count() - 1 and @height() == (old self).height()
   claim identical(result, (old self).at(position))
@@ -333,11 +340,12 @@ internal fn Node.remove_at(edit self, position: Int, widths: Widths) -> T {
   is_own_item = position == @end_of(child)
 
   // A branch can't lose an item without losing a child, so the item before it moves up instead.
+  edit branch = @branch else never
   var item =
-    @below().children[child].remove_at(position - @starts()[child] - Int(is_own_item), widths)
+    branch.children[child].remove_at(position - branch.starts[child] - Int(is_own_item), widths)
   if is_own_item { swap(edit item, edit @items[child]) }
-  shift(edit @below().starts, child + 1, -1)
-  if @children()[child].is_underfull(widths) { @refill_child(child, widths) }
+  shift(edit branch.starts, child + 1, -1)
+  if branch.children[child].is_underfull(widths) { @refill_child(child, widths) }
   item
 }
 
@@ -345,6 +353,7 @@ internal fn Node.remove_at(edit self, position: Int, widths: Widths) -> T {
 // deal with.
 internal fn Node.attach(edit self, side: Side, take items: List<T>, widths: Widths) {
   proved require @is_balanced(widths) and items.size == usual_items(widths.leaf) + 1
+  proved require @count() + items.size <= max_count
   claim @is_balanced(widths) and @height() == (old self).height()
   claim @is_leaf() or old @items.size <= @items.size <= old @items.size + 1
   claim @is_extended(old self, side, items)
@@ -397,6 +406,8 @@ internal fn Node.detach(edit self, side: Side, widths: Widths) -> List<T> {
 
 // Adds a distance to every start from the given one on.
 fn shift(edit starts: List<Int>, first: Int, distance: Int) {
+  proved require first >= 0
+    and every i in first..starts.size { 0 <= starts[i] + distance <= max_count + 1 }
   claim starts.size == old starts.size
   claim every i, start in starts {
     start == (old starts)[i] + if i < first { 0 } else { distance }
@@ -412,7 +423,7 @@ fn Node.split_child(edit self, child: Int, widths: Widths) {
   claim @is_balanced(widths) and @items.size == old @items.size + 1
   claim @is_like(old self) and @height() == (old self).height()
 
-  edit branch = @below()
+  edit branch = @branch else never
   (separator, right) = branch.children[child].split_off(widths)
   branch.children[child].fit_room(widths)
   branch.starts.insert(child + 1, branch.starts[child] + branch.children[child].size() + 1)
@@ -423,38 +434,43 @@ fn Node.split_child(edit self, child: Int, widths: Widths) {
 // Merges a child with a neighbor, and shares their items evenly if one node can't hold them all.
 fn Node.refill_child(edit self, child: Int, widths: Widths) {
   proved require @is_balanced_except(child, widths) and @children()[child].is_underfull(widths)
+  proved require @items.size > 0
   claim @is_balanced(widths) and old @items.size - 1 <= @items.size <= old @items.size
   claim @is_like(old self) and @height() == (old self).height()
 
   left = max(child - 1, 0)
   @merge_children(left)
   prove @is_balanced_except(left, widths)
-  if @children()[left].is_overfull(widths) {
+  edit branch = @branch else never
+  if branch.children[left].is_overfull(widths) {
     @split_child(left, widths)
   } else {
-    @below().children[left].fit_room(widths)
+    branch.children[left].fit_room(widths)
   }
 }
 
 fn Node.merge_children(edit self, left: Int) {
+  proved require 0 <= left < @children().size - 1
   proved require every child in @children() { child.height() == @height() - 1 }
   claim @is_like(old self) and @height() == (old self).height()
 
-  right = @below().children.remove(left + 1)
-  @below().children[left].join(@items.remove(left), right)
-  @below().starts.remove(left + 1)
+  edit branch = @branch else never
+  right = branch.children.remove(left + 1)
+  branch.children[left].join(@items.remove(left), right)
+  branch.starts.remove(left + 1)
 }
 
 // Appends an item and then a node of the same height. This undoes `split_off`.
 fn Node.join(edit self, take separator: T, take right: Node<T>) {
-  proved require @height() == right.height()
+  proved require @height() == right.height() and @count() + 1 + right.count() <= max_count
   claim @is_joined(old self, separator, right)
   claim @items.size == old @items.size + 1 + right.items.size
 
-  if take right.branch is some(branch) {
+  if take right.branch is some(more) {
     base = @size() + 1
-    @below().starts.append(branch.starts[1..].map(start => start + base))
-    @below().children.append(take branch.children)
+    edit branch = @branch else never
+    branch.starts.append(more.starts[1..].map(start => start + base))
+    branch.children.append(take more.children)
   }
 
   @items.push(separator)
@@ -464,7 +480,7 @@ fn Node.join(edit self, take separator: T, take right: Node<T>) {
 // Moves half of an overfull node to a new one, or its usual items if that's less. Returns the item
 // that lies between the two, and the new node.
 fn Node.split_off(edit self, widths: Widths) -> (T, Node<T>) {
-  proved require @is_balanced(widths)
+  proved require @is_balanced(widths) and @is_overfull(widths)
   claim (old self).is_joined(self, result.0, result.1)
 
   kept = max(@items.size / 2, @items.size - usual_items(@max_items(widths)) - 1)
@@ -567,7 +583,8 @@ fn Node.lower(edit self) {
   proved require @children().size == 1
   claim @is_like(old self) and identical(self, (old self).children()[0])
 
-  self = @below().children.remove(0)
+  edit branch = @branch else never
+  self = branch.children.remove(0)
 }
 
 // The claims above are written in terms of these definitions.

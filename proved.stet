@@ -1,7 +1,7 @@
 // Proves that the package's calls give what a sorted array would. This file is only here for its
 // proofs, and the package's users can't import it.
 
-part laws/map_laws, laws/set_laws, laws/loading
+part laws/map_laws, laws/set_laws, laws/loading, laws/no_panics
 
 import ./ranked { Bound, Cursor, Entry, NotSorted, SortedMap, SortedSet }
 

@@ -217,6 +217,7 @@ internal inline fn Tree.put(
         and @front.size + @root.rank(stored => before(stored, given)) == rank
     }
 
+    check_room(@root, 1)
     left_over = @root.put(item, before, merge, merged, @widths)
     @root.fit_height(@widths)
     return left_over
@@ -306,6 +307,11 @@ inline fn Tree.remove_from(edit self, side: Side, index: Int) -> T {
   removed
 }
 
+// The heap would be full long before this stops anything, but a proof doesn't know that.
+inline fn check_room<T: Owned>(root: Node<T>, more: Size) {
+  if root.size() > node.max_count - more { out_of_memory() }
+}
+
 // Moves leaves from the root to an end until it has enough.
 fn refill<T: Owned>(edit end: List<T>, side: Side, edit root: Node<T>, widths: Widths) {
   proved require root.is_root(widths)
@@ -325,6 +331,8 @@ fn refill<T: Owned>(edit end: List<T>, side: Side, edit root: Node<T>, widths: W
 
 // Takes a leaf's worth of the innermost items out of an end that has too many.
 fn spill<T: Owned>(edit end: List<T>, widths: Widths) -> List<T> {
+  proved require end.size > max_end(widths)
+
   kept = end.split_off(node.usual_items(widths.leaf) + 1)
   items = end.split_off(0)
   end.append(kept)
@@ -345,6 +353,7 @@ fn Tree.store(edit self, side: Side, take items: List<T>) {
   if @back.is_empty() {
     @back.append(items)
   } else {
+    check_room(@root, items.size)
     @root.attach(side, items, @widths)
     @root.fit_height(@widths)
   }

@@ -1,0 +1,123 @@
+// No call panics or runs forever, on any map or set and whatever the comparator answers.
+//
+// Stet can only rule out a full stack if a recursion counts its levels as it runs. Ours go down the
+// tree, whose depth is at most the logarithm of its size (`depth_is_logarithmic`).
+//
+// A `must` line in ranked.stet would say much the same, but it's checked again on each user's
+// machine. There `stet add` took minutes, and a release was refused for the guards that need
+// claims. So a new public call has to be added here.
+
+part of proved
+
+// A comparator that gives any answers at all, even different ones for the same two keys.
+pub data Answers { remaining: List<Bool> }
+
+fn Answers.next(edit self) -> Bool { @remaining.pop() else false }
+
+pub data Arguments { key: Key, low: Bound<Key>, high: Bound<Key>, start: Int, end: Int }
+
+pub fn map_reads(map: Dictionary, given: Arguments, edit answers: Answers) {
+  claim never panics except ["deep recursion"]
+  claim terminates
+
+  _ = (map.size(), map.is_empty(), map.first(), map.last(), map.select(given.start))
+  _ = map.get(given.key, (_, _) => answers.next())
+  _ = map.has(given.key, (_, _) => answers.next())
+  _ = map.rank(given.key, (_, _) => answers.next())
+  _ = map.floor(given.key, (_, _) => answers.next())
+  _ = map.ceiling(given.key, (_, _) => answers.next())
+  _ = map.predecessor(given.key, (_, _) => answers.next())
+  _ = map.successor(given.key, (_, _) => answers.next())
+  _ = map.count(given.low, given.high, (_, _) => answers.next())
+  _ = map.range(given.low, given.high, (_, _) => answers.next())
+  _ = (map.cursor(), map.range_by_rank(given.start, given.end))
+}
+
+pub type Edit = put | update | remove | remove_at | pop_first | pop_last | clear
+
+pub fn map_edits(edit map: Dictionary, step: Edit, key: Key, number: Int, edit answers: Answers) {
+  claim never panics except ["deep recursion"]
+  claim terminates
+
+  match step {
+    :put => _ = map.put(key, number, (_, _) => answers.next())
+    :update => _ = map.update(
+      key,
+      (_, _) => answers.next(),
+      (edit value) => {
+        value = number
+        if number < 0 { fail Refused {} }
+      },
+    )
+    :remove => _ = map.remove(key, (_, _) => answers.next())
+    :remove_at => _ = map.remove_at(number)
+    :pop_first => _ = map.pop_first()
+    :pop_last => _ = map.pop_last()
+    :clear => map.clear()
+  }
+}
+
+pub fn map_loads(entries: List<Pair>, edit answers: Answers) {
+  claim never panics except ["deep recursion"]
+  claim terminates
+
+  _ = SortedMap.of(entries, (_, _) => answers.next())
+  _ = SortedMap.from_sorted(entries, (_, _) => answers.next())
+}
+
+pub fn set_reads(set: SortedSet<Key>, given: Arguments, edit answers: Answers) {
+  claim never panics except ["deep recursion"]
+  claim terminates
+
+  _ = (set.size(), set.is_empty(), set.first(), set.last(), set.select(given.start))
+  _ = set.has(given.key, (_, _) => answers.next())
+  _ = set.rank(given.key, (_, _) => answers.next())
+  _ = set.floor(given.key, (_, _) => answers.next())
+  _ = set.ceiling(given.key, (_, _) => answers.next())
+  _ = set.predecessor(given.key, (_, _) => answers.next())
+  _ = set.successor(given.key, (_, _) => answers.next())
+  _ = set.count(given.low, given.high, (_, _) => answers.next())
+  _ = set.range(given.low, given.high, (_, _) => answers.next())
+  _ = (set.cursor(), set.range_by_rank(given.start, given.end))
+}
+
+pub fn set_edits(edit set: SortedSet<Key>, step: Edit, key: Key, rank: Int, edit answers: Answers) {
+  claim never panics except ["deep recursion"]
+  claim terminates
+
+  match step {
+    :put | :update => _ = set.add(key, (_, _) => answers.next())
+    :remove => _ = set.remove(key, (_, _) => answers.next())
+    :remove_at => _ = set.remove_at(rank)
+    :pop_first => _ = set.pop_first()
+    :pop_last => _ = set.pop_last()
+    :clear => set.clear()
+  }
+}
+
+pub fn set_loads(keys: List<Key>, edit answers: Answers) {
+  claim never panics except ["deep recursion"]
+  claim terminates
+
+  _ = SortedSet.of(keys, (_, _) => answers.next())
+  _ = SortedSet.from_sorted(keys, (_, _) => answers.next())
+}
+
+pub type Move = next | previous | seek(Int) | seek_start | seek_end
+
+pub fn cursor_moves(take cursor: Cursor<Pair>, move: Move) {
+  claim never panics
+  claim terminates
+
+  _ = (cursor.rank(), cursor.count())
+  match move {
+    :next => _ = cursor.next()
+    :previous => _ = cursor.previous()
+    :seek(rank) => cursor.seek(rank)
+    :seek_start => cursor.seek_start()
+    :seek_end => cursor.seek_end()
+  }
+
+  var backward = cursor.reversed()
+  _ = backward.next()
+}
