@@ -7,9 +7,9 @@ import ./tree { Tree }
 // text cursor does, so `previous` just after `next` gives the same item again. It borrows its map
 // or set, which can't be edited until the cursor's last use.
 pub type Cursor<T: Owned> {
-  start: Int,
-  end: Int,
-  position: Int,
+  start: Size,
+  end: Size,
+  position: Size,
   tree: read Tree<T>,
   // The run that was last read. A walk only goes back to the root when it leaves that. A leaf has
   // about as many items as the longest way down has steps, so that's constant time for each item.
@@ -19,11 +19,13 @@ pub type Cursor<T: Owned> {
   moves: Box<()>? = none,
 }
   // A cursor never leaves its bounds.
-  claim 0 <= @start <= @position <= @end <= @tree.items().size
+  where start <= position <= end
+  claim @end <= @tree.items().size
   claim @tree.has_run(@run)
 
-internal fn Cursor.new(tree: read Tree<T>, start: Int, end: Int) -> Cursor<T> {
-  require 0 <= start <= end <= tree.size()
+internal fn Cursor.new(tree: read Tree<T>, start: Size, end: Size) -> Cursor<T> {
+  require start <= end
+  proved require end <= tree.items().size
   claim identical(result.range(), tree.items()[start..end])
   claim result.index() == 0
 
@@ -37,6 +39,9 @@ pub Cursor<T> is Iterator {
     claim @index() == (old self).index() + if result is none { 0 } else { 1 }
     claim @has_range_of(old self)
 
+    // This shows that a caller's `for` ends.
+    claim @end == old @end and (result is none or old @position < @position <= @end)
+
     if @position == @end { return none }
     @position += 1
     @item_at(@position - 1, @end - 1)
@@ -48,6 +53,7 @@ pub fn Cursor.previous(edit self) -> read T? {
   claim identical(result, @range().get((old self).index() - 1))
   claim @index() == (old self).index() - if result is none { 0 } else { 1 }
   claim @has_range_of(old self)
+  claim result is none or @position < old @position
 
   if @position == @start { return none }
   @position -= 1
@@ -103,14 +109,15 @@ pub Reversed<T> is Iterator {
     spec was = (old self).remaining()
     claim identical(result, was.first())
     claim identical(@remaining(), if result is none { was } else { was[1..] })
+    claim result is none or @cursor.position < old @cursor.position
 
     @cursor.previous()
   }
 }
 
 // Returns the item at a position, for a walk that may go on as far as `farthest`.
-inline fn Cursor.item_at(edit self, position: Int, farthest: Int) -> read T {
-  proved require 0 <= position < @tree.items().size and 0 <= farthest < @tree.items().size
+inline fn Cursor.item_at(edit self, position: Size, farthest: Size) -> read T {
+  proved require position < @tree.items().size
   claim identical(result, @tree.items()[position])
   claim @has_range_of(old self) and @position == old @position
 

@@ -11,6 +11,11 @@ internal data Widths { leaf: Width, branch: Width }
 // No memory could hold this many items. Keeping to it shows that positions never overflow.
 internal const max_count = 1 << 55
 
+internal type Count = Int where 0 <= it <= max_count
+
+// Where a child begins in its parent's sequence, which may be one past the end.
+type Start = Int where 0 <= it <= max_count + 1
+
 // Toward the start of the sequence, or toward its end.
 internal type Side = early | late
 
@@ -18,21 +23,21 @@ internal type Side = early | late
 // is children[0], items[0], children[1], and so on. Nearly all nodes are leaves, so the rest of a
 // branch is boxed, and more of them fit in the cache.
 internal type Node<T: Owned> { internal readonly items: List<T>, branch: Box<Branch<T>>? }
-  claim if not @is_leaf() {
-    @children().size == @items.size + 1 and @starts().size == @items.size + 2 and @starts()[0] == 0
+  where if branch is some(below) {
+    below.children.size == items.size + 1 and below.starts.size == items.size + 2
   }
+  claim @is_leaf() or @starts()[0] == 0
   // The counts are right.
   claim every i, child in @children() { @starts()[i + 1] == @starts()[i] + child.count() + 1 }
   claim every j in 0..@starts().size {
     every i in 0..j { @starts()[i] < @starts()[j] }
   }
-  claim @count() <= max_count
 
 type Branch<T: Owned> {
   children: List<Node<T>>,
   // The counts, as running totals: starts[i] is the position in this node's sequence at which child
   // i begins. One more, at the end, is where a further child would begin.
-  starts: List<Int>,
+  starts: List<Start>,
 }
 
 internal fn Node.leaf(take items: List<T>) -> Node<T> { Node { items, branch: none } }
@@ -43,7 +48,7 @@ internal fn Node.children(self) -> [Node<T>] {
   if @branch is some(branch) { branch.children } else { [] }
 }
 
-internal fn Node.starts(self) -> [Int] {
+internal fn Node.starts(self) -> [Start] {
   if @branch is some(branch) { branch.starts } else { [] }
 }
 
@@ -64,7 +69,7 @@ fn Node.is_underfull(self, widths: Widths) -> Bool { @items.size < @min_items(wi
 internal fn usual_items(width: Width) -> Int { width - width / 16 }
 
 // Returns the number of items in and under this node.
-internal fn Node.size(self) -> Int {
+internal fn Node.size(self) -> Count {
   claim result == @count()
 
   if @is_leaf() { @items.size } else { @end_of(@items.size) }
@@ -72,24 +77,24 @@ internal fn Node.size(self) -> Int {
 
 // Returns the position at which a child ends, which is that of the item after it, if there is one.
 fn Node.end_of(self, child: Int) -> Int {
-  proved require 0 <= child < @children().size
+  require 0 <= child < @children().size
 
   @starts()[child + 1] - 1
 }
 
 // Returns the child that has a position, or that ends there.
 fn Node.child_at(self, position: Int) -> Int {
-  claim if not @is_leaf() and 0 <= position <= @count() {
-    0 <= result < @children().size and @starts()[result] <= position < @starts()[result + 1]
-  }
+  require not @is_leaf()
+  claim 0 <= result <= @items.size
+  claim if 0 <= position <= @count() { @starts()[result] <= position < @starts()[result + 1] }
 
-  @starts().partition_point(start => start <= position) - 1
+  @starts()[1..=@items.size].partition_point(start => start <= position)
 }
 
 // Returns the leaf that has a position, or a run of just the item there if that's a branch's own.
 // Positions count from `start` at this node's first item.
-internal inline fn Node.run_at(self, position: Int, start: Int) -> Run<T> {
-  proved require 0 <= position - start < @count() and 0 <= start <= max_count
+internal inline fn Node.run_at(self, position: Size, start: Size) -> Run<T> {
+  proved require 0 <= position - start < @count()
   claim result.covers(position)
   claim every p: Int {
     if result.covers(p) {
@@ -117,8 +122,8 @@ internal inline fn Node.run_at(self, position: Int, start: Int) -> Run<T> {
 // The searches below take a test, `is_early`. The items that pass it have to come first.
 
 // Returns the number of items that pass a test.
-internal fn Node.count_early(self, is_early: fn(T) -> Bool) -> Int {
-  claim 0 <= result <= @count()
+internal fn Node.count_early(self, is_early: fn(T) -> Bool) -> Count {
+  claim result <= @count()
   claim if @is_partitioned(is_early) { result == @rank(is_early) }
 
   var node: read Node<T> = self, position = 0
@@ -352,8 +357,8 @@ internal fn Node.remove_at(edit self, position: Int, widths: Widths) -> T {
 // Adds a leaf's worth of items at one side. This node may be left with too many, for its parent to
 // deal with.
 internal fn Node.attach(edit self, side: Side, take items: List<T>, widths: Widths) {
-  proved require @is_balanced(widths) and items.size == usual_items(widths.leaf) + 1
-  proved require @count() + items.size <= max_count
+  require items.size == usual_items(widths.leaf) + 1
+  proved require @is_balanced(widths) and @count() + items.size <= max_count
   claim @is_balanced(widths) and @height() == (old self).height()
   claim @is_leaf() or old @items.size <= @items.size <= old @items.size + 1
   claim @is_extended(old self, side, items)
@@ -378,8 +383,10 @@ internal fn Node.attach(edit self, side: Side, take items: List<T>, widths: Widt
 // Removes the leaf at one side and the item next to it, and returns all of those items in order.
 // This node may be left with an item too few, for its parent to deal with.
 internal fn Node.detach(edit self, side: Side, widths: Widths) -> List<T> {
+  require not @is_leaf() or @items.size > 0
   proved require @is_balanced(widths) and 0 < @items.size <= @max_items(widths)
-  claim 0 < result.size <= widths.leaf + 1
+  claim result.size > 0
+  claim result.size <= widths.leaf + 1
   claim @is_balanced(widths) and @height() == (old self).height()
   claim @is_leaf() or old @items.size - 1 <= @items.size <= old @items.size
   claim (old self).is_extended(self, side, result)
@@ -405,9 +412,8 @@ internal fn Node.detach(edit self, side: Side, widths: Widths) -> List<T> {
 }
 
 // Adds a distance to every start from the given one on.
-fn shift(edit starts: List<Int>, first: Int, distance: Int) {
-  proved require first >= 0
-    and every i in first..starts.size { 0 <= starts[i] + distance <= max_count + 1 }
+fn shift(edit starts: List<Start>, first: Size, distance: Int) {
+  proved require every i in first..starts.size { 0 <= starts[i] + distance <= max_count + 1 }
   claim starts.size == old starts.size
   claim every i, start in starts {
     start == (old starts)[i] + if i < first { 0 } else { distance }
@@ -417,6 +423,7 @@ fn shift(edit starts: List<Int>, first: Int, distance: Int) {
 }
 
 fn Node.split_child(edit self, child: Int, widths: Widths) {
+  require not @is_leaf(), 0 <= child <= @items.size
   proved require @is_balanced_except(child, widths)
     and @children()[child].is_overfull(widths)
     and @children()[child].items.size <= 2 * usual_items(@children()[child].max_items(widths))
@@ -433,6 +440,7 @@ fn Node.split_child(edit self, child: Int, widths: Widths) {
 
 // Merges a child with a neighbor, and shares their items evenly if one node can't hold them all.
 fn Node.refill_child(edit self, child: Int, widths: Widths) {
+  require not @is_leaf(), 0 <= child <= @items.size
   proved require @is_balanced_except(child, widths) and @children()[child].is_underfull(widths)
   proved require @items.size > 0
   claim @is_balanced(widths) and old @items.size - 1 <= @items.size <= old @items.size
@@ -450,9 +458,10 @@ fn Node.refill_child(edit self, child: Int, widths: Widths) {
 }
 
 fn Node.merge_children(edit self, left: Int) {
-  proved require 0 <= left < @children().size - 1
+  require not @is_leaf(), 0 <= left < @items.size
   proved require every child in @children() { child.height() == @height() - 1 }
   claim @is_like(old self) and @height() == (old self).height()
+  claim not @is_leaf() and @items.size == old @items.size - 1
 
   edit branch = @branch else never
   right = branch.children.remove(left + 1)
@@ -480,8 +489,10 @@ fn Node.join(edit self, take separator: T, take right: Node<T>) {
 // Moves half of an overfull node to a new one, or its usual items if that's less. Returns the item
 // that lies between the two, and the new node.
 fn Node.split_off(edit self, widths: Widths) -> (T, Node<T>) {
-  proved require @is_balanced(widths) and @is_overfull(widths)
+  require @items.size > 0
+  proved require @is_balanced(widths)
   claim (old self).is_joined(self, result.0, result.1)
+  claim @items.size < old @items.size
 
   kept = max(@items.size / 2, @items.size - usual_items(@max_items(widths)) - 1)
   items = @items.split_off(kept + 1)
@@ -490,7 +501,7 @@ fn Node.split_off(edit self, widths: Widths) -> (T, Node<T>) {
 
   children = branch.children.split_off(kept + 1)
   base = branch.starts[kept + 1]
-  starts = branch.starts[kept + 1..].map(start => start - base)
+  starts: List<Start> = branch.starts[kept + 1..].map(start => start - base)
   branch.starts.truncate(kept + 2)
   (separator, Node { items, branch: Box.of(Branch { children, starts }) })
 }
@@ -501,6 +512,7 @@ internal inline fn Node.fit_height(edit self, widths: Widths) {
   claim @is_like(old self) and @is_root(widths)
 
   while @is_overfull(widths) {
+    decreases @items.size
     invariant @is_like(old self) and @is_balanced(widths)
 
     self = replace(edit self, Node.leaf([])).raised(widths)
@@ -511,16 +523,18 @@ internal inline fn Node.fit_height(edit self, widths: Widths) {
 
 // Cuts an overfull root into nodes that fit, and returns their new parent.
 fn Node.raised(take self, widths: Widths) -> Node<T> {
-  proved require @is_balanced(widths) and @is_overfull(widths)
+  require @is_overfull(widths)
+  proved require @is_balanced(widths)
   claim result.is_like(self) and result.is_balanced(widths)
   claim 1 <= result.items.size <= @items.size - @max_items(widths)
 
   spec whole = self
   width = @max_items(widths)
-  var items = List<T>(), children = List<Node<T>>(), starts: List<Int> = [@size() + 1]
+  var items = List<T>(), children = List<Node<T>>(), starts: List<Start> = [@size() + 1]
 
   // Nodes come off the end, so that no item moves twice.
   while @items.size > width {
+    decreases @items.size
     invariant items.size == children.size and starts.size == children.size + 1
     invariant starts[0] == whole.count() + 1 and starts[children.size] == @count() + 1
     invariant 1 <= items.size + max(@items.size - width, 0) <= whole.items.size - width
@@ -580,7 +594,7 @@ fn with_room<T>(take items: List<T>, widths: Widths) -> List<T> {
 
 // Replaces a root that has run out of items with its only child.
 fn Node.lower(edit self) {
-  proved require @children().size == 1
+  require not @is_leaf(), @items.is_empty()
   claim @is_like(old self) and identical(self, (old self).children()[0])
 
   edit branch = @branch else never

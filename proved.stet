@@ -32,3 +32,9 @@ spec fn between_ranks<T: Owned>(items: [T], start: Int, end: Int) -> [T] {
   (first, limit) = (max(start, 0), min(end, items.size))
   if first < limit { items[first..limit] } else { [] }
 }
+
+proof fn filter_is_slice<T: Owned>(items: [T], is_kept: fn(T) -> Bool, start: Int, size: Int) {
+  require 0 <= start <= start + size <= items.size
+  require every i, item in items { is_kept(item) == (start <= i < start + size) }
+  claim identical(items.filter(is_kept), items[start..start + size])
+}

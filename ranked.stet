@@ -94,7 +94,7 @@ fn merge_repeats<T: Owned>(
   merge: fn(edit T, edit T),
   merged: fn(T, T) -> ProofOnly<T>,
 ) {
-  proved require min(items.size, 1) <= rising <= items.size
+  require min(items.size, 1) <= rising <= items.size
   spec given = old items
   spec is_rising = every i in 1..rising { before(given[i - 1], given[i]) }
   claim if is_rising { identical(items, without_repeats(given, before, merged)) }

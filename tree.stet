@@ -59,7 +59,7 @@ internal inline fn Tree.get(self, position: Int) -> read T? {
 }
 
 // Returns the run that has a position.
-internal fn Tree.run_at(self, position: Int) -> Run<T> {
+internal fn Tree.run_at(self, position: Size) -> Run<T> {
   proved require 0 <= position < @items().size
   claim result.covers(position) and @has_run(result)
 
@@ -205,8 +205,7 @@ internal inline fn Tree.put(
       return item
     }
 
-    @front.insert(index, item)
-    if @front.size > max_end(@widths) { @store(:early, spill(edit @front, @widths)) }
+    @insert_into(:early, index, item)
   } else if before(item, @back[0]) {
     prove if search.is_in_order(
       was,
@@ -223,16 +222,12 @@ internal inline fn Tree.put(
     return left_over
   } else {
     index = @search_back(stored => before(stored, item))
-    if index == @back.size {
-      @back.push(item)
-    } else if before(item, @back[index]) {
-      @back.insert(index, item)
-    } else {
-      merge(edit @back[index], edit item)
+    if edit @back.get(index) is some(stored) and not before(item, stored) {
+      merge(edit stored, edit item)
       return item
     }
 
-    if @back.size > max_end(@widths) { @store(:late, spill(edit @back, @widths)) }
+    @insert_into(:late, index, item)
   }
 
   none
@@ -283,6 +278,22 @@ fn Tree.end(self, side: Side) -> edit List<T> {
   if side is :early { @front } else { @back }
 }
 
+inline fn Tree.insert_into(edit self, side: Side, index: Int, take item: T) {
+  proved require 0 <= index <= @end(side).size and (side is :early or not @back.is_empty())
+  spec was = (old self).items()
+  spec position = if side is :early {
+    old @front.size - index
+  } else {
+    was.size - old @back.size + index
+  }
+
+  claim identical(@items(), was[..position] + [item] + was[position..])
+
+  edit end = @end(side)
+  if index == end.size { end.push(item) } else { end.insert(index, item) }
+  if end.size > max_end(@widths) { @store(side, spill(edit end, @widths)) }
+}
+
 inline fn Tree.remove_from(edit self, side: Side, index: Int) -> T {
   proved require 0 <= index < @end(side).size
   spec was = (old self).items()
@@ -320,6 +331,7 @@ fn refill<T: Owned>(edit end: List<T>, side: Side, edit root: Node<T>, widths: W
   claim identical(joined(end, side, root), joined(old end, side, old root))
 
   while end.size < min_end(widths) and not root.items.is_empty() {
+    decreases min_end(widths) - end.size
     invariant identical(joined(end, side, root), joined(old end, side, old root))
 
     var items = root.detach(side, widths)
@@ -331,7 +343,9 @@ fn refill<T: Owned>(edit end: List<T>, side: Side, edit root: Node<T>, widths: W
 
 // Takes a leaf's worth of the innermost items out of an end that has too many.
 fn spill<T: Owned>(edit end: List<T>, widths: Widths) -> List<T> {
-  proved require end.size > max_end(widths)
+  require end.size > max_end(widths)
+  claim result.size == node.usual_items(widths.leaf) + 1
+  claim identical(result + end, old end)
 
   kept = end.split_off(node.usual_items(widths.leaf) + 1)
   items = end.split_off(0)
@@ -341,7 +355,8 @@ fn spill<T: Owned>(edit end: List<T>, widths: Widths) -> List<T> {
 
 // Puts what an end has spilled next to that end.
 fn Tree.store(edit self, side: Side, take items: List<T>) {
-  proved require items.size == node.usual_items(@widths.leaf) + 1 and not @end(side).is_empty()
+  require items.size == node.usual_items(@widths.leaf) + 1
+  proved require not @end(side).is_empty()
   spec was = (old self).items()
   spec at = if side is :early { old @front.size } else { was.size - old @back.size }
   claim identical(

@@ -70,7 +70,14 @@ pub fn map_range(map: Dictionary, low: Bound<Key>, high: Bound<Key>) -> Cursor<P
   claim result.range() == map.entries().filter(it => is_within(it.key, low, high))
   claim result.index() == 0
 
-  map.range(low, high, before)
+  cursor = map.range(low, high, before)
+  proof filter_is_slice(
+    map.entries(),
+    it => is_within(it.key, low, high),
+    cursor.rank(),
+    cursor.count(),
+  )
+  cursor
 }
 
 pub fn map_cursor(map: Dictionary) -> Cursor<Pair> {

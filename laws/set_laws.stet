@@ -64,7 +64,9 @@ pub fn set_range(set: SortedSet<Key>, low: Bound<Key>, high: Bound<Key>) -> Curs
   claim result.range() == set.keys().filter(it => is_within(it, low, high))
   claim result.index() == 0
 
-  set.range(low, high, before)
+  cursor = set.range(low, high, before)
+  proof filter_is_slice(set.keys(), it => is_within(it, low, high), cursor.rank(), cursor.count())
+  cursor
 }
 
 pub fn set_cursor(set: SortedSet<Key>) -> Cursor<Key> {
