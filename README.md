@@ -134,4 +134,5 @@ field, ties included, and not for each user's own.
 The tests compare the public calls with a plain sorted array, under three comparators, and
 test/large.stet checks a map of a million entries. Only tests cover:
 
-- running time. The tests limit the number of comparisons, and the rest is measured by the benchmark.
+- running time. The tests limit the comparisons of every call that makes any. test/work.stet counts
+  all the work of lookups, edits, walks and sorted loads, and limits how it grows with the size.

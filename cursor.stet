@@ -121,6 +121,10 @@ inline fn Cursor.item_at(edit self, position: Size, farthest: Size) -> read T {
   claim identical(result, @tree.items()[position])
   claim @has_range_of(old self) and @position == old @position
 
+  // A walk only goes back to the root when it leaves a run.
+  claim @run.covers(position)
+  claim if (old self).run.covers(position) { Tree.run_at never called }
+
   if not @run.has(position) {
     @run = @tree.run_at(position)
     @run.prefetch(position, farthest)

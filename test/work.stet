@@ -1,0 +1,62 @@
+// Checks that each call's work grows as the spec says, including work that makes no comparisons.
+// `stet eval --cost` counts it, and gives the same count on every run. The jobs are in
+// tests/work.tests.
+
+import exec
+import json { Json }
+
+data Report is Json { lines: List<Line> }
+data Line is Json { cases: List<Case>, is_complete: Bool }
+data Case is Json { choices: List<Text>, ending: Text, work: Int }
+
+data Job { name: Text, work: Int }
+data NotCounted { line: Text }
+
+fn evaluate(line: Str) -> List<Case> {
+  output =
+    exec.output("stet eval tests/work.tests --cost --json {exec.any_argument(line)}", timeout: 5m)
+  [result] = json.decode<Report>(output).lines else fail NotCounted { line }
+  has_run = not result.cases.is_empty() and result.cases.all(case => case.ending == "finished")
+  if not (result.is_complete and has_run) { fail NotCounted { line } }
+  result.cases
+}
+
+// Returns the work of each job of one kind, apart from setting it up.
+fn measure(function: Str, kind: Str, size: Int) -> List<Job> {
+  arguments = "each(Collection.all), each({kind}.all), {size}"
+  totals = evaluate("{function}({arguments}, true)")
+  setups = evaluate("{function}({arguments}, false)")
+  List.filled_by(totals.size, index => Job {
+    name: totals[index].choices.join(" "),
+    work: totals[index].work - setups[index].work,
+  })
+}
+
+// Whether the work of every job grows by at most a factor, from one size to another.
+fn keeps_to(factor: F64, function: Str, kind: Str, small: Int, large: Int) -> Bool {
+  (befores, afters) = (measure(function, kind, small), measure(function, kind, large))
+  var is_within = true
+  for index, before in befores {
+    growth = F64(afters[index].work) / F64(before.work)
+    Console.print("{before.name}: {growth.to_fixed(2)} times the work, of at most {factor}")
+    if not (0.0 < growth <= factor) {
+      Log.line("too much work: {before.name}")
+      is_within = false
+    }
+  }
+
+  is_within
+}
+
+fn main() -> u8 {
+  // The root gains a second level of branches, and a wider one. Linear work would grow 64 times.
+  are_calls_logarithmic = keeps_to(3.0, "run_calls", "Call", 1 << 12, 1 << 18)
+
+  // The small collection has no root to go back to. In the large one, doing that between leaves may
+  // add half to the work for each entry, but doing it at every step would add far more.
+  are_walks_linear = keeps_to(4096.0 * 1.5, "run_walk", "Walk", 1 << 6, 1 << 18)
+
+  // The logarithm doubles, and the work for each entry may only grow by a tenth.
+  are_loads_linear = keeps_to(1024.0 * 1.1, "run_load", "Load", 1 << 10, 1 << 20)
+  u8(not (are_calls_logarithmic and are_walks_linear and are_loads_linear))
+}

@@ -1,0 +1,175 @@
+// The calls whose work test/work.stet counts. Each job is run once with its calls and once without,
+// so that the script can leave out the work of setting it up.
+
+import random
+import ranked { Cursor, Entry, SortedMap, SortedSet, ascending }
+
+type Collection = map | set
+
+// These should take logarithmic time. A set makes its nearest call for `get` and `update`.
+type Call =
+  | size
+  | select
+  | ends
+  | get
+  | has
+  | rank
+  | floor
+  | ceiling
+  | predecessor
+  | successor
+  | count
+  | short_range
+  | short_range_by_rank
+  | seek
+  | short_reversed
+  | put_new
+  | put_again
+  | update
+  | remove
+  | remove_at
+  | push_first
+  | push_last
+  | pop_first
+  | pop_last
+
+// These should take constant time for each entry.
+type Walk = forward | backward | reversed
+type Load = distinct | repeated
+
+const calls_per_job = 500
+
+fn even_keys(size: Int) -> List<Int> { List.filled_by(size, rank => 2 * rank) }
+
+fn entries_of(keys: [Int]) -> List<Entry<Int, Int>> { keys.map(key => Entry { key, value: 0 }) }
+
+// Makes a call at places all over a collection.
+fn run_calls(collection: Collection, call: Call, size: Int, should_call: Bool) {
+  var rng = random.new(1)
+  ranks = List.filled_by(calls_per_job, _ => rng.below(size - calls_per_job))
+  match collection {
+    :map => {
+      var map = SortedMap.from_sorted(entries_of(even_keys(size)), ascending)
+      if should_call {
+        for step, rank in ranks { call_map(edit map, call, rank, 2 * size + step) }
+      }
+    }
+    :set => {
+      var set = SortedSet.from_sorted(even_keys(size), ascending)
+      if should_call {
+        for step, rank in ranks { call_set(edit set, call, rank, 2 * size + step) }
+      }
+    }
+  }
+}
+
+// `beyond` is greater than any key so far.
+fn call_map(edit map: SortedMap<Int, Int>, call: Call, rank: Int, beyond: Int) {
+  key = 2 * rank
+  match call {
+    :size => _ = (map.size(), map.is_empty())
+    :select => _ = map.select(rank)
+    :ends => _ = (map.first(), map.last())
+    :get => _ = map.get(key, ascending)
+    :has => _ = map.has(key, ascending)
+    :rank => _ = map.rank(key, ascending)
+    :floor => _ = map.floor(key, ascending)
+    :ceiling => _ = map.ceiling(key, ascending)
+    :predecessor => _ = map.predecessor(key, ascending)
+    :successor => _ = map.successor(key, ascending)
+    :count => _ = map.count(:included(key), :unbounded, ascending)
+    :short_range => walk_a_few(map.range(:included(key), :unbounded, ascending))
+    :short_range_by_rank => walk_a_few(map.range_by_rank(rank, beyond))
+    :seek => seek_around(map.cursor(), rank)
+    :short_reversed => walk_a_few_back(map.range_by_rank(0, rank))
+    :put_new => _ = map.put(key + 1, 1, ascending)
+    :put_again => _ = map.put(key, 1, ascending)
+    :update => _ = map.update(key, ascending, (edit value) => value += 1)
+    :remove => _ = map.remove(key, ascending)
+    :remove_at => _ = map.remove_at(rank)
+    :push_first => _ = map.put(-beyond, 1, ascending)
+    :push_last => _ = map.put(beyond, 1, ascending)
+    :pop_first => _ = map.pop_first()
+    :pop_last => _ = map.pop_last()
+  }
+}
+
+fn call_set(edit set: SortedSet<Int>, call: Call, rank: Int, beyond: Int) {
+  key = 2 * rank
+  match call {
+    :size => _ = (set.size(), set.is_empty())
+    :select => _ = set.select(rank)
+    :ends => _ = (set.first(), set.last())
+    :get | :has => _ = set.has(key, ascending)
+    :rank => _ = set.rank(key, ascending)
+    :floor => _ = set.floor(key, ascending)
+    :ceiling => _ = set.ceiling(key, ascending)
+    :predecessor => _ = set.predecessor(key, ascending)
+    :successor => _ = set.successor(key, ascending)
+    :count => _ = set.count(:included(key), :unbounded, ascending)
+    :short_range => walk_a_few(set.range(:included(key), :unbounded, ascending))
+    :short_range_by_rank => walk_a_few(set.range_by_rank(rank, beyond))
+    :seek => seek_around(set.cursor(), rank)
+    :short_reversed => walk_a_few_back(set.range_by_rank(0, rank))
+    :put_new => _ = set.add(key + 1, ascending)
+    :put_again | :update => _ = set.add(key, ascending)
+    :remove => _ = set.remove(key, ascending)
+    :remove_at => _ = set.remove_at(rank)
+    :push_first => _ = set.add(-beyond, ascending)
+    :push_last => _ = set.add(beyond, ascending)
+    :pop_first => _ = set.pop_first()
+    :pop_last => _ = set.pop_last()
+  }
+}
+
+fn walk_a_few<T: Owned>(take cursor: Cursor<T>) {
+  for _ in 0..3 { _ = cursor.next() }
+}
+
+fn walk_a_few_back<T: Owned>(take cursor: Cursor<T>) {
+  var backward = cursor.reversed()
+  for _ in 0..3 { _ = backward.next() }
+}
+
+fn seek_around<T: Owned>(take cursor: Cursor<T>, rank: Int) {
+  cursor.seek_end()
+  _ = cursor.previous()
+  cursor.seek_start()
+  cursor.seek(rank)
+  _ = (cursor.next(), cursor.rank(), cursor.count())
+}
+
+fn run_walk(collection: Collection, walk: Walk, size: Int, should_call: Bool) {
+  match collection {
+    :map => {
+      map = SortedMap.from_sorted(entries_of(even_keys(size)), ascending)
+      if should_call { walk_all(map.cursor(), walk) }
+    }
+    :set => {
+      set = SortedSet.from_sorted(even_keys(size), ascending)
+      if should_call { walk_all(set.cursor(), walk) }
+    }
+  }
+}
+
+fn walk_all<T: Owned>(take cursor: Cursor<T>, walk: Walk) {
+  match walk {
+    :forward => for _ in take cursor {}
+    :backward => {
+      cursor.seek_end()
+      while cursor.previous() is not none {}
+    }
+    :reversed => for _ in cursor.reversed() {}
+  }
+}
+
+fn run_load(collection: Collection, load: Load, size: Int, should_call: Bool) {
+  keys = List.filled_by(size, index => if load is :repeated { index / 2 } else { index })
+  match collection {
+    :map => {
+      entries = entries_of(keys)
+      if should_call { _ = SortedMap.from_sorted(entries, ascending) }
+    }
+    :set => if should_call { _ = SortedSet.from_sorted(keys, ascending) }
+  }
+}
