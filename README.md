@@ -105,34 +105,46 @@ suits queues, sliding windows and order books. bench/loads.stet times whole call
   most steps. That's half of the leaderboard's time.
 
 ## What's proved
-- No call panics or runs forever, whatever its arguments are and whatever the comparator answers.
-  That leaves out a panic in your own closure, and running out of memory or of stack. A recursion
-  only goes as deep as the tree.
-- The tree under both types acts as a list. Reading, removing and loading by position give exactly
-  what a list would.
-- The tree stays balanced after any edits. No node outgrows its width, the leaves at the two ends
-  stay within a fixed size, and the tree's depth is at most the logarithm of its size.
-- While the keys are in order, `get`, `has`, the four nearest-key searches, `rank`, `select`, `count`
-  and `range` give what a sorted array would, and selecting at a stored key's rank returns that key.
-- So do the calls that go by position, such as `first`, `pop_last`, `remove_at` and `range_by_rank`.
-- Putting or adding a new key and removing a key change just that entry, and keep the keys in order.
-- Putting a key that's already there returns the old value, keeps the stored key, stores the new
-  value and changes nothing else. Adding one to a set leaves the set exactly as it was.
-- `update` says whether the key is there, and can only change that key's value, even if `change`
-  fails. What `change` leaves is stored, and its failure is passed on. Those two are proved for a
-  `change` that adds any amount and may then fail, on the internal call that is `update`'s one line.
-- A cursor's `next` and `previous`, and its `reversed` walk, give each entry in its range in turn,
-  and none from outside it. Its seeks go where they say.
-- `from_sorted` fails exactly when its input is out of order, and gives the first index at which it
-  is. Otherwise its result is what inserting the entries one by one gives, even if keys repeat.
-  So is `of`'s, for input in any order.
+About the tree under both types:
 
-The rules about keys (proved.stet and laws/) are proved for a comparator that orders records by an Int
-field, ties included, and not for each user's own.
+- It acts as a list. Reading, removing and loading by position give exactly what a list would.
+- It stays balanced after any edits. No node outgrows its width, the leaves at the two ends stay
+  within a fixed size, and the tree's depth is at most the logarithm of its size.
+
+About the calls (proved.stet and laws/):
+
+- A new, cleared or loaded map or set has its keys in order, and every edit keeps them so.
+- While they're in order, `get`, `has`, the four nearest-key searches, `rank`, `count` and `range`
+  give what a sorted array would, and selecting at a stored key's rank returns that key.
+- So do the calls that go by position, such as `select`, `first`, `pop_last` and `range_by_rank`.
+- Putting or adding a new key, and removing a key, change just that entry.
+- Putting a key that's already there returns the old value, keeps the stored key, stores the new
+  value and changes nothing else. Adding one to a set leaves its keys exactly as they were.
+- `update` says whether the key is there, and can only change that key's value, even if `change`
+  fails. `change` gets the stored value, what it leaves is stored, and its failure is passed on.
+- `from_sorted` fails exactly when its input is out of order, and gives the first index at which it
+  is. Otherwise its result is what inserting the entries one by one gives, even if keys repeat. So is
+  `of`'s, for input in any order.
+- A cursor's `next` and `previous`, and its `reversed` walk, give each entry in its range in turn,
+  and none from outside it. Its seeks go to the place that's asked for, or to the nearer bound.
+- No call panics or runs forever, whatever its arguments are and whatever the comparator answers.
+
+Where the proofs stop:
+
+- They're for record keys and Int values. The rules about order are for a comparator that goes by an
+  Int field, ties included, and not for each user's own.
+- What `change` gets and leaves, and that its failure is passed on, are proved for one that adds any
+  amount and may then fail. That proof is of the internal call that is `update`'s whole body.
+- Your own closure may still panic, and a program may run out of memory or of stack. A recursion only
+  goes as deep as the tree, and a map of over 2^55 entries counts as running out of memory.
+- `stet add` doesn't use claims, so it reports 29 unproved guards. Eight test the depth of the stack.
+  The other 21 are still tested at run time, but are proved never to fail (laws/no_panics.stet).
 
 ## What's only tested
 The tests compare the public calls with a plain sorted array, under three comparators, and
 test/large.stet checks a map of a million entries. Only tests cover:
 
+- other key and value types, and other comparators, including `ascending` and `descending`;
 - running time. The tests limit the comparisons of every call that makes any. test/work.stet counts
-  all the work of lookups, edits, walks and sorted loads, and limits how it grows with the size.
+  all the work of lookups, edits, walks and sorted loads, and limits how it grows with the size. For
+  lookups and edits that's the average of 500 calls, so it could miss a rare slow one.
