@@ -305,9 +305,7 @@ internal fn Node.remove(edit self, lies: fn(T, Side) -> Bool, widths: Widths) ->
     (result is not none)
         == (old self).has_tie(item => lies(item, :early), item => lies(item, :late))
       and (result is none
-        or (identical(result, (old self).at(rank)) and every p in 0..@count() {
-          identical(@at(p), (old self).at(if p < rank { p } else { p + 1 }))
-        }))
+        or (@is_without(old self, rank) and identical(result, (old self).at(rank))))
   }
 
   index = @search(item => lies(item, :early))
@@ -323,6 +321,12 @@ internal fn Node.remove(edit self, lies: fn(T, Side) -> Bool, widths: Widths) ->
   removed = branch.children[index].remove(lies, widths)
   if removed is not none {
     shift(edit branch.starts, index + 1, -1)
+
+    // Without this step, the proof is too long to be found for every type of item.
+    proof if (old self).is_in_order(item => lies(item, :early), item => lies(item, :late)) {
+      loss_passes_up(old self, self, index, rank - @starts()[index])
+    }
+
     if branch.children[index].is_underfull(widths) { @refill_child(index, widths) }
   }
 
@@ -336,9 +340,7 @@ internal fn Node.remove_at(edit self, position: Int, widths: Widths) -> T {
   claim @is_balanced(widths) and old @items.size - 1 <= @items.size <= old @items.size
   claim @count() == (old self).count() - 1 and @height() == (old self).height()
   claim identical(result, (old self).at(position))
-  claim every p in 0..@count() {
-    identical(@at(p), (old self).at(if p < position { p } else { p + 1 }))
-  }
+  claim @is_without(old self, position)
 
   if @is_leaf() { return @items.remove(position) }
   child = @child_at(position)
@@ -706,6 +708,13 @@ internal spec fn Node.is_extended(self, core: Node<T>, side: Side, more: [T]) ->
   }
 }
 
+// Whether a node's sequence is another's, without the item at a position.
+internal spec fn Node.is_without(self, whole: Node<T>, position: Int) -> Bool {
+  0 <= position <= @count() and @count() == whole.count() - 1 and every p in 0..@count() {
+    identical(@at(p), whole.at(if p < position { p } else { p + 1 }))
+  }
+}
+
 // Whether a node's sequence appears in another's, at a position.
 internal spec fn Node.is_part_of(self, whole: Node<T>, start: Int) -> Bool {
   0 <= start <= whole.count() - @count()
@@ -783,4 +792,14 @@ proof fn order_passes_down<T: Owned>(
   }
 
   parts_are_in_place(node)
+}
+
+// When a child loses an item, its parent's sequence loses just that one.
+proof fn loss_passes_up<T: Owned>(was: Node<T>, now: Node<T>, index: Int, offset: Int) {
+  require identical(now.items, was.items), not was.is_leaf(), not now.is_leaf()
+  require 0 <= index <= was.items.size
+  require every i, child in now.children() { i == index or identical(child, was.children()[i]) }
+  require every i, start in now.starts() { start == was.starts()[i] - Int(i > index) }
+  require now.children()[index].is_without(was.children()[index], offset)
+  claim now.is_without(was, was.starts()[index] + offset)
 }
