@@ -180,7 +180,6 @@ inline fn Node.search(self, is_early: fn(T) -> Bool) -> Int {
   }
 
   proof if not @is_leaf() { parts_are_in_place(self) }
-  prove if @is_partitioned(is_early) { @items.is_partitioned(is_early) }
   if @is_leaf() { search.in_leaf(@items, is_early) } else { search.anywhere(@items, is_early) }
 }
 
@@ -515,6 +514,8 @@ internal inline fn Node.fit_height(edit self, widths: Widths) {
 
   while @is_overfull(widths) {
     decreases @items.size
+
+    // Each new level keeps the sequence and the balance.
     invariant @is_like(old self) and @is_balanced(widths)
 
     self = replace(edit self, Node.leaf([])).raised(widths)

@@ -65,8 +65,6 @@ fn load_sorted<T: Owned>(
 ) -> Tree<T> fails NotSorted {
   rising = rising_prefix(items, before)
   for index in rising..items.size {
-    invariant every i in rising..index { not before(items[i], items[i - 1]) }
-
     if before(items[index], items[index - 1]) { fail NotSorted { index } }
   }
 
@@ -102,7 +100,6 @@ fn merge_repeats<T: Owned>(
   proof if is_rising { rising_has_no_repeats(given[..rising], before, merged) }
   var kept = rising
   for index in rising..items.size {
-    invariant items.size == given.size and rising <= kept <= index
     invariant every i in index..items.size { identical(items[i], given[i]) }
     invariant if is_rising {
       identical(items[..kept], without_repeats(given[..index], before, merged))

@@ -125,12 +125,6 @@ proof fn insert_can_wait<T: Owned>(
     insert_can_wait(rest, place, item, before, insert)
     inserts_keep_order(rest, before, insert)
     inserts_commute(one_by_one(rest, insert), item, items[items.size - 1], before, insert)
-    prove identical(
-      (items[..place] + [item] + items[place..])[..items.size],
-      rest[..place] + [item] + rest[place..],
-    )
-  } else {
-    prove identical((items[..place] + [item] + items[place..])[..items.size], items)
   }
 }
 
