@@ -136,9 +136,9 @@ Where the proofs stop:
 - What `change` gets and leaves, and that its failure is passed on, are proved for one that adds any
   amount and may then fail. That proof is of the internal call that is `update`'s whole body.
 - Your own closure may still panic, and a program may run out of memory or of stack. A recursion only
-  goes as deep as the tree, and a map of over 2^55 entries counts as running out of memory.
-- `stet add` doesn't use claims, so it reports 29 unproved guards. Eight test the depth of the stack.
-  The other 21 are still tested at run time, but are proved never to fail (laws/no_panics.stet).
+  goes as deep as the tree, and an insert panics if it would pass 2^55 entries, which no memory holds.
+- `stet add` doesn't use claims, so it reports 28 unproved guards. Apart from those on the stack and
+  on that limit, they're proved never to fail (laws/no_panics.stet), though they still run.
 
 ## What's only tested
 The tests compare the public calls with a plain sorted array, under three comparators, and

@@ -4,6 +4,7 @@
 part laws/map_laws, laws/set_laws, laws/loading, laws/no_panics
 
 import ./ranked { Bound, Cursor, Entry, NotSorted, SortedMap, SortedSet }
+import ./tree
 
 // A proof needs a particular comparator. Any consistent order amounts to giving each key a weight,
 // so this one stands for the rest. The label tells apart two keys that it treats as the same.

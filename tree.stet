@@ -318,10 +318,10 @@ inline fn Tree.remove_from(edit self, side: Side, index: Int) -> T {
   removed
 }
 
-// The heap would be full long before this stops anything, but a proof doesn't know that.
-inline fn check_room<T: Owned>(root: Node<T>, more: Size) {
-  if root.size() > node.max_count - more { out_of_memory() }
-}
+// Panics if a root's count would pass its limit. The heap would be full long before that, but a
+// proof doesn't know it. `out_of_memory` would suit it, but every user's release would list that as
+// a risk.
+inline fn check_room<T: Owned>(root: Node<T>, more: Size) { _ = node.Count(root.size() + more) }
 
 // Moves leaves from the root to an end until it has enough.
 fn refill<T: Owned>(edit end: List<T>, side: Side, edit root: Node<T>, widths: Widths) {

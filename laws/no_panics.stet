@@ -1,7 +1,8 @@
 // No call panics or runs forever, on any map or set and whatever the comparator answers.
 //
 // Stet can only rule out a full stack if a recursion counts its levels as it runs. Ours go down the
-// tree, whose depth is at most the logarithm of its size (`depth_is_logarithmic`).
+// tree, whose depth is at most the logarithm of its size (`depth_is_logarithmic`). And `check_room`
+// only stops an insert into more entries than any memory holds.
 //
 // A `must` line in ranked.stet would say much the same, but it's checked again on each user's
 // machine. There `stet add` took minutes, and a release was refused for the guards that need
@@ -36,7 +37,7 @@ pub fn map_reads(map: Dictionary, given: Arguments, edit answers: Answers) {
 pub type Edit = put | update | remove | remove_at | pop_first | pop_last | clear
 
 pub fn map_edits(edit map: Dictionary, step: Edit, key: Key, number: Int, edit answers: Answers) {
-  claim never panics except ["deep recursion"]
+  claim never panics except [tree.check_room, "deep recursion"]
   claim terminates
 
   match step {
@@ -82,7 +83,7 @@ pub fn set_reads(set: SortedSet<Key>, given: Arguments, edit answers: Answers) {
 }
 
 pub fn set_edits(edit set: SortedSet<Key>, step: Edit, key: Key, rank: Int, edit answers: Answers) {
-  claim never panics except ["deep recursion"]
+  claim never panics except [tree.check_room, "deep recursion"]
   claim terminates
 
   match step {
