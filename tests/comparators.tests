@@ -1,7 +1,7 @@
 // How often the package calls a comparator, and what happens if that isn't a consistent order.
 
 import random
-import ranked { Entry, SortedMap, SortedSet, ascending }
+import ranked { Entry, NotSorted, SortedMap, SortedSet, ascending }
 import ./array { bounds_at }
 
 fn counted(edit calls: Int, a: Int, b: Int) -> Bool {
@@ -158,4 +158,18 @@ test "a comparator that answers at random can't damage the tree" (seed: Int) {
   }
 
   expect set.cursor().list().size == size
+}
+
+test "a key that's NaN leaves the other entries alone" {
+  var prices = SortedMap<F64, Text>.new()
+  _ = prices.put(1.0, "Ann", ascending)
+  _ = prices.put(2.0, "Bo", ascending)
+  expect prices.get(F64.nan(), ascending) is none
+  expect prices.remove(F64.nan(), ascending) is none
+  expect prices.put(F64.nan(), "Cy", ascending) is none
+  expect prices.cursor().map(entry => entry.value).join(" ") == "Ann Bo Cy"
+
+  loaded = SortedSet<F64>.of([3.0, 1.0, F64.nan(), 2.0], ascending)
+  expect loaded.cursor().map(key => "{key}").join(" ") == "1 2 3 NaN"
+  expect SortedSet<F64>.from_sorted([F64.nan(), 1.0, 2.0], ascending) fails NotSorted { index: 1 }
 }
