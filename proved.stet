@@ -1,9 +1,9 @@
 // Proves that the package's calls give what a sorted array would. This file is only here for its
 // proofs, and the package's users can't import it.
 
-part laws/map_laws, laws/set_laws, laws/loading, laws/no_panics
+part laws/map_laws, laws/set_laws, laws/loading, laws/comparators, laws/no_panics
 
-import ./ranked { Bound, Cursor, Entry, NotSorted, SortedMap, SortedSet }
+import ./ranked { Bound, Cursor, Entry, NotSorted, SortedMap, SortedSet, ascending, descending }
 import ./tree
 
 // A proof needs a particular comparator. Any consistent order amounts to giving each key a weight,

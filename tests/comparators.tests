@@ -1,7 +1,7 @@
 // How often the package calls a comparator, and what happens if that isn't a consistent order.
 
 import random
-import ranked { Entry, NotSorted, SortedMap, SortedSet, ascending }
+import ranked { Entry, NotSorted, SortedMap, SortedSet, ascending, descending }
 import ./array { bounds_at }
 
 fn counted(edit calls: Int, a: Int, b: Int) -> Bool {
@@ -172,4 +172,26 @@ test "a key that's NaN leaves the other entries alone" {
   loaded = SortedSet<F64>.of([3.0, 1.0, F64.nan(), 2.0], ascending)
   expect loaded.cursor().map(key => "{key}").join(" ") == "1 2 3 NaN"
   expect SortedSet<F64>.from_sorted([F64.nan(), 1.0, 2.0], ascending) fails NotSorted { index: 1 }
+}
+
+fn odd_floats() -> List<F64> { [F64.nan(), -F64.infinity(), -0.0, 0.0, 1.0, F64.infinity()] }
+
+// Expects both comparators to agree with the order in which `sort` leaves any two keys.
+fn expect_order_of_sort<K: Ordered + Copy>(keys: [K]) {
+  for a in keys {
+    for b in keys {
+      // The sort is stable, so `a` only gets ahead of `b` if it comes strictly before it.
+      var pair: List<(K, Str)> = [(b, "b"), (a, "a")]
+      pair.sort_by(item => item.0)
+      expect ascending(a, b) == (pair[0].1 == "a") and descending(b, a) == (pair[0].1 == "a")
+    }
+  }
+}
+
+test "the comparators go by the order of a sort, wherever a key has a float" {
+  floats = odd_floats()
+  expect_order_of_sort(floats)
+  expect_order_of_sort(floats.flat_map(a => floats.map(b => (a, b))))
+  expect_order_of_sort(floats.flat_map(score => ["Ann", "Bo"].map(name => (score, Text(name)))))
+  expect_order_of_sort(floats.flat_map(a => List.filled_by(3, size => List.filled(size, a))))
 }
