@@ -31,8 +31,10 @@ demo/main.stet has a leaderboard and an order book.
 A comparator is a function or a closure, `before(a, b)`, that says whether `a` comes strictly before
 `b`. So write it with `<`, and never with `<=`. `ascending` and `descending` are ready to use.
 
-- Pass the same one to every call on a map or set. It has to be a consistent order, which `<` on
-  floats isn't if a key is NaN. Otherwise the answers are wrong, and nothing reports it.
+- Pass the same one to every call on a map or set, and make it a consistent order. Otherwise the
+  answers are wrong, an edit may overwrite or remove another key's entry, and nothing reports it.
+- `<` on floats isn't a consistent order if a key is NaN, so compare floats with `ascending` or
+  `descending`. To them, all keys that are or hold a NaN are the same key, which is the largest.
 - Two keys are the same key if neither is before the other, and each key is stored once. To keep
   ties, as a leaderboard does, break them in the comparator by a name or an id.
 - "First", "floor" and "low" all go by the comparator. With `descending`, the first key is the
@@ -103,6 +105,8 @@ suits queues, sliding windows and order books. bench/loads.stet times whole call
   consider keeping a value of hundreds of bytes in a `Box`.
 - In a large map, a comparator that follows a pointer, as comparing Texts does, waits for memory at
   most steps. That's half of the leaderboard's time.
+- `ascending` and `descending` look for a NaN. That's free for Int keys, and adds up to half to the
+  time for others. If your keys can't hold one, `(a, b) => a < b` saves that.
 
 ## What's proved
 About the tree under both types:
@@ -127,6 +131,7 @@ About the calls (proved.stet and laws/):
   `of`'s, for input in any order.
 - A cursor's `next` and `previous`, and its `reversed` walk, give each entry in its range in turn,
   and none from outside it. Its seeks go to the place that's asked for, or to the nearer bound.
+- `ascending` and `descending` are consistent orders for every Int and F64, including NaN.
 - No call panics or runs forever, whatever its arguments are and whatever the comparator answers.
 
 Where the proofs stop:
@@ -144,7 +149,7 @@ Where the proofs stop:
 The tests compare the public calls with a plain sorted array, under three comparators, and
 test/large.stet checks a map of a million entries. Only tests cover:
 
-- other key and value types, and other comparators, including `ascending` and `descending`;
+- the calls with other key and value types, and with other comparators;
 - running time. The tests limit the comparisons of every call that makes any. test/work.stet counts
   all the work of lookups, edits, walks and sorted loads, and limits how it grows with the size. For
   lookups and edits that's the average of 500 calls, so it could miss a rare slow one.

@@ -29,11 +29,16 @@ NotSorted is Shown {
   fn text(self) -> Text { "the key at index {@index} is out of order" }
 }
 
-// The comparator for smallest first.
-pub fn ascending<K: Ordered>(a: K, b: K) -> Bool { a < b }
+// The comparator for smallest first. As in a `sort`, the keys that are or hold a NaN tie with each
+// other, and come last. By `<` alone they'd tie with other keys too, and so replace them.
+pub fn ascending<K: Ordered>(a: K, b: K) -> Bool {
+  if has_nan(a) or has_nan(b) { not has_nan(a) } else { a < b }
+}
 
-// The comparator for largest first.
-pub fn descending<K: Ordered>(a: K, b: K) -> Bool { b < a }
+// The comparator for largest first, which is the reverse of that.
+pub fn descending<K: Ordered>(a: K, b: K) -> Bool { ascending(b, a) }
+
+inline fn has_nan<K: Ordered>(key: K) -> Bool { key != key }
 
 // Whether a stored key lies on the given side of another key.
 inline fn lies<K>(stored: K, side: Side, key: K, before: fn(K, K) -> Bool) -> Bool {
