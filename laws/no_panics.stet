@@ -10,47 +10,48 @@
 
 part of proved
 
-// A comparator that gives any answers at all, even different ones for the same two keys.
-pub data Answers { remaining: List<Bool> }
-
-fn Answers.next(edit self) -> Bool { @remaining.pop() else false }
+// A comparator that gives any answers at all, even different ones for the same two keys. It's a
+// port and not a list of answers, because a list runs out, and a loop could count on that to end.
+pub port Answers {
+  next() -> Bool
+}
 
 pub data Arguments { key: Key, low: Bound<Key>, high: Bound<Key>, start: Int, end: Int }
 
-pub fn map_reads(map: Dictionary, given: Arguments, edit answers: Answers) {
+pub fn map_reads(map: Dictionary, given: Arguments) {
   claim never panics except ["deep recursion"]
   claim terminates
 
   _ = (map.size(), map.is_empty(), map.first(), map.last(), map.select(given.start))
-  _ = map.get(given.key, (_, _) => answers.next())
-  _ = map.has(given.key, (_, _) => answers.next())
-  _ = map.rank(given.key, (_, _) => answers.next())
-  _ = map.floor(given.key, (_, _) => answers.next())
-  _ = map.ceiling(given.key, (_, _) => answers.next())
-  _ = map.predecessor(given.key, (_, _) => answers.next())
-  _ = map.successor(given.key, (_, _) => answers.next())
-  _ = map.count(given.low, given.high, (_, _) => answers.next())
-  _ = map.range(given.low, given.high, (_, _) => answers.next())
+  _ = map.get(given.key, (_, _) => Answers.next())
+  _ = map.has(given.key, (_, _) => Answers.next())
+  _ = map.rank(given.key, (_, _) => Answers.next())
+  _ = map.floor(given.key, (_, _) => Answers.next())
+  _ = map.ceiling(given.key, (_, _) => Answers.next())
+  _ = map.predecessor(given.key, (_, _) => Answers.next())
+  _ = map.successor(given.key, (_, _) => Answers.next())
+  _ = map.count(given.low, given.high, (_, _) => Answers.next())
+  _ = map.range(given.low, given.high, (_, _) => Answers.next())
   _ = (map.cursor(), map.range_by_rank(given.start, given.end))
 }
 
 pub type Edit = put | update | remove | remove_at | pop_first | pop_last | clear
 
-pub fn map_edits(edit map: Dictionary, step: Edit, key: Key, number: Int, edit answers: Answers) {
+pub fn map_edits(edit map: Dictionary, step: Edit, key: Key, number: Int) {
   claim never panics except [tree.check_room, "deep recursion"]
   claim terminates
 
   match step {
-    :put => _ = map.put(key, number, (_, _) => answers.next())
+    :put => _ = map.put(key, number, (_, _) => Answers.next())
     :update => _ = map.update(
       key,
-      (_, _) => answers.next(),
+      (_, _) => Answers.next(),
       (edit value) => {
         value = number
         if number < 0 { fail Refused {} }
       },
     )
-    :remove => _ = map.remove(key, (_, _) => answers.next())
+    :remove => _ = map.remove(key, (_, _) => Answers.next())
     :remove_at => _ = map.remove_at(number)
     :pop_first => _ = map.pop_first()
     :pop_last => _ = map.pop_last()
@@ -58,37 +59,37 @@ pub fn map_edits(edit map: Dictionary, step: Edit, key: Key, number: Int, edit a
   }
 }
 
-pub fn map_loads(entries: List<Pair>, edit answers: Answers) {
+pub fn map_loads(entries: List<Pair>) {
   claim never panics except ["deep recursion"]
   claim terminates
 
-  _ = SortedMap.of(entries, (_, _) => answers.next())
-  _ = SortedMap.from_sorted(entries, (_, _) => answers.next())
+  _ = SortedMap.of(entries, (_, _) => Answers.next())
+  _ = SortedMap.from_sorted(entries, (_, _) => Answers.next())
 }
 
-pub fn set_reads(set: SortedSet<Key>, given: Arguments, edit answers: Answers) {
+pub fn set_reads(set: SortedSet<Key>, given: Arguments) {
   claim never panics except ["deep recursion"]
   claim terminates
 
   _ = (set.size(), set.is_empty(), set.first(), set.last(), set.select(given.start))
-  _ = set.has(given.key, (_, _) => answers.next())
-  _ = set.rank(given.key, (_, _) => answers.next())
-  _ = set.floor(given.key, (_, _) => answers.next())
-  _ = set.ceiling(given.key, (_, _) => answers.next())
-  _ = set.predecessor(given.key, (_, _) => answers.next())
-  _ = set.successor(given.key, (_, _) => answers.next())
-  _ = set.count(given.low, given.high, (_, _) => answers.next())
-  _ = set.range(given.low, given.high, (_, _) => answers.next())
+  _ = set.has(given.key, (_, _) => Answers.next())
+  _ = set.rank(given.key, (_, _) => Answers.next())
+  _ = set.floor(given.key, (_, _) => Answers.next())
+  _ = set.ceiling(given.key, (_, _) => Answers.next())
+  _ = set.predecessor(given.key, (_, _) => Answers.next())
+  _ = set.successor(given.key, (_, _) => Answers.next())
+  _ = set.count(given.low, given.high, (_, _) => Answers.next())
+  _ = set.range(given.low, given.high, (_, _) => Answers.next())
   _ = (set.cursor(), set.range_by_rank(given.start, given.end))
 }
 
-pub fn set_edits(edit set: SortedSet<Key>, step: Edit, key: Key, rank: Int, edit answers: Answers) {
+pub fn set_edits(edit set: SortedSet<Key>, step: Edit, key: Key, rank: Int) {
   claim never panics except [tree.check_room, "deep recursion"]
   claim terminates
 
   match step {
-    :put | :update => _ = set.add(key, (_, _) => answers.next())
-    :remove => _ = set.remove(key, (_, _) => answers.next())
+    :put | :update => _ = set.add(key, (_, _) => Answers.next())
+    :remove => _ = set.remove(key, (_, _) => Answers.next())
     :remove_at => _ = set.remove_at(rank)
     :pop_first => _ = set.pop_first()
     :pop_last => _ = set.pop_last()
@@ -96,12 +97,12 @@ pub fn set_edits(edit set: SortedSet<Key>, step: Edit, key: Key, rank: Int, edit
   }
 }
 
-pub fn set_loads(keys: List<Key>, edit answers: Answers) {
+pub fn set_loads(keys: List<Key>) {
   claim never panics except ["deep recursion"]
   claim terminates
 
-  _ = SortedSet.of(keys, (_, _) => answers.next())
-  _ = SortedSet.from_sorted(keys, (_, _) => answers.next())
+  _ = SortedSet.of(keys, (_, _) => Answers.next())
+  _ = SortedSet.from_sorted(keys, (_, _) => Answers.next())
 }
 
 pub type Move = next | previous | seek(Int) | seek_start | seek_end
