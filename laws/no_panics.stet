@@ -1,8 +1,9 @@
 // No call panics or runs forever, on any map or set and whatever the comparator answers.
 //
 // Stet can only rule out a full stack if a recursion counts its levels as it runs. Ours go down the
-// tree, whose depth is at most the logarithm of its size (`depth_is_logarithmic`). And `check_room`
-// only stops an insert into more entries than any memory holds.
+// tree, whose depth is at most the logarithm of its size (`depth_is_logarithmic`). And an insert is
+// only covered below 2^55 entries, which is more than any memory holds. That limit is written out
+// here, so that the code can't lower it.
 //
 // A `must` line in ranked.stet would say much the same, but it's checked again on each user's
 // machine. There `stet add` took minutes, and a release was refused for the guards that need
@@ -38,7 +39,8 @@ pub fn map_reads(map: Dictionary, given: Arguments) {
 pub type Edit = put | update | remove | remove_at | pop_first | pop_last | clear
 
 pub fn map_edits(edit map: Dictionary, step: Edit, key: Key, number: Int) {
-  claim never panics except [tree.check_room, "deep recursion"]
+  proved require step is not :put or map.entries().size < 1 << 55
+  claim never panics except ["deep recursion"]
   claim terminates
 
   match step {
@@ -84,7 +86,8 @@ pub fn set_reads(set: SortedSet<Key>, given: Arguments) {
 }
 
 pub fn set_edits(edit set: SortedSet<Key>, step: Edit, key: Key, rank: Int) {
-  claim never panics except [tree.check_room, "deep recursion"]
+  proved require step is not (:put | :update) or set.keys().size < 1 << 55
+  claim never panics except ["deep recursion"]
   claim terminates
 
   match step {
