@@ -131,6 +131,7 @@ About the calls (proved.stet and laws/):
   `of`'s, for input in any order.
 - A cursor's `next` and `previous`, and its `reversed` walk, give each entry in its range in turn,
   and none from outside it. Its seeks go to the place that's asked for, or to the nearer bound.
+  Its `rank` is its position in the whole map, even if its range is empty.
 - `ascending` and `descending` are consistent orders for every Int and F64, including NaN.
 - No call panics or runs forever, whatever its arguments are and whatever the comparator answers.
 

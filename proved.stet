@@ -28,6 +28,11 @@ spec fn is_within(key: Key, low: Bound<Key>, high: Bound<Key>) -> Bool {
   is_high_enough and is_low_enough
 }
 
+// Where a range begins, even if it's empty. That's at the first item that its low bound allows.
+spec fn first_rank<T: Owned>(items: [T], is_allowed: fn(T) -> Bool) -> Int {
+  items.find_where(is_allowed) else items.size
+}
+
 // The items whose ranks are at least `start` and less than `end`.
 spec fn between_ranks<T: Owned>(items: [T], start: Int, end: Int) -> [T] {
   (first, limit) = (max(start, 0), min(end, items.size))

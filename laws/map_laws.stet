@@ -69,6 +69,7 @@ pub fn map_range(map: Dictionary, low: Bound<Key>, high: Bound<Key>) -> Cursor<P
   proved require is_sorted(map.entries())
   claim result.range() == map.entries().filter(it => is_within(it.key, low, high))
   claim result.index() == 0
+  claim result.rank() == first_rank(map.entries(), it => is_within(it.key, low, :unbounded))
 
   cursor = map.range(low, high, before)
   proof filter_is_slice(
@@ -81,13 +82,14 @@ pub fn map_range(map: Dictionary, low: Bound<Key>, high: Bound<Key>) -> Cursor<P
 }
 
 pub fn map_cursor(map: Dictionary) -> Cursor<Pair> {
-  claim result.range() == map.entries() and result.index() == 0
+  claim result.range() == map.entries() and result.index() == 0 and result.rank() == 0
 
   map.cursor()
 }
 
 pub fn map_range_by_rank(map: Dictionary, start: Int, end: Int) -> Cursor<Pair> {
   claim result.range() == between_ranks(map.entries(), start, end) and result.index() == 0
+  claim result.rank() == min(max(start, 0), map.entries().size)
 
   map.range_by_rank(start, end)
 }

@@ -63,6 +63,7 @@ pub fn set_range(set: SortedSet<Key>, low: Bound<Key>, high: Bound<Key>) -> Curs
   proved require is_rising(set.keys())
   claim result.range() == set.keys().filter(it => is_within(it, low, high))
   claim result.index() == 0
+  claim result.rank() == first_rank(set.keys(), it => is_within(it, low, :unbounded))
 
   cursor = set.range(low, high, before)
   proof filter_is_slice(set.keys(), it => is_within(it, low, high), cursor.rank(), cursor.count())
@@ -70,13 +71,14 @@ pub fn set_range(set: SortedSet<Key>, low: Bound<Key>, high: Bound<Key>) -> Curs
 }
 
 pub fn set_cursor(set: SortedSet<Key>) -> Cursor<Key> {
-  claim result.range() == set.keys() and result.index() == 0
+  claim result.range() == set.keys() and result.index() == 0 and result.rank() == 0
 
   set.cursor()
 }
 
 pub fn set_range_by_rank(set: SortedSet<Key>, start: Int, end: Int) -> Cursor<Key> {
   claim result.range() == between_ranks(set.keys(), start, end) and result.index() == 0
+  claim result.rank() == min(max(start, 0), set.keys().size)
 
   set.range_by_rank(start, end)
 }
