@@ -1,7 +1,15 @@
 # Notes
 
 ## Open questions
-None. README.md gives the choices that the spec leaves to the builder.
+README.md gives the choices that the spec leaves to the builder. These are for the owner:
+
+1. Should `ascending` and `descending` take float keys? They do, and all keys that are or hold a NaN
+   are one key, the largest. So `(NaN, "Ann")` and `(NaN, "Bo")` share an entry, and `descending`
+   puts it first. Refusing floats at compile time would be safer, and faster for other keys, but
+   would break the callers that use them.
+2. Should a broken comparator be reported? The spec leaves it to the caller, so it isn't. With `<=`,
+   a set stores a key twice and then can't find it. One more comparison in each `put` and `add`
+   could catch that mistake with a panic, though not two different comparators on one map.
 
 ## Rules that must always hold
 1. Every answer is the one that a sorted array would give, and an edit never loses, repeats or

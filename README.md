@@ -80,8 +80,11 @@ that you added or removed before that rank.
 
 ## Speed
 Each lookup, edit, count or seek takes logarithmic time in the worst case. A walk in one direction
-takes one search, and then constant time for each entry on average. bench/main.stet measured these
-times for Int keys and values in random order, on one machine:
+takes one search, and then constant time for each entry on average. `clear` takes linear time. So do
+the methods that a cursor has just because it's an iterator, such as `last()` and
+`reversed().count()`. For the last entry of a range, write `reversed().first()`.
+
+bench/main.stet measured these times for Int keys and values in random order, on one machine:
 
 | Entries | `put` | `get` | `rank` | `select` | `remove` | A step of a walk | Bulk load, for each |
 |-|-|-|-|-|-|-|-|
@@ -100,6 +103,8 @@ suits queues, sliding windows and order books. bench/loads.stet times whole call
 
 - A map of Int keys and values takes 17 bytes for each entry if it was loaded or filled in order, and
   about 24 if it was filled at random. After many removals it can take up to about 50.
+- While a map of millions shrinks, a rare removal takes several milliseconds, as Stet's allocator
+  gives memory back to the system.
 - A bulk load holds its input until the tree is built, so for a moment it needs room for both.
 - Nodes are sized for entries of 16 to 32 bytes, and an edit moves up to a leaf's worth of them. So
   consider keeping a value of hundreds of bytes in a `Box`.
@@ -145,6 +150,7 @@ Where the proofs stop:
   goes as deep as the tree, and an insert panics if it would pass 2^55 entries, which no memory holds.
 - `stet add` doesn't use claims, so it reports 28 unproved guards. Apart from those on the stack and
   on that limit, they're proved never to fail (laws/no_panics.stet), though they still run.
+  Some of them stop the release of a program that says `must not panic`.
 
 ## What's only tested
 The tests compare the public calls with a plain sorted array, under three comparators, and
