@@ -2,15 +2,16 @@
 
 import ./run { Run }
 import ./tree { Tree }
+import ./weight { Unweighted, WeightRule }
 
 // Moves both ways over a range of a map's entries or a set's keys. It rests between two items, as a
 // text cursor does, so `previous` just after `next` gives the same item again. It borrows its map
 // or set, which can't be edited until the cursor's last use.
-pub type Cursor<T: Owned> {
+pub type Cursor<T: Owned, W: WeightRule<T> = Unweighted> {
   start: Size,
   end: Size,
   position: Size,
-  tree: read Tree<T>,
+  tree: read Tree<T, W>,
   // The run that was last read. A walk only goes back to the root when it leaves that. A leaf has
   // about as many items as the longest way down has steps, so that's constant time for each item.
   run: Run<T>,
@@ -23,7 +24,7 @@ pub type Cursor<T: Owned> {
   claim @end <= @tree.items().size
   claim @tree.has_run(@run)
 
-internal fn Cursor.new(tree: read Tree<T>, start: Size, end: Size) -> Cursor<T> {
+internal fn Cursor.new(tree: read Tree<T, W>, start: Size, end: Size) -> Cursor<T, W> {
   require start <= end
   proved require end <= tree.items().size
   claim identical(result.range(), tree.items()[start..end])
@@ -32,7 +33,7 @@ internal fn Cursor.new(tree: read Tree<T>, start: Size, end: Size) -> Cursor<T> 
   Cursor { start, end, position: start, tree, run: tree.first_run() }
 }
 
-pub Cursor<T> is Iterator {
+pub Cursor<T, W> is Iterator {
   // Moves forward over an item and returns it. At the end of the range it stays, and returns none.
   fn next(edit self) -> read T? {
     claim identical(result, @range().get((old self).index()))
@@ -96,15 +97,15 @@ pub fn Cursor.seek_end(edit self) {
 }
 
 // Returns an iterator over the items that `next` has yet to give, from last to first.
-pub fn Cursor.reversed(take self) -> Reversed<T> {
+pub fn Cursor.reversed(take self) -> Reversed<T, W> {
   claim identical(result.remaining(), @range()[@index()..].reversed())
 
   Reversed { cursor: Cursor { ..self, start: @position, position: @end } }
 }
 
-pub type Reversed<T: Owned> { cursor: Cursor<T> }
+pub type Reversed<T: Owned, W: WeightRule<T> = Unweighted> { cursor: Cursor<T, W> }
 
-pub Reversed<T> is Iterator {
+pub Reversed<T, W> is Iterator {
   fn next(edit self) -> read T? {
     spec was = (old self).remaining()
     claim identical(result, was.first())
@@ -142,6 +143,6 @@ pub spec fn Cursor.index(self) -> Int { @position - @start }
 // The items that `next` has yet to give.
 pub spec fn Reversed.remaining(self) -> [T] { @cursor.range()[..@cursor.index()].reversed() }
 
-spec fn Cursor.has_range_of(self, other: Cursor<T>) -> Bool {
+spec fn Cursor.has_range_of(self, other: Cursor<T, W>) -> Bool {
   identical(@tree, other.tree) and @start == other.start and @end == other.end
 }

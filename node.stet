@@ -3,6 +3,7 @@
 
 import ./run { Run }
 import ./search
+import ./weight { Tally, WeightRule, change_weighed, weigh }
 
 // The most items that a node may keep. No list is longer than the upper limit.
 internal type Width = Int where 3 <= it <= 1 << 48
@@ -22,7 +23,12 @@ internal type Side = early | late
 // A leaf has only items. A branch also has a child on each side of every item, so that its sequence
 // is children[0], items[0], children[1], and so on. Nearly all nodes are leaves, so the rest of a
 // branch is boxed, and more of them fit in the cache.
-internal type Node<T: Owned> { internal readonly items: List<T>, branch: Box<Branch<T>>? }
+internal type Node<T: Owned, W: WeightRule<T>> {
+  internal readonly items: List<T>,
+  branch: Box<Branch<T, W>>?,
+  // What all the items in and under this node weigh.
+  tally: W.Total,
+}
   where if branch is some(below) {
     below.children.size == items.size + 1 and below.starts.size == items.size + 2
   }
@@ -33,18 +39,27 @@ internal type Node<T: Owned> { internal readonly items: List<T>, branch: Box<Bra
     every i in 0..j { @starts()[i] < @starts()[j] }
   }
 
-type Branch<T: Owned> {
-  children: List<Node<T>>,
+type Branch<T: Owned, W: WeightRule<T>> {
+  children: List<Node<T, W>>,
   // The counts, as running totals: starts[i] is the position in this node's sequence at which child
   // i begins. One more, at the end, is where a further child would begin.
   starts: List<Start>,
 }
 
-internal fn Node.leaf(take items: List<T>) -> Node<T> { Node { items, branch: none } }
+internal fn Node.leaf(take items: List<T>) -> Node<T, W> {
+  Node { tally: W.Total.of(weigh<T, W>(items)), items, branch: none }
+}
+
+fn Node.above(take items: List<T>, take branch: Branch<T, W>) -> Node<T, W> {
+  require branch.children.size == items.size + 1, branch.starts.size == items.size + 2
+
+  total = weigh<T, W>(items) + branch.children.sum(child => child.total())
+  Node { items, branch: Box.of(branch), tally: W.Total.of(total) }
+}
 
 internal fn Node.is_leaf(self) -> Bool { @branch is none }
 
-internal fn Node.children(self) -> [Node<T>] {
+internal fn Node.children(self) -> [Node<T, W>] {
   if @branch is some(branch) { branch.children } else { [] }
 }
 
@@ -75,6 +90,9 @@ internal fn Node.size(self) -> Count {
   if @is_leaf() { @items.size } else { @end_of(@items.size) }
 }
 
+// Returns what the items in and under this node weigh.
+internal fn Node.total(self) -> i128 { @tally.amount() }
+
 // Returns the position at which a child ends, which is that of the item after it, if there is one.
 fn Node.end_of(self, child: Int) -> Int {
   require 0 <= child < @children().size
@@ -102,7 +120,7 @@ internal inline fn Node.run_at(self, position: Size, start: Size) -> Run<T> {
     }
   }
 
-  var node: read Node<T> = self, first = start
+  var node: read Node<T, W> = self, first = start
   while node.branch is some(branch) {
     invariant node.is_part_of(self, first - start) and 0 <= position - first < node.count()
 
@@ -126,7 +144,7 @@ internal fn Node.count_early(self, is_early: fn(T) -> Bool) -> Count {
   claim result <= @count()
   claim if @is_partitioned(is_early) { result == @rank(is_early) }
 
-  var node: read Node<T> = self, position = 0
+  var node: read Node<T, W> = self, position = 0
   while node.branch is some(branch) {
     invariant 0 <= position <= @count() - node.count()
     invariant if @is_partitioned(is_early) {
@@ -188,7 +206,7 @@ inline fn Node.search(self, is_early: fn(T) -> Bool) -> Int {
 // A claim can't call a closure that edits, so `is_outcome(was, now, has_failed)` says what `change`
 // may do. It's never run. The claims are proved for each pair that's passed, so they fail if the
 // two disagree.
-internal fn Node.update<T: Owned, E>(
+internal fn Node.update<T: Owned, W: WeightRule<T>, E>(
   edit self,
   lies: fn(T, Side) -> Bool,
   change: fn(edit T) fails E,
@@ -217,12 +235,20 @@ internal fn Node.update<T: Owned, E>(
   }
 
   if edit @items.get(index) is some(item) and not lies(item, :late) {
-    change(edit item)
+    change_weighed<T, W>(edit item, edit @tally, change)
     return true
   }
 
   edit branch = @branch else return false
-  branch.children[index].update(lies, change, is_outcome)
+  edit child = branch.children[index]
+  @tally.add(-child.total())
+  is_found = child.update(lies, change, is_outcome) catch failure {
+    @tally.add(child.total())
+    fail failure
+  }
+
+  @tally.add(child.total())
+  is_found
 }
 
 // Inserts an item in order. If it ties with one that's here, `merge` gets the two instead, the
@@ -272,16 +298,19 @@ internal fn Node.put(
   }
 
   if edit @items.get(index) is some(stored) and not before(item, stored) {
-    merge(edit stored, edit item)
+    change_weighed<T, W>(edit stored, edit @tally, (edit kept) => merge(edit kept, edit item))
     return item
   }
 
   edit branch = @branch else {
+    @tally.add(W.weight(item))
     @items.insert(index, item)
     return none
   }
 
+  @tally.add(-branch.children[index].total())
   left_over = branch.children[index].put(item, before, merge, merged, widths)
+  @tally.add(branch.children[index].total())
   if left_over is none {
     shift(edit branch.starts, index + 1, 1)
     if branch.children[index].is_overfull(widths) { @split_child(index, widths) }
@@ -313,12 +342,13 @@ internal fn Node.remove(edit self, lies: fn(T, Side) -> Bool, widths: Widths) ->
   }
 
   if @items.get(index) is some(item) and not lies(item, :late) {
-    return if @is_leaf() { @items.remove(index) } else { @remove_at(@end_of(index), widths) }
+    return if @is_leaf() { @remove_from_leaf(index) } else { @remove_at(@end_of(index), widths) }
   }
 
   edit branch = @branch else return none
   removed = branch.children[index].remove(lies, widths)
-  if removed is not none {
+  if removed is some(lost) {
+    @tally.add(-W.weight(lost))
     shift(edit branch.starts, index + 1, -1)
 
     // Without this step, the proof is too long to be found for every type of item.
@@ -341,7 +371,7 @@ internal fn Node.remove_at(edit self, position: Int, widths: Widths) -> T {
   claim identical(result, (old self).at(position))
   claim @is_without(old self, position)
 
-  if @is_leaf() { return @items.remove(position) }
+  if @is_leaf() { return @remove_from_leaf(position) }
   child = @child_at(position)
   is_own_item = position == @end_of(child)
 
@@ -350,9 +380,17 @@ internal fn Node.remove_at(edit self, position: Int, widths: Widths) -> T {
   var item =
     branch.children[child].remove_at(position - branch.starts[child] - Int(is_own_item), widths)
   if is_own_item { swap(edit item, edit @items[child]) }
+  @tally.add(-W.weight(item))
   shift(edit branch.starts, child + 1, -1)
   if branch.children[child].is_underfull(widths) { @refill_child(child, widths) }
   item
+}
+
+inline fn Node.remove_from_leaf(edit self, index: Int) -> T {
+  require @is_leaf(), 0 <= index < @items.size
+
+  @tally.add(-W.weight(@items[index]))
+  @items.remove(index)
 }
 
 // Adds a leaf's worth of items at one side. This node may be left with too many, for its parent to
@@ -365,6 +403,7 @@ internal fn Node.attach(edit self, side: Side, take items: List<T>, widths: Widt
   claim @is_extended(old self, side, items)
 
   outermost = if side is :early { 0 } else { @items.size }
+  @tally.add(weigh<T, W>(items))
   edit branch = @branch else return @items.replace_range(outermost, outermost, items)
   added = items.size
   if not branch.children[outermost].is_leaf() {
@@ -392,10 +431,15 @@ internal fn Node.detach(edit self, side: Side, widths: Widths) -> List<T> {
   claim @is_leaf() or old @items.size - 1 <= @items.size <= old @items.size
   claim (old self).is_extended(self, side, result)
 
-  edit branch = @branch else return @items.take()
+  edit branch = @branch else {
+    @tally = W.Total.of(0)
+    return @items.take()
+  }
+
   outermost = if side is :early { 0 } else { @items.size }
   if not branch.children[outermost].is_leaf() {
     items = branch.children[outermost].detach(side, widths)
+    @tally.add(-weigh<T, W>(items))
     shift(edit branch.starts, outermost + 1, -items.size)
     if branch.children[outermost].is_underfull(widths) { @refill_child(outermost, widths) }
     return items
@@ -404,6 +448,7 @@ internal fn Node.detach(edit self, side: Side, widths: Widths) -> List<T> {
   var items = branch.children.remove(outermost).items
   next = outermost - Int(side is :late)
   items.insert(if side is :early { items.size } else { 0 }, @items.remove(next))
+  @tally.add(-weigh<T, W>(items))
   branch.starts.remove(outermost + 1)
   shift(edit branch.starts, outermost + 1, -items.size)
 
@@ -471,13 +516,14 @@ fn Node.merge_children(edit self, left: Int) {
 }
 
 // Appends an item and then a node of the same height. This undoes `split_off`.
-fn Node.join(edit self, take separator: T, take right: Node<T>) {
+fn Node.join(edit self, take separator: T, take right: Node<T, W>) {
   proved require @height() == right.height() and @count() + 1 + right.count() <= max_count
   claim @is_joined(old self, separator, right)
   claim @items.size == old @items.size + 1 + right.items.size
 
+  base = @size() + 1
+  @tally.add(right.total() + W.weight(separator))
   if take right.branch is some(more) {
-    base = @size() + 1
     edit branch = @branch else never
     branch.starts.append(more.starts[1..].map(start => start + base))
     branch.children.append(take more.children)
@@ -489,7 +535,7 @@ fn Node.join(edit self, take separator: T, take right: Node<T>) {
 
 // Moves half of an overfull node to a new one, or its usual items if that's less. Returns the item
 // that lies between the two, and the new node.
-fn Node.split_off(edit self, widths: Widths) -> (T, Node<T>) {
+fn Node.split_off(edit self, widths: Widths) -> (T, Node<T, W>) {
   require @items.size > 0
   proved require @is_balanced(widths)
   claim (old self).is_joined(self, result.0, result.1)
@@ -498,13 +544,18 @@ fn Node.split_off(edit self, widths: Widths) -> (T, Node<T>) {
   kept = max(@items.size / 2, @items.size - usual_items(@max_items(widths)) - 1)
   items = @items.split_off(kept + 1)
   separator = @items.remove(kept)
-  edit branch = @branch else return (separator, Node.leaf(with_room(items, widths)))
+  right: Node<T, W> = if edit @branch is some(branch) {
+    children = branch.children.split_off(kept + 1)
+    base = branch.starts[kept + 1]
+    starts: List<Start> = branch.starts[kept + 1..].map(start => start - base)
+    branch.starts.truncate(kept + 2)
+    Node.above(items, Branch { children, starts })
+  } else {
+    Node.leaf(with_room(items, widths))
+  }
 
-  children = branch.children.split_off(kept + 1)
-  base = branch.starts[kept + 1]
-  starts: List<Start> = branch.starts[kept + 1..].map(start => start - base)
-  branch.starts.truncate(kept + 2)
-  (separator, Node { items, branch: Box.of(Branch { children, starts }) })
+  @tally.add(-right.total() - W.weight(separator))
+  (separator, right)
 }
 
 // Adds levels above a root that has too many items, or drops one that has none.
@@ -525,7 +576,7 @@ internal inline fn Node.fit_height(edit self, widths: Widths) {
 }
 
 // Cuts an overfull root into nodes that fit, and returns their new parent.
-fn Node.raised(take self, widths: Widths) -> Node<T> {
+fn Node.raised(take self, widths: Widths) -> Node<T, W> {
   require @is_overfull(widths)
   proved require @is_balanced(widths)
   claim result.is_like(self) and result.is_balanced(widths)
@@ -533,7 +584,7 @@ fn Node.raised(take self, widths: Widths) -> Node<T> {
 
   spec whole = self
   width = @max_items(widths)
-  var items = List<T>(), children = List<Node<T>>(), starts: List<Start> = [@size() + 1]
+  var items = List<T>(), children = List<Node<T, W>>(), starts: List<Start> = [@size() + 1]
 
   // Nodes come off the end, so that no item moves twice.
   while @items.size > width {
@@ -568,7 +619,7 @@ fn Node.raised(take self, widths: Widths) -> Node<T> {
   items.reverse()
   children.reverse()
   starts.reverse()
-  Node { items, branch: Box.of(Branch { children, starts }) }
+  Node.above(items, Branch { children, starts })
 }
 
 // Gives back the room that a split or a merge has left.
@@ -671,12 +722,12 @@ internal spec fn Node.has_tie(self, is_early: fn(T) -> Bool, is_late: fn(T) -> B
 }
 
 // Whether two nodes have the same sequence.
-internal spec fn Node.is_like(self, other: Node<T>) -> Bool {
+internal spec fn Node.is_like(self, other: Node<T, W>) -> Bool {
   @count() == other.count() and every p in 0..@count() { identical(@at(p), other.at(p)) }
 }
 
 // Whether a node's sequence is that of two nodes of its own height, with an item between them.
-spec fn Node.is_joined(self, left: Node<T>, separator: T, right: Node<T>) -> Bool {
+spec fn Node.is_joined(self, left: Node<T, W>, separator: T, right: Node<T, W>) -> Bool {
   @height() == left.height()
     and @height() == right.height()
     and @count() == left.count() + 1 + right.count()
@@ -695,7 +746,7 @@ spec fn Node.is_joined(self, left: Node<T>, separator: T, right: Node<T>) -> Boo
 }
 
 // Whether a node's sequence is another's, with more items at one side.
-internal spec fn Node.is_extended(self, core: Node<T>, side: Side, more: [T]) -> Bool {
+internal spec fn Node.is_extended(self, core: Node<T, W>, side: Side, more: [T]) -> Bool {
   (core_start, more_start) = if side is :early { (more.size, 0) } else { (0, core.count()) }
   @count() == core.count() + more.size and every p in 0..@count() {
     identical(
@@ -710,14 +761,14 @@ internal spec fn Node.is_extended(self, core: Node<T>, side: Side, more: [T]) ->
 }
 
 // Whether a node's sequence is another's, without the item at a position.
-internal spec fn Node.is_without(self, whole: Node<T>, position: Int) -> Bool {
+internal spec fn Node.is_without(self, whole: Node<T, W>, position: Int) -> Bool {
   0 <= position <= @count() and @count() == whole.count() - 1 and every p in 0..@count() {
     identical(@at(p), whole.at(if p < position { p } else { p + 1 }))
   }
 }
 
 // Whether a node's sequence appears in another's, at a position.
-internal spec fn Node.is_part_of(self, whole: Node<T>, start: Int) -> Bool {
+internal spec fn Node.is_part_of(self, whole: Node<T, W>, start: Int) -> Bool {
   0 <= start <= whole.count() - @count()
     and every p in 0..@count() { identical(@at(p), whole.at(start + p)) }
 }
@@ -750,7 +801,7 @@ spec fn Node.is_balanced_except(self, odd: Int, widths: Widths) -> Bool {
     }
 }
 
-internal proof fn each_level_doubles<T: Owned>(node: Node<T>, widths: Widths) {
+internal proof fn each_level_doubles<T: Owned, W: WeightRule<T>>(node: Node<T, W>, widths: Widths) {
   require node.is_balanced(widths), node.items.size > 0
   claim 1 << node.height() <= node.count()
 
@@ -761,7 +812,7 @@ internal proof fn each_level_doubles<T: Owned>(node: Node<T>, widths: Widths) {
 }
 
 // Where a branch's own items and its children are in its sequence.
-proof fn parts_are_in_place<T: Owned>(node: Node<T>) {
+proof fn parts_are_in_place<T: Owned, W: WeightRule<T>>(node: Node<T, W>) {
   require not node.is_leaf()
   claim every i, item in node.items {
     0 <= node.starts()[i + 1] - 1 < node.count()
@@ -772,8 +823,8 @@ proof fn parts_are_in_place<T: Owned>(node: Node<T>) {
 }
 
 // A search for a tie goes on in the child that it chose, unless the item after that is the tie.
-proof fn order_passes_down<T: Owned>(
-  node: Node<T>,
+proof fn order_passes_down<T: Owned, W: WeightRule<T>>(
+  node: Node<T, W>,
   index: Int,
   is_early: fn(T) -> Bool,
   is_late: fn(T) -> Bool,
@@ -796,7 +847,12 @@ proof fn order_passes_down<T: Owned>(
 }
 
 // When a child loses an item, its parent's sequence loses just that one.
-proof fn loss_passes_up<T: Owned>(was: Node<T>, now: Node<T>, index: Int, offset: Int) {
+proof fn loss_passes_up<T: Owned, W: WeightRule<T>>(
+  was: Node<T, W>,
+  now: Node<T, W>,
+  index: Int,
+  offset: Int,
+) {
   require identical(now.items, was.items), not was.is_leaf(), not now.is_leaf()
   require 0 <= index <= was.items.size
   require every i, child in now.children() { i == index or identical(child, was.children()[i]) }

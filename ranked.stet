@@ -11,12 +11,16 @@ part map, set
 import ./cursor
 import ./node { Side, Widths }
 import ./tree { Tree }
+import ./weight
 
 // The most entries in one node. Wide leaves keep the branches few enough to stay in the cache.
 const node_widths = Widths { leaf: 127, branch: 63 }
 
-pub type Cursor<T> = cursor.Cursor<T>
-pub type Reversed<T> = cursor.Reversed<T>
+pub type Cursor<T: Owned> = cursor.Cursor<T>
+pub type Reversed<T: Owned> = cursor.Reversed<T>
+
+// The rule of a map or set that has no weights.
+pub type Unweighted = weight.Unweighted
 
 // One end of a range. "Low" and "high" go by the comparator, so with `descending` the low bound is
 // the larger key.

@@ -4,15 +4,19 @@ import ./cursor { Cursor }
 import ./node { Node, Side, Widths }
 import ./run { Run }
 import ./search
+import ./weight { Tally, Unweighted, WeightRule, change_weighed, weigh }
 
 // A counted B-tree whose first and last leaves, its ends, are kept beside the root. Queues, windows
 // and order books do most of their work there, and so seldom go down the tree or change a count.
-internal type Tree<T: Owned> {
+internal type Tree<T: Owned, W: WeightRule<T> = Unweighted> {
   // The first items, in reverse order, so that an edit near the start moves few others. A small
   // tree has nothing else.
   front: List<T>,
-  root: Node<T>,
+  root: Node<T, W>,
   back: List<T>,
+  // What each end weighs.
+  front_tally: W.Total,
+  back_tally: W.Total,
   widths: Widths,
 }
   claim @root.is_root(@widths)
@@ -28,27 +32,40 @@ fn min_end(widths: Widths) -> Int { (widths.leaf >> 1) + 1 }
 // doesn't go straight back.
 fn max_end(widths: Widths) -> Int { min_end(widths) + widths.leaf + (widths.leaf >> 2) }
 
-internal fn Tree.new(widths: Widths) -> Tree<T> {
+internal fn Tree.new(widths: Widths) -> Tree<T, W> {
   claim result.items().size == 0
 
-  Tree { front: [], root: Node.leaf([]), back: [], widths }
+  nothing = W.Total.of(0)
+  Tree {
+    front: [],
+    root: Node.leaf([]),
+    back: [],
+    front_tally: nothing,
+    back_tally: nothing,
+    widths,
+  }
 }
 
 // Builds a tree in linear time.
-internal fn Tree.of(take items: List<T>, widths: Widths) -> Tree<T> {
+internal fn Tree.of(take items: List<T>, widths: Widths) -> Tree<T, W> {
   claim identical(result.items(), items)
 
-  var front = List<T>(), root = Node.leaf(items), back = List<T>()
+  var front = List<T>(), root = Node<T, W>.leaf(items), back = List<T>()
   root.fit_height(widths)
   refill(edit front, :early, edit root, widths)
   refill(edit back, :late, edit root, widths)
-  Tree { front, root, back, widths }
+  (front_tally, back_tally) = (W.Total.of(weigh<T, W>(front)), W.Total.of(weigh<T, W>(back)))
+  Tree { front, root, back, front_tally, back_tally, widths }
 }
 
 internal fn Tree.size(self) -> Size {
   claim result == @items().size
 
   @front.size + @root.size() + @back.size
+}
+
+internal fn Tree.total(self) -> i128 {
+  @front_tally.amount() + @root.total() + @back_tally.amount()
 }
 
 internal inline fn Tree.get(self, position: Int) -> read T? {
@@ -75,7 +92,7 @@ internal fn Tree.run_at(self, position: Size) -> Run<T> {
 internal fn Tree.first_run(self) -> Run<T> { Run.reversed(@front, 0) }
 
 // Returns a cursor over the items whose positions are at least `start` and less than `end`.
-internal inline fn Tree.cursor(self, start: Int, end: Int) -> Cursor<T> {
+internal inline fn Tree.cursor(self, start: Int, end: Int) -> Cursor<T, W> {
   size = @size()
   first = start.clamp(0, size)
   Cursor.new(self, first, end.clamp(first, size))
@@ -130,7 +147,7 @@ inline fn Tree.search_back(self, is_early: fn(T) -> Bool) -> Int {
 
 // Lets `change` edit the item that lies on neither side, and says whether there is one.
 // `is_outcome` is as in `Node.update`.
-internal inline fn Tree.update<T: Owned, E>(
+internal inline fn Tree.update<T: Owned, W: WeightRule<T>, E>(
   edit self,
   lies: fn(T, Side) -> Bool,
   change: fn(edit T) fails E,
@@ -166,9 +183,10 @@ internal inline fn Tree.update<T: Owned, E>(
   }
 
   edit end = if is_in_front { @front } else { @back }
+  edit tally = if is_in_front { @front_tally } else { @back_tally }
   edit item = end.get(index) else return false
   if lies(item, :late) { return false }
-  change(edit item)
+  change_weighed<T, W>(edit item, edit tally, change)
   true
 }
 
@@ -201,7 +219,11 @@ internal inline fn Tree.put(
   if @stops_in_front(stored => before(stored, item)) {
     index = @search_front(stored => before(stored, item))
     if edit @front.get(index - 1) is some(stored) and not before(item, stored) {
-      merge(edit stored, edit item)
+      change_weighed<T, W>(
+        edit stored,
+        edit @front_tally,
+        (edit kept) => merge(edit kept, edit item),
+      )
       return item
     }
 
@@ -223,7 +245,11 @@ internal inline fn Tree.put(
   } else {
     index = @search_back(stored => before(stored, item))
     if edit @back.get(index) is some(stored) and not before(item, stored) {
-      merge(edit stored, edit item)
+      change_weighed<T, W>(
+        edit stored,
+        edit @back_tally,
+        (edit kept) => merge(edit kept, edit item),
+      )
       return item
     }
 
@@ -274,7 +300,7 @@ internal inline fn Tree.remove_at(edit self, position: Int) -> T? {
 }
 
 // Either end has its innermost item at index 0.
-fn Tree.end(self, side: Side) -> edit List<T> {
+fn Tree.end(self, side: Side) -> [T] {
   if side is :early { @front } else { @back }
 }
 
@@ -289,9 +315,15 @@ inline fn Tree.insert_into(edit self, side: Side, index: Int, take item: T) {
 
   claim identical(@items(), was[..position] + [item] + was[position..])
 
-  edit end = @end(side)
+  edit end = if side is :early { @front } else { @back }
+  edit tally = if side is :early { @front_tally } else { @back_tally }
+  tally.add(W.weight(item))
   if index == end.size { end.push(item) } else { end.insert(index, item) }
-  if end.size > max_end(@widths) { @store(side, spill(edit end, @widths)) }
+  if end.size > max_end(@widths) {
+    spilled = spill(edit end, @widths)
+    tally.add(-weigh<T, W>(spilled))
+    @store(side, spilled)
+  }
 }
 
 inline fn Tree.remove_from(edit self, side: Side, index: Int) -> T {
@@ -305,13 +337,17 @@ inline fn Tree.remove_from(edit self, side: Side, index: Int) -> T {
 
   claim identical(result, was[position]) and identical(@items(), was.without(position))
 
-  edit end = @end(side)
+  edit end = if side is :early { @front } else { @back }
+  edit tally = if side is :early { @front_tally } else { @back_tally }
   removed = if index == end.size - 1 { end.pop() else never } else { end.remove(index) }
+  tally.add(-W.weight(removed))
   if end.size >= min_end(@widths) { return removed }
   if not @root.items.is_empty() {
     refill(edit end, side, edit @root, @widths)
+    tally = W.Total.of(weigh<T, W>(end))
   } else if @front.is_empty() and not @back.is_empty() {
     swap(edit @front, edit @back)
+    swap(edit @front_tally, edit @back_tally)
     @front.reverse()
   }
 
@@ -321,10 +357,17 @@ inline fn Tree.remove_from(edit self, side: Side, index: Int) -> T {
 // Panics if a root's count would pass its limit. The heap would be full long before that, but a
 // proof doesn't know it. `out_of_memory` would suit it, but every user's release would list that as
 // a risk.
-inline fn check_room<T: Owned>(root: Node<T>, more: Size) { _ = node.Count(root.size() + more) }
+inline fn check_room<T: Owned, W: WeightRule<T>>(root: Node<T, W>, more: Size) {
+  _ = node.Count(root.size() + more)
+}
 
 // Moves leaves from the root to an end until it has enough.
-fn refill<T: Owned>(edit end: List<T>, side: Side, edit root: Node<T>, widths: Widths) {
+fn refill<T: Owned, W: WeightRule<T>>(
+  edit end: List<T>,
+  side: Side,
+  edit root: Node<T, W>,
+  widths: Widths,
+) {
   proved require root.is_root(widths)
   claim end.size <= max(old end.size, min_end(widths) + widths.leaf)
   claim root.is_root(widths) and (root.items.is_empty() or end.size >= min_end(widths))
@@ -366,6 +409,7 @@ fn Tree.store(edit self, side: Side, take items: List<T>) {
 
   if side is :early { items.reverse() }
   if @back.is_empty() {
+    @back_tally.add(weigh<T, W>(items))
     @back.append(items)
   } else {
     check_room(@root, items.size)
@@ -378,7 +422,7 @@ fn Tree.store(edit self, side: Side, take items: List<T>) {
 internal spec fn Tree.items(self) -> [T] { @front.reversed() + @root.sequence() + @back }
 
 // The items of one end and of the root, in order.
-spec fn joined<T: Owned>(end: [T], side: Side, root: Node<T>) -> [T] {
+spec fn joined<T: Owned, W: WeightRule<T>>(end: [T], side: Side, root: Node<T, W>) -> [T] {
   if side is :early { end.reversed() + root.sequence() } else { root.sequence() + end }
 }
 
@@ -390,7 +434,7 @@ internal spec fn Tree.has_run(self, run: Run<T>) -> Bool {
 }
 
 // However it was built, a tree's depth is at most the logarithm of its size.
-pub proof fn depth_is_logarithmic<T: Owned>(tree: Tree<T>) {
+pub proof fn depth_is_logarithmic<T: Owned, W: WeightRule<T>>(tree: Tree<T, W>) {
   claim tree.items().size == 0 or 1 << tree.root.height() <= tree.items().size
 
   if tree.root.items.size > 0 { node.each_level_doubles(tree.root, tree.widths) }

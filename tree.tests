@@ -1,4 +1,22 @@
 import random
+import ./weight { Weight }
+
+// A third of the items weigh nothing, and a few of the heaviest overflow an Int.
+type Uneven {}
+
+Uneven is WeightRule<Int> {
+  fn weight(item: Int) -> Weight {
+    match item.floor_mod(3) {
+      0 => 0
+      1 => item.abs()
+      else => Int.max_value() - item.abs()
+    }
+  }
+}
+
+type Numbers = Tree<Int, Uneven>
+
+fn total_of(items: [Int]) -> i128 { items.sum(item => i128(Uneven.weight(item))) }
 
 // Narrow nodes make a deep tree out of a few items.
 type NarrowWidth = Int where 3 <= it <= 9
@@ -9,11 +27,12 @@ fn widths_of(narrow: Narrow) -> Widths { Widths { leaf: narrow.0, branch: narrow
 
 const some_widths: [Narrow; _] = [(3, 3), (4, 4), (7, 7), (7, 3)]
 
-// Checks the counts and the balance of a subtree, and returns its height.
-fn checked_height(node: Node<Int>, is_root: Bool, widths: Widths) -> Int {
+// Checks the counts, the totals and the balance of a subtree, and returns its height.
+fn checked_height(node: Node<Int, Uneven>, is_root: Bool, widths: Widths) -> Int {
   width = if node.is_leaf() { widths.leaf } else { widths.branch }
   fewest = if is_root { Int(not node.is_leaf()) } else { width / 3 }
   expect fewest <= node.items.size <= width
+  expect node.total() == total_of(node.items) + node.children().sum(child => child.total())
   if node.is_leaf() { return 1 }
 
   heights = node.children().map(child => checked_height(child, false, widths))
@@ -24,13 +43,14 @@ fn checked_height(node: Node<Int>, is_root: Bool, widths: Widths) -> Int {
   heights[0] + 1
 }
 
-fn expect_matches(tree: Tree<Int>, model: [Int]) {
+fn expect_matches(tree: Numbers, model: [Int]) {
   _ = checked_height(tree.root, true, tree.widths)
   fewest = Int(not tree.root.items.is_empty())
   expect fewest <= tree.front.size <= max_end(tree.widths)
   expect fewest <= tree.back.size <= max_end(tree.widths)
   expect tree.front.is_empty() == model.is_empty()
   expect tree.size() == model.size
+  expect tree.front_tally.amount() == total_of(tree.front) and tree.total() == total_of(model)
   for position in -1..=model.size { expect tree.get(position) == model.get(position) }
 }
 
@@ -40,12 +60,12 @@ fn lies(item: Int, side: Side, sought: Int) -> Bool {
 
 fn unchanged(item: Int, _other: Int) -> ProofOnly<Int> { proof_only(item) }
 
-fn add(edit tree: Tree<Int>, item: Int) {
+fn add(edit tree: Numbers, item: Int) {
   expect tree.put(item, (a, b) => a < b, (edit _, edit _) => {}, unchanged) is none
 }
 
 // Inserts a new item at a position in both, by a comparator that follows the model's order.
-fn insert(edit tree: Tree<Int>, edit model: List<Int>, position: Int, item: Int) {
+fn insert(edit tree: Numbers, edit model: List<Int>, position: Int, item: Int) {
   model.insert(position, item)
   expect tree.put(
     item,
@@ -56,7 +76,7 @@ fn insert(edit tree: Tree<Int>, edit model: List<Int>, position: Int, item: Int)
 }
 
 test "inserts match a list's" (narrow: Narrow, picks: Picks) {
-  var tree = Tree<Int>.new(widths_of(narrow)), model = List<Int>()
+  var tree = Numbers.new(widths_of(narrow)), model = List<Int>()
   for item, pick in picks {
     position = Int(pick) % (model.size + 1)
     insert(edit tree, edit model, position, item)
@@ -72,7 +92,7 @@ table Spot | percent: Int {
 
 test "a tree stays balanced when every insert is at the same spot" {
   spot = each(Spot.all)
-  var tree = Tree<Int>.new(widths_of(each(some_widths))), model = List<Int>()
+  var tree = Numbers.new(widths_of(each(some_widths))), model = List<Int>()
   for item in 0..300 {
     position = model.size * spot.percent / 100
     insert(edit tree, edit model, position, item)
@@ -84,7 +104,7 @@ type Edit = insert(u8) | remove(u8)
 type Edits = List<Edit> where it.size <= 200
 
 test "a mix of inserts and removals matches a list's" (narrow: Narrow, size: u8, edits: Edits) {
-  var tree = Tree<Int>.new(widths_of(narrow)), model = List<Int>()
+  var tree = Numbers.new(widths_of(narrow)), model = List<Int>()
   for item in 0..Int(size) {
     add(edit tree, item)
     model.push(item)
@@ -110,7 +130,7 @@ test "a mix of inserts and removals matches a list's" (narrow: Narrow, size: u8,
 
 test "a tree stays balanced when it's emptied from one spot" {
   spot = each(Spot.all)
-  var tree = Tree<Int>.new(widths_of(each(some_widths))), model = List.filled_by(300, item => item)
+  var tree = Numbers.new(widths_of(each(some_widths))), model = List.filled_by(300, item => item)
   for item in model { add(edit tree, item) }
   while not model.is_empty() {
     position = (model.size - 1) * spot.percent / 100
@@ -122,8 +142,8 @@ test "a tree stays balanced when it's emptied from one spot" {
 }
 
 // Returns a tree of the numbers from 0 up to a size, inserted in an order that the seed decides.
-fn shuffled_tree(size: u8, narrow: Narrow, seed: Int) -> Tree<Int> {
-  var items = List.filled_by(size, item => item), tree = Tree<Int>.new(widths_of(narrow))
+fn shuffled_tree(size: u8, narrow: Narrow, seed: Int) -> Numbers {
+  var items = List.filled_by(size, item => item), tree = Numbers.new(widths_of(narrow))
   var rng = random.new(seed)
   rng.shuffle(edit items)
   for item in items { add(edit tree, item) }
@@ -168,10 +188,42 @@ test "a removal by search takes just its item" (narrow: Narrow, size: u8, seed: 
 test "a bulk load of any size is balanced, and can then be edited" {
   widths = widths_of(each(some_widths))
   for size in 0..300 {
-    var model = List.filled_by(size, item => item), tree = Tree.of(model, widths)
+    var model = List.filled_by(size, item => item), tree = Numbers.of(model, widths)
     expect_matches(tree, model)
     insert(edit tree, edit model, size / 2, -1)
     expect tree.remove_at(0) == model.remove(0)
     expect_matches(tree, model)
   }
+}
+
+data Refused {}
+
+test "an item is weighed again after a merge or a failed update" (narrow: Narrow, size: u8) {
+  // Items in the same ten tie.
+  var model = List.filled_by(size, position => 10 * position)
+  var tree = Numbers.of(model, widths_of(narrow))
+  for position in 0..model.size {
+    model[position] += 1
+    expect tree.put(
+      model[position],
+      (a, b) => a / 10 < b / 10,
+      (edit stored, edit given) => swap(edit stored, edit given),
+      (_, given) => unchanged(given, 0),
+    ) == 10 * position
+  }
+
+  expect_matches(tree, model)
+  for position in 0..model.size {
+    model[position] += 1
+    expect tree.update(
+      (item, side) => lies(item / 10, side, position),
+      (edit item) => {
+        item += 1
+        fail Refused {}
+      },
+      is_any_outcome,
+    ) fails Refused {}
+  }
+
+  expect_matches(tree, model)
 }
