@@ -3,23 +3,28 @@ part of ranked
 pub data Entry<K: Owned, V: Owned> { key: K, value: V }
 
 // A map whose keys are kept in the order of a comparator. It holds each key once.
-pub type SortedMap<K: Owned, V: Owned> { tree: Tree<Entry<K, V>> }
+pub type SortedMap<K: Owned, V: Owned, W: WeightRule<Entry<K, V>> = Unweighted> {
+  tree: Tree<Entry<K, V>, W>,
+}
 
-pub fn SortedMap.new() -> SortedMap<K, V> { SortedMap { tree: Tree.new(node_widths) } }
+pub fn SortedMap.new() -> SortedMap<K, V, W> { SortedMap { tree: Tree.new(node_widths) } }
 
 // Builds a map in linear time from entries that are in order, and fails if they aren't. The result
 // is as if each had been `put` in turn, so a repeated key has its last value.
 pub fn SortedMap.from_sorted(
   take entries: List<Entry<K, V>>,
   before: fn(K, K) -> Bool,
-) -> SortedMap<K, V> fails NotSorted {
+) -> SortedMap<K, V, W> fails NotSorted {
   SortedMap {
     tree: load_sorted(entries, (a, b) => before(a.key, b.key), swap_values, with_value_of),
   }
 }
 
 // Builds a map from entries in any order, as if each had been `put` in turn.
-pub fn SortedMap.of(take entries: List<Entry<K, V>>, before: fn(K, K) -> Bool) -> SortedMap<K, V> {
+pub fn SortedMap.of(
+  take entries: List<Entry<K, V>>,
+  before: fn(K, K) -> Bool,
+) -> SortedMap<K, V, W> {
   SortedMap { tree: load(entries, (a, b) => before(a.key, b.key), swap_values, with_value_of) }
 }
 
@@ -62,7 +67,7 @@ internal fn with_value_of<K: Owned, V: Owned>(
 
 // Lets `change` edit a key's value in place. Returns false, without calling it, if there's no such
 // key.
-pub fn SortedMap.update<K: Owned, V: Owned, E>(
+pub fn SortedMap.update<K: Owned, V: Owned, W: WeightRule<Entry<K, V>>, E>(
   edit self,
   key: K,
   before: fn(K, K) -> Bool,
@@ -72,7 +77,7 @@ pub fn SortedMap.update<K: Owned, V: Owned, E>(
 }
 
 // The same, for a law that knows what its `change` does. `is_outcome` is as in `Node.update`.
-internal inline fn SortedMap.update_as_described<K: Owned, V: Owned, E>(
+internal inline fn SortedMap.update_as_described<K: Owned, V: Owned, W: WeightRule<Entry<K, V>>, E>(
   edit self,
   key: K,
   before: fn(K, K) -> Bool,
@@ -155,7 +160,7 @@ pub fn SortedMap.count(self, low: Bound<K>, high: Bound<K>, before: fn(K, K) -> 
 }
 
 // Returns a cursor at the start of all the entries.
-pub fn SortedMap.cursor(self) -> Cursor<Entry<K, V>> { @tree.cursor(0, @size()) }
+pub fn SortedMap.cursor(self) -> Cursor<Entry<K, V>, W> { @tree.cursor(0, @size()) }
 
 // Returns a cursor at the start of the entries between two bounds. There are none if the bounds
 // cross.
@@ -164,7 +169,7 @@ pub fn SortedMap.range(
   low: Bound<K>,
   high: Bound<K>,
   before: fn(K, K) -> Bool,
-) -> Cursor<Entry<K, V>> {
+) -> Cursor<Entry<K, V>, W> {
   from self
 
   start = match low {
@@ -184,8 +189,33 @@ pub fn SortedMap.range(
 
 // Returns a cursor at the start of the entries whose ranks are at least `start` and less than
 // `end`. So `range_by_rank(0, 10)` is the first ten, or all of them if there are fewer.
-pub fn SortedMap.range_by_rank(self, start: Int, end: Int) -> Cursor<Entry<K, V>> {
+pub fn SortedMap.range_by_rank(self, start: Int, end: Int) -> Cursor<Entry<K, V>, W> {
   @tree.cursor(start, end)
+}
+
+// The calls below are only for a weighted map, which is what `of i128` says.
+
+// Returns what all the entries weigh.
+pub fn SortedMap.total<K, V, W: WeightRule<Entry<K, V>> of i128>(self) -> i128 { @tree.total() }
+
+// Returns what the entries that `range` would give weigh, without visiting them all.
+pub fn SortedMap.total_between<K, V, W: WeightRule<Entry<K, V>> of i128>(
+  self,
+  low: Bound<K>,
+  high: Bound<K>,
+  before: fn(K, K) -> Bool,
+) -> i128 {
+  within = @range(low, high, before)
+  @total_by_rank(within.rank(), within.rank() + within.count())
+}
+
+// The same, for the entries that `range_by_rank` would give.
+pub fn SortedMap.total_by_rank<K, V, W: WeightRule<Entry<K, V>> of i128>(
+  self,
+  start: Int,
+  end: Int,
+) -> i128 {
+  @tree.total_between(start, end)
 }
 
 // All the entries, in order. This is for claims.

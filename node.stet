@@ -137,6 +137,15 @@ internal inline fn Node.run_at(self, position: Size, start: Size) -> Run<T> {
   Run.new(node.items, first)
 }
 
+// Returns what the items before a position weigh.
+internal fn Node.total_before(self, position: Int) -> i128 {
+  branch = @branch else return weigh<T, W>(@items[..position])
+  child = @child_at(position)
+  weigh<T, W>(@items[..child])
+    + branch.children[..child].sum(passed => passed.total())
+    + branch.children[child].total_before(position - branch.starts[child])
+}
+
 // The searches below take a test, `is_early`. The items that pass it have to come first.
 
 // Returns the number of items that pass a test.

@@ -3,6 +3,8 @@
 // A call that compares keys takes a comparator, `before`, which says whether its first key comes
 // strictly before its second, as `<` does. Two keys are the same if neither is before the other.
 // Pass the same comparator to every call on one map or set.
+//
+// A map or set that has a `WeightRule` also gives totals of its entries' weights.
 
 pub module
 
@@ -16,8 +18,15 @@ import ./weight
 // The most entries in one node. Wide leaves keep the branches few enough to stay in the cache.
 const node_widths = Widths { leaf: 127, branch: 63 }
 
-pub type Cursor<T: Owned> = cursor.Cursor<T>
-pub type Reversed<T: Owned> = cursor.Reversed<T>
+pub type Cursor<T: Owned, W: WeightRule<T> = Unweighted> = cursor.Cursor<T, W>
+pub type Reversed<T: Owned, W: WeightRule<T> = Unweighted> = cursor.Reversed<T, W>
+
+// A whole number from 0 to 2^63 - 1.
+pub type Weight = weight.Weight
+
+// Says what a map's entry or a set's key weighs. To make a map or set weighted, declare a type that
+// meets this, and give it as the last type argument, as in `SortedMap<Int, Weight, Shares>`.
+pub trait WeightRule<T: Owned> = weight.WeightRule<T>
 
 // The rule of a map or set that has no weights.
 pub type Unweighted = weight.Unweighted
@@ -66,12 +75,12 @@ fn rising_prefix<T>(items: [T], before: fn(T, T) -> Bool) -> Int {
 }
 
 // Builds a tree from items that have to be sorted. `merge` and `merged` are as in `Node.put`.
-fn load_sorted<T: Owned>(
+fn load_sorted<T: Owned, W: WeightRule<T>>(
   take items: List<T>,
   before: fn(T, T) -> Bool,
   merge: fn(edit T, edit T),
   merged: fn(T, T) -> ProofOnly<T>,
-) -> Tree<T> fails NotSorted {
+) -> Tree<T, W> fails NotSorted {
   rising = rising_prefix(items, before)
   for index in rising..items.size {
     if before(items[index], items[index - 1]) { fail NotSorted { index } }
@@ -82,12 +91,12 @@ fn load_sorted<T: Owned>(
 }
 
 // The same, for items in any order.
-fn load<T: Owned>(
+fn load<T: Owned, W: WeightRule<T>>(
   take items: List<T>,
   before: fn(T, T) -> Bool,
   merge: fn(edit T, edit T),
   merged: fn(T, T) -> ProofOnly<T>,
-) -> Tree<T> {
+) -> Tree<T, W> {
   items.sort_with(before)
   merge_repeats(edit items, rising_prefix(items, before), before, merge, merged)
   Tree.of(items, node_widths)

@@ -1,19 +1,19 @@
 part of ranked
 
 // A set whose keys are kept in the order of a comparator. It holds each key once.
-pub type SortedSet<K: Owned> { tree: Tree<K> }
+pub type SortedSet<K: Owned, W: WeightRule<K> = Unweighted> { tree: Tree<K, W> }
 
-pub fn SortedSet.new() -> SortedSet<K> { SortedSet { tree: Tree.new(node_widths) } }
+pub fn SortedSet.new() -> SortedSet<K, W> { SortedSet { tree: Tree.new(node_widths) } }
 
 // Builds a set in linear time from keys that are in order, and fails if they aren't. The result is
 // as if each had been added in turn.
-pub fn SortedSet.from_sorted(take keys: List<K>, before: fn(K, K) -> Bool) -> SortedSet<K>
+pub fn SortedSet.from_sorted(take keys: List<K>, before: fn(K, K) -> Bool) -> SortedSet<K, W>
     fails NotSorted {
   SortedSet { tree: load_sorted(keys, before, keep_stored, unchanged) }
 }
 
 // Builds a set from keys in any order, as if each had been added in turn.
-pub fn SortedSet.of(take keys: List<K>, before: fn(K, K) -> Bool) -> SortedSet<K> {
+pub fn SortedSet.of(take keys: List<K>, before: fn(K, K) -> Bool) -> SortedSet<K, W> {
   SortedSet { tree: load(keys, before, keep_stored, unchanged) }
 }
 
@@ -96,10 +96,15 @@ pub fn SortedSet.count(self, low: Bound<K>, high: Bound<K>, before: fn(K, K) -> 
 }
 
 // Returns a cursor at the start of all the keys.
-pub fn SortedSet.cursor(self) -> Cursor<K> { @tree.cursor(0, @size()) }
+pub fn SortedSet.cursor(self) -> Cursor<K, W> { @tree.cursor(0, @size()) }
 
 // Returns a cursor at the start of the keys between two bounds. There are none if the bounds cross.
-pub fn SortedSet.range(self, low: Bound<K>, high: Bound<K>, before: fn(K, K) -> Bool) -> Cursor<K> {
+pub fn SortedSet.range(
+  self,
+  low: Bound<K>,
+  high: Bound<K>,
+  before: fn(K, K) -> Bool,
+) -> Cursor<K, W> {
   from self
 
   start = match low {
@@ -119,7 +124,30 @@ pub fn SortedSet.range(self, low: Bound<K>, high: Bound<K>, before: fn(K, K) -> 
 
 // Returns a cursor at the start of the keys whose ranks are at least `start` and less than `end`.
 // So `range_by_rank(0, 10)` is the first ten, or all of them if there are fewer.
-pub fn SortedSet.range_by_rank(self, start: Int, end: Int) -> Cursor<K> { @tree.cursor(start, end) }
+pub fn SortedSet.range_by_rank(self, start: Int, end: Int) -> Cursor<K, W> {
+  @tree.cursor(start, end)
+}
+
+// The calls below are only for a weighted set, which is what `of i128` says.
+
+// Returns what all the keys weigh.
+pub fn SortedSet.total<K, W: WeightRule<K> of i128>(self) -> i128 { @tree.total() }
+
+// Returns what the keys that `range` would give weigh, without visiting them all.
+pub fn SortedSet.total_between<K, W: WeightRule<K> of i128>(
+  self,
+  low: Bound<K>,
+  high: Bound<K>,
+  before: fn(K, K) -> Bool,
+) -> i128 {
+  within = @range(low, high, before)
+  @total_by_rank(within.rank(), within.rank() + within.count())
+}
+
+// The same, for the keys that `range_by_rank` would give.
+pub fn SortedSet.total_by_rank<K, W: WeightRule<K> of i128>(self, start: Int, end: Int) -> i128 {
+  @tree.total_between(start, end)
+}
 
 // All the keys, in order. This is for claims.
 pub spec fn SortedSet.keys(self) -> [K] { @tree.items() }

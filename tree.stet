@@ -68,6 +68,19 @@ internal fn Tree.total(self) -> i128 {
   @front_tally.amount() + @root.total() + @back_tally.amount()
 }
 
+// Returns what the items weigh whose positions are at least `start` and less than `end`.
+internal fn Tree.total_between(self, start: Int, end: Int) -> i128 {
+  (first, limit) = (max(start, 0), min(end, @size()))
+  if first < limit { @total_before(limit) - @total_before(first) } else { 0 }
+}
+
+fn Tree.total_before(self, position: Size) -> i128 {
+  if position <= @front.size { return weigh<T, W>(@front[@front.size - position..]) }
+  offset = position - @front.size
+  if offset < @root.size() { return @front_tally.amount() + @root.total_before(offset) }
+  @total() - weigh<T, W>(@back[offset - @root.size()..])
+}
+
 internal inline fn Tree.get(self, position: Int) -> read T? {
   claim identical(result, @items().get(position))
 

@@ -227,3 +227,12 @@ test "an item is weighed again after a merge or a failed update" (narrow: Narrow
 
   expect_matches(tree, model)
 }
+
+test "each range of positions has the total of its items" (narrow: Narrow, size: u8, seed: Int) {
+  tree = shuffled_tree(size, narrow, seed)
+  model = List.filled_by(size, item => item)
+  for cut in -1..=model.size + 1 {
+    expect tree.total_between(-1, cut) == total_of(model.filter(item => item < cut))
+    expect tree.total_between(cut, 200) == total_of(model.filter(item => cut <= item < 200))
+  }
+}

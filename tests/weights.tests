@@ -1,0 +1,121 @@
+// Examples of weighted maps and sets.
+
+import ranked { Entry, NotSorted, SortedMap, SortedSet, Weight, WeightRule, ascending }
+
+type Shares {}
+
+Shares is WeightRule<Entry<Int, Int>> {
+  fn weight(level: Entry<Int, Int>) -> Weight { level.value }
+}
+
+type Book = SortedMap<Int, Int, Shares>
+
+fn levels(pairs: [(Int, Int)]) -> List<Entry<Int, Int>> {
+  pairs.map(((key, value)) => Entry { key, value })
+}
+
+fn small_book() -> Book {
+  Book.of(levels([(995, 40), (1000, 25), (1005, 0), (1010, 60), (1025, 10)]), ascending)
+}
+
+test "a book has totals between keys and between ranks" {
+  book = small_book()
+  expect book.total() == 135
+  expect book.total_between(:included(1000), :included(1010), ascending) == 85
+  expect book.total_between(:excluded(1000), :excluded(1010), ascending) == 0
+  expect book.total_between(:unbounded, :included(1007), ascending) == 65
+  expect book.total_between(:included(1010), :included(1000), ascending) == 0
+  expect book.total_by_rank(1, 4) == 85 and book.total_by_rank(-3, 2) == 65
+  expect book.total_by_rank(3, 99) == 70 and book.total_by_rank(4, 1) == 0
+  expect book.total_by_rank(Int.min_value(), Int.max_value()) == 135
+  expect book.total_by_rank(Int.max_value(), Int.min_value()) == 0
+}
+
+data Refused {}
+
+test "a total follows each edit, even one that fails" {
+  var book = small_book()
+  expect book.put(1000, 5, ascending) == 25 and book.total() == 115
+  expect book.update(1010, ascending, (edit shares) => shares -= 15) and book.total() == 100
+  expect book.update(1005, ascending, (edit shares) => {
+    shares = 7
+    fail Refused {}
+  }) fails Refused {}
+
+  expect book.total() == 107
+  expect book.pop_first()?.key == 995 and book.total() == 67
+  expect book.remove_at(2)?.key == 1010 and book.total() == 22
+  book.clear()
+  expect book.total() == 0
+}
+
+test "a key that's loaded twice counts once" {
+  sorted = Book.from_sorted(levels([(1, 5), (2, 7), (2, 3), (3, 1)]), ascending)
+  expect sorted.size() == 3 and sorted.total() == 9
+
+  mixed = levels([(2, 7), (3, 1), (1, 5), (2, 3)])
+  loaded = Book.of(mixed, ascending)
+  expect loaded.size() == 3 and loaded.total() == 9
+  expect Book.from_sorted(mixed, ascending) fails NotSorted { index: 2 }
+}
+
+data Standing { name: Text, score: Int }
+
+type Points {}
+
+Points is WeightRule<Standing> {
+  fn weight(standing: Standing) -> Weight { standing.score }
+}
+
+type Board = SortedSet<Standing, Points>
+
+fn is_ahead(a: Standing, b: Standing) -> Bool {
+  a.score > b.score or (a.score == b.score and a.name < b.name)
+}
+
+fn by_name(a: Standing, b: Standing) -> Bool { a.name < b.name }
+
+test "a set is weighed by its keys" {
+  scores = [("Di", 0), ("Cy", 70), ("Bo", 95), ("Ann", 70), ("Ed", 88)]
+  board = Board.of(scores.map(((name, score)) => Standing { name, score }), is_ahead)
+  expect board.total() == 323 and board.total_by_rank(0, 2) == 183
+}
+
+test "adding a key that's there leaves the weight of the stored one" {
+  var players = Board.new()
+  expect players.add(Standing { name: "Ann", score: 70 }, by_name)
+  expect not players.add(Standing { name: "Ann", score: 99 }, by_name)
+  expect players.total() == 70
+}
+
+test "what's dropped is never weighed, so it may be negative" {
+  (stored, dropped) = (Standing { name: "Ann", score: 70 }, Standing { name: "Ann", score: -1 })
+  var players = Board.of([stored, dropped], by_name)
+  expect not players.add(dropped, by_name) and players.total() == 70
+  expect Book.from_sorted(levels([(1, -1), (1, 5)]), ascending).total() == 5
+}
+
+test "totals are exact beyond the largest Int" {
+  book = Book.of(List.filled_by(3, key => Entry { key, value: Int.max_value() }), ascending)
+  expect book.total() == 27_670_116_110_564_327_421
+}
+
+unique type Ticket { number: Weight }
+
+type BothNumbers {}
+
+BothNumbers is WeightRule<Entry<Ticket, Ticket>> {
+  fn weight(entry: Entry<Ticket, Ticket>) -> Weight { entry.key.number + entry.value.number }
+}
+
+fn by_number(a: Ticket, b: Ticket) -> Bool { a.number < b.number }
+
+test "weighted keys and values needn't be copyable" {
+  var swaps = SortedMap<Ticket, Ticket, BothNumbers>.new()
+  for number in 0..1000 {
+    _ = swaps.put(Ticket { number }, Ticket { number: 1 }, by_number)
+  }
+
+  expect swaps.total() == 500_500
+  expect swaps.remove(Ticket { number: 499 }, by_number)?.number == 1 and swaps.total() == 500_000
+}
