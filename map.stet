@@ -218,5 +218,21 @@ pub fn SortedMap.total_by_rank<K, V, W: WeightRule<Entry<K, V>> of i128>(
   @tree.total_between(start, end)
 }
 
+// Returns the first entry between two bounds at which the running total, with its own weight, is at
+// least an amount. Returns none if the amount is 0 or less, or is more than the range's total.
+pub fn SortedMap.reach<K, V, W: WeightRule<Entry<K, V>> of i128>(
+  self,
+  amount: i128,
+  low: Bound<K>,
+  high: Bound<K>,
+  direction: Direction,
+  before: fn(K, K) -> Bool,
+) -> Reached<Entry<K, V>>? {
+  from self
+
+  within = @range(low, high, before)
+  @tree.reach(amount, within.rank(), within.rank() + within.count(), direction)
+}
+
 // All the entries, in order. This is for claims.
 pub spec fn SortedMap.entries(self) -> [Entry<K, V>] { @tree.items() }

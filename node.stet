@@ -3,7 +3,7 @@
 
 import ./run { Run }
 import ./search
-import ./weight { Tally, WeightRule, change_weighed, weigh }
+import ./weight { Tally, WeightRule, change_weighed, find_unit_in, weigh }
 
 // The most items that a node may keep. No list is longer than the upper limit.
 internal type Width = Int where 3 <= it <= 1 << 48
@@ -144,6 +144,22 @@ internal fn Node.total_before(self, position: Int) -> i128 {
   weigh<T, W>(@items[..child])
     + branch.children[..child].sum(passed => passed.total())
     + branch.children[child].total_before(position - branch.starts[child])
+}
+
+// Returns the position of the item that has a unit of weight, and which of its own units that is.
+// Units are numbered from 1, in the order of the items.
+internal fn Node.find_unit(self, unit: i128) -> (Int, i128) {
+  branch = @branch else return find_unit_in<T, W>(@items, unit)
+  var child = 0, left = unit
+  while left > branch.children[child].total() {
+    left -= branch.children[child].total()
+    if left <= W.weight(@items[child]) { return (@end_of(child), left) }
+    left -= W.weight(@items[child])
+    child += 1
+  }
+
+  (offset, rest) = branch.children[child].find_unit(left)
+  (branch.starts[child] + offset, rest)
 }
 
 // The searches below take a test, `is_early`. The items that pass it have to come first.

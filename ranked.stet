@@ -28,6 +28,9 @@ pub type Weight = weight.Weight
 // meets this, and give it as the last type argument, as in `SortedMap<Int, Weight, Shares>`.
 pub trait WeightRule<T: Owned> = weight.WeightRule<T>
 
+pub type Direction = weight.Direction
+pub type Reached<T: Owned> = weight.Reached<T>
+
 // The rule of a map or set that has no weights.
 pub type Unweighted = weight.Unweighted
 

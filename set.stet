@@ -149,5 +149,21 @@ pub fn SortedSet.total_by_rank<K, W: WeightRule<K> of i128>(self, start: Int, en
   @tree.total_between(start, end)
 }
 
+// Returns the first key between two bounds at which the running total, with its own weight, is at
+// least an amount. Returns none if the amount is 0 or less, or is more than the range's total.
+pub fn SortedSet.reach<K, W: WeightRule<K> of i128>(
+  self,
+  amount: i128,
+  low: Bound<K>,
+  high: Bound<K>,
+  direction: Direction,
+  before: fn(K, K) -> Bool,
+) -> Reached<K>? {
+  from self
+
+  within = @range(low, high, before)
+  @tree.reach(amount, within.rank(), within.rank() + within.count(), direction)
+}
+
 // All the keys, in order. This is for claims.
 pub spec fn SortedSet.keys(self) -> [K] { @tree.items() }

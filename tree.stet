@@ -4,7 +4,9 @@ import ./cursor { Cursor }
 import ./node { Node, Side, Widths }
 import ./run { Run }
 import ./search
-import ./weight { Tally, Unweighted, WeightRule, change_weighed, weigh }
+import ./weight {
+  Direction, Reached, Tally, Unweighted, Weight, WeightRule, change_weighed, find_unit_in, weigh,
+}
 
 // A counted B-tree whose first and last leaves, its ends, are kept beside the root. Queues, windows
 // and order books do most of their work there, and so seldom go down the tree or change a count.
@@ -79,6 +81,44 @@ fn Tree.total_before(self, position: Size) -> i128 {
   offset = position - @front.size
   if offset < @root.size() { return @front_tally.amount() + @root.total_before(offset) }
   @total() - weigh<T, W>(@back[offset - @root.size()..])
+}
+
+// Goes through the positions from `start` up to `end`, in either direction, and returns the first
+// item at which the running total is at least an amount.
+internal fn Tree.reach(
+  self,
+  amount: i128,
+  start: Size,
+  end: Size,
+  direction: Direction,
+) -> Reached<T>? {
+  (low, high) = (@total_before(start), @total_before(end))
+  if not 0 < amount <= high - low { return none }
+
+  // This is the last unit of weight that the amount needs.
+  unit = if direction is :forward { low + amount } else { high - amount + 1 }
+  (rank, left) = @find_unit(unit)
+  entry = @get(rank) else never
+  part = if direction is :forward { left } else { W.weight(entry) - left + 1 }
+  Reached { entry, rank, part: Weight(part) }
+}
+
+// The same as `Node.find_unit`, for the whole tree.
+fn Tree.find_unit(self, unit: i128) -> (Int, i128) {
+  in_root = unit - @front_tally.amount()
+  if in_root <= 0 {
+    // The front is in reverse order, and so are the units that it counts.
+    (index, left) = find_unit_in<T, W>(@front, 1 - in_root)
+    return (@front.size - 1 - index, W.weight(@front[index]) - left + 1)
+  }
+
+  if in_root <= @root.total() {
+    (offset, left) = @root.find_unit(in_root)
+    return (@front.size + offset, left)
+  }
+
+  (index, left) = find_unit_in<T, W>(@back, in_root - @root.total())
+  (@front.size + @root.size() + index, left)
 }
 
 internal inline fn Tree.get(self, position: Int) -> read T? {

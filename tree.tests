@@ -1,5 +1,4 @@
 import random
-import ./weight { Weight }
 
 // A third of the items weigh nothing, and a few of the heaviest overflow an Int.
 type Uneven {}
@@ -234,5 +233,25 @@ test "each range of positions has the total of its items" (narrow: Narrow, size:
   for cut in -1..=model.size + 1 {
     expect tree.total_between(-1, cut) == total_of(model.filter(item => item < cut))
     expect tree.total_between(cut, 200) == total_of(model.filter(item => cut <= item < 200))
+  }
+}
+
+test "each item is reached by its first unit and its last" (narrow: Narrow, size: u8, seed: Int) {
+  tree = shuffled_tree(size, narrow, seed)
+  for direction in Direction.all {
+    var passed: i128 = 0
+    for step in 0..Int(size) {
+      item = if direction is :forward { step } else { size - 1 - step }
+      weight = Uneven.weight(item)
+      if weight == 0 { continue }
+      for part in [1, weight] {
+        expect tree.reach(passed + part, 0, size, direction) is some(found)
+          and (found.entry == item and found.rank == item and found.part == part)
+      }
+
+      passed += weight
+    }
+
+    expect tree.reach(passed + 1, 0, size, direction) is none
   }
 }

@@ -2,6 +2,13 @@
 
 pub type Weight = Int where it >= 0
 
+// Which way a search for an amount goes: from the low bound, or from the high one.
+pub type Direction = forward | backward
+
+// Where a search reached its amount. `part` is the amount less the weights that were passed on the
+// way, so it's from 1 to this entry's weight. A set's `entry` is a key.
+pub data Reached<T: Owned> { entry: read T, rank: Size, part: Weight }
+
 // Says what an item weighs, which has to be the same every time. A type that meets this only names
 // the rule, and no value of it is ever made.
 pub trait WeightRule<T: Owned>: Owned {
@@ -43,6 +50,18 @@ Nothing is Tally {
 // Returns what some items weigh together.
 internal inline fn weigh<T: Owned, W: WeightRule<T>>(items: [T]) -> i128 {
   items.sum(item => i128(W.weight(item)))
+}
+
+// Returns the index of the item that has a unit of weight, and which of its own units that is.
+// Units are numbered from 1, in the order of the items.
+internal fn find_unit_in<T: Owned, W: WeightRule<T>>(items: [T], unit: i128) -> (Int, i128) {
+  var index = 0, left = unit
+  while left > W.weight(items[index]) {
+    left -= W.weight(items[index])
+    index += 1
+  }
+
+  (index, left)
 }
 
 // Lets `change` edit an item, and keeps a total that includes that item right, even if it fails.

@@ -1,6 +1,8 @@
 // Examples of weighted maps and sets.
 
-import ranked { Entry, NotSorted, SortedMap, SortedSet, Weight, WeightRule, ascending }
+import ranked {
+  Bound, Direction, Entry, NotSorted, SortedMap, SortedSet, Weight, WeightRule, ascending,
+}
 
 type Shares {}
 
@@ -31,6 +33,40 @@ test "a book has totals between keys and between ranks" {
   expect book.total_by_rank(Int.max_value(), Int.min_value()) == 0
 }
 
+// Returns the price, the rank and the part.
+fn fill(
+  book: Book,
+  amount: i128,
+  direction: Direction,
+  low: Bound<Int> = :unbounded,
+  high: Bound<Int> = :unbounded,
+) -> (Int, Int, Int)? {
+  found = try book.reach(amount, low, high, direction, ascending)
+  (found.entry.key, found.rank, found.part)
+}
+
+test "going forward, an amount is reached at the level that completes it" {
+  book = small_book()
+  expect fill(book, 40, :forward) == (995, 0, 40) and fill(book, 41, :forward) == (1000, 1, 1)
+  expect fill(book, 65, :forward) == (1000, 1, 25) and fill(book, 66, :forward) == (1010, 3, 1)
+  expect fill(book, 135, :forward) == (1025, 4, 10)
+}
+
+test "an amount that's too small or too large finds nothing" {
+  amounts: List<i128> = [136, 0, -1, i128.min_value(), i128.max_value()]
+  for amount in amounts {
+    expect fill(small_book(), amount, each(Direction.all)) is none
+  }
+}
+
+test "a search may go backward, and keeps within its bounds" {
+  book = small_book()
+  expect fill(book, 70, :backward) == (1010, 3, 60) and fill(book, 71, :backward) == (1000, 1, 1)
+  expect fill(book, 30, :forward, :excluded(995), :included(1010)) == (1010, 3, 5)
+  expect fill(book, 85, :backward, :excluded(995), :included(1010)) == (1000, 1, 25)
+  expect fill(book, 86, each(Direction.all), :excluded(995), :included(1010)) is none
+}
+
 data Refused {}
 
 test "a total follows each edit, even one that fails" {
@@ -42,11 +78,11 @@ test "a total follows each edit, even one that fails" {
     fail Refused {}
   }) fails Refused {}
 
-  expect book.total() == 107
+  expect book.total() == 107 and fill(book, 46, :forward) == (1005, 2, 1)
   expect book.pop_first()?.key == 995 and book.total() == 67
   expect book.remove_at(2)?.key == 1010 and book.total() == 22
   book.clear()
-  expect book.total() == 0
+  expect book.total() == 0 and fill(book, 1, :forward) is none
 }
 
 test "a key that's loaded twice counts once" {
@@ -79,6 +115,10 @@ test "a set is weighed by its keys" {
   scores = [("Di", 0), ("Cy", 70), ("Bo", 95), ("Ann", 70), ("Ed", 88)]
   board = Board.of(scores.map(((name, score)) => Standing { name, score }), is_ahead)
   expect board.total() == 323 and board.total_by_rank(0, 2) == 183
+  expect board.reach(184, :unbounded, :unbounded, :forward, is_ahead) is some(ann)
+    and (ann.entry.name == "Ann" and ann.rank == 2 and ann.part == 1)
+  expect board.reach(1, :unbounded, :unbounded, :backward, is_ahead) is some(cy)
+    and (cy.entry.name == "Cy" and cy.rank == 3 and cy.part == 1)
 }
 
 test "adding a key that's there leaves the weight of the stored one" {
@@ -95,9 +135,10 @@ test "what's dropped is never weighed, so it may be negative" {
   expect Book.from_sorted(levels([(1, -1), (1, 5)]), ascending).total() == 5
 }
 
-test "totals are exact beyond the largest Int" {
+test "totals and amounts are exact beyond the largest Int" {
   book = Book.of(List.filled_by(3, key => Entry { key, value: Int.max_value() }), ascending)
   expect book.total() == 27_670_116_110_564_327_421
+  expect fill(book, 18_446_744_073_709_551_615, :forward) == (2, 2, 1)
 }
 
 unique type Ticket { number: Weight }
@@ -117,5 +158,6 @@ test "weighted keys and values needn't be copyable" {
   }
 
   expect swaps.total() == 500_500
+  expect swaps.reach(4, :unbounded, :unbounded, :forward, by_number)?.entry.key.number == 2
   expect swaps.remove(Ticket { number: 499 }, by_number)?.number == 1 and swaps.total() == 500_000
 }
