@@ -1,6 +1,6 @@
 // The plain version that the package is compared with: a sorted array, searched from the start.
 
-import ranked { Bound, Entry }
+import ranked { Bound, Direction, Entry, Weight, WeightRule }
 
 pub type Array { pub readonly entries: List<Entry<Int, Int>> = [], order: Order }
 
@@ -60,3 +60,55 @@ pub fn Array.between(self, low: Bound<Int>, high: Bound<Int>) -> List<Entry<Int,
 
 // Returns each kind of bound at a key.
 pub fn bounds_at(key: read Int) -> List<Bound<Int>> { [:unbounded, :included(key), :excluded(key)] }
+
+// A weight that depends on both the key and the value. A third are 0, and a third are so large that
+// any two of them overflow an Int.
+pub fn weight_of(key: Int, value: Int) -> Weight {
+  size = (key + value).abs()
+  match size % 3 {
+    0 => 0
+    1 => size
+    else => Int.max_value() - size
+  }
+}
+
+pub type Uneven {}
+
+pub Uneven is WeightRule<Entry<Int, Int>> {
+  fn weight(entry: Entry<Int, Int>) -> Weight { weight_of(entry.key, entry.value) }
+}
+
+// A set is compared with an array whose values are all 0.
+pub Uneven is WeightRule<Int> {
+  fn weight(key: Int) -> Weight { weight_of(key, 0) }
+}
+
+pub fn total_of(entries: [Entry<Int, Int>]) -> i128 {
+  entries.sum(entry => i128(weight_of(entry.key, entry.value)))
+}
+
+// Returns the key at which a walk over some of the entries reaches an amount, its rank and its
+// part.
+pub fn Array.reach(
+  self,
+  amount: i128,
+  within: [Entry<Int, Int>],
+  direction: Direction,
+) -> (Int, Int, i128)? {
+  if amount <= 0 { return none }
+  var passed: i128 = 0
+  for step in 0..within.size {
+    entry = within[if direction is :forward { step } else { within.size - 1 - step }]
+    weight = weight_of(entry.key, entry.value)
+    if passed + weight >= amount { return (entry.key, @rank(entry.key), amount - passed) }
+    passed += weight
+  }
+
+  none
+}
+
+// Returns amounts at and next to the running totals of some entries, from either end.
+pub fn amounts_for(entries: [Entry<Int, Int>]) -> List<i128> {
+  (early, late) = (total_of(entries[..entries.size / 3]), total_of(entries[entries.size / 3..]))
+  [0, 1, early, early + 1, late, late + 1, early + late, early + late + 1]
+}

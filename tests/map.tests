@@ -1,6 +1,6 @@
 import random
-import ranked { Cursor, Entry, NotSorted, SortedMap, ascending, descending }
-import ./array { Array, Order, bounds_at }
+import ranked { Cursor, Direction, Entry, NotSorted, SortedMap, WeightRule, ascending, descending }
+import ./array { Array, Order, Uneven, amounts_for, bounds_at, total_of }
 
 test "a map stores, replaces and removes a value" {
   var ages = SortedMap<Text, Int>.new()
@@ -89,7 +89,13 @@ test "keys and values needn't be copyable or ordered" {
 type Action = put | remove | update | remove_at | pop_first | pop_last
 
 // Takes the action on both, and expects the same result.
-fn apply(edit map: SortedMap<Int, Int>, edit array: Array, order: Order, action: Action, key: Int) {
+fn apply<W: WeightRule<Entry<Int, Int>>>(
+  edit map: SortedMap<Int, Int, W>,
+  edit array: Array,
+  order: Order,
+  action: Action,
+  key: Int,
+) {
   before = Order.before(order, _, _)
   match action {
     :put => {
@@ -108,7 +114,12 @@ fn apply(edit map: SortedMap<Int, Int>, edit array: Array, order: Order, action:
 }
 
 // Asks both every question about a key.
-fn expect_same_answers(map: SortedMap<Int, Int>, array: Array, order: Order, key: Int) {
+fn expect_same_answers<W: WeightRule<Entry<Int, Int>>>(
+  map: SortedMap<Int, Int, W>,
+  array: Array,
+  order: Order,
+  key: Int,
+) {
   before = Order.before(order, _, _)
   expect map.size() == array.entries.size
   expect map.get(key, before) == array.get(key)
@@ -129,7 +140,10 @@ fn expect_same_answers(map: SortedMap<Int, Int>, array: Array, order: Order, key
   expect map.successor(key, before) == entries.first_where(it => order.weight(it.key) > weight)
 }
 
-fn expect_walk(cursor: Cursor<Entry<Int, Int>>, expected: [Entry<Int, Int>]) {
+fn expect_walk<W: WeightRule<Entry<Int, Int>>>(
+  cursor: Cursor<Entry<Int, Int>, W>,
+  expected: [Entry<Int, Int>],
+) {
   var walker = copy cursor
   for entry in expected { expect walker.next() == entry }
   expect walker.next() is none
@@ -138,7 +152,13 @@ fn expect_walk(cursor: Cursor<Entry<Int, Int>>, expected: [Entry<Int, Int>]) {
 }
 
 // Tries every kind of range from one key to another.
-fn expect_same_ranges(map: SortedMap<Int, Int>, array: Array, order: Order, from: Int, to: Int) {
+fn expect_same_ranges<W: WeightRule<Entry<Int, Int>>>(
+  map: SortedMap<Int, Int, W>,
+  array: Array,
+  order: Order,
+  from: Int,
+  to: Int,
+) {
   before = Order.before(order, _, _)
   expect_walk(map.cursor(), array.entries)
   for low in bounds_at(from) {
@@ -211,4 +231,86 @@ test "input that's out of order is refused, wherever that is" {
   entries.swap(index - 1, index)
   expect SortedMap.from_sorted(entries, ascending) fails NotSorted { index }
   expect "{NotSorted { index }}" == "the key at index {index} is out of order"
+}
+
+type WeightedMap = SortedMap<Int, Int, Uneven>
+
+// Asks both for totals and amounts, in every kind of range from one key to another.
+fn expect_same_weights(map: WeightedMap, array: Array, order: Order, from: Int, to: Int) {
+  before = Order.before(order, _, _)
+  expect map.total() == total_of(array.entries)
+  (start, end) = (array.rank(from) - 1, array.rank(to) + 1)
+  ranks = List.filled_by(array.entries.size, rank => rank).filter(rank => start <= rank < end)
+  expect map.total_by_rank(start, end) == total_of(ranks.map(rank => array.entries[rank]))
+  for low in bounds_at(from) {
+    for high in bounds_at(to) {
+      within = array.between(low, high)
+      expect map.total_between(low, high, before) == total_of(within)
+      for amount in amounts_for(within) {
+        for direction in Direction.all {
+          found = map.reach(amount, low, high, direction, before)
+          expect found.map(it => (it.entry.key, Int(it.rank), i128(it.part)))
+            == array.reach(amount, within, direction)
+        }
+      }
+    }
+  }
+}
+
+test "a small weighted map agrees with a sorted array" (
+  order: Order,
+  steps: Steps,
+  from: SmallKey,
+) {
+  var map = WeightedMap.new(), array = Array.new(order)
+  for (action, key) in steps {
+    apply(edit map, edit array, order, action, key)
+    expect_same_answers(map, array, order, key)
+    expect_same_ranges(map, array, order, from, key)
+    expect_same_weights(map, array, order, from, key)
+  }
+}
+
+test "a weighted map agrees with a sorted array as it's loaded, grows and shrinks again" {
+  order = each(Order.all)
+  var array = Array.new(order), rng = random.new(1)
+  var keys = List.filled_by(1500, _ => rng.below(10_000))
+  loaded = List.filled_by(500, value => Entry { key: keys[value], value })
+  for entry in loaded { _ = array.put(entry.key, entry.value) }
+  var map = WeightedMap.of(loaded, (a, b) => order.before(a, b))
+  for usual in [Action.put, :remove] {
+    rng.shuffle(edit keys)
+    for key in keys {
+      other = keys[rng.below(keys.size)]
+      apply(edit map, edit array, order, usual, key)
+      if rng.below(4) == 0 {
+        apply(edit map, edit array, order, try rng.choice(Action.all), other)
+      }
+
+      expect map.total() == total_of(array.entries)
+      if rng.below(100) == 0 {
+        expect_same_answers(map, array, order, other)
+        expect_same_ranges(map, array, order, key, other)
+        expect_same_weights(map, array, order, key, other)
+      }
+    }
+  }
+}
+
+test "what a failing update leaves is weighed, wherever the key is" {
+  var entries = List.filled_by(10_000, key => Entry { key, value: 0 })
+  var map = WeightedMap.from_sorted(entries, ascending)
+  var passed: i128 = 0
+  for rank, edit entry in entries {
+    entry.value = 1
+    expect map.update(entry.key, ascending, (edit value) => {
+      value = 1
+      fail Refused {}
+    }) fails Refused {}
+
+    passed += total_of([entry])
+    expect map.total_by_rank(0, rank + 1) == passed
+  }
+
+  expect map.total() == total_of(entries)
 }
