@@ -3,7 +3,7 @@
 
 import ./run { Run }
 import ./search
-import ./weight { Tally, WeightRule, change_weighed, find_unit_in, weigh }
+import ./weight { Tally, WeightRule, change_weighed, find_unit_in, has_unit, total_of, weigh }
 
 // The most items that a node may keep. No list is longer than the upper limit.
 internal type Width = Int where 3 <= it <= 1 << 48
@@ -47,14 +47,16 @@ type Branch<T: Owned, W: WeightRule<T>> {
 }
 
 internal fn Node.leaf(take items: List<T>) -> Node<T, W> {
+  claim identical(result.items, items)
+    and result.is_leaf()
+    and result.is_weighed() == W.Total.is_kept
+
   Node { tally: W.Total.of(weigh<T, W>(items)), items, branch: none }
 }
 
-fn Node.above(take items: List<T>, take branch: Branch<T, W>) -> Node<T, W> {
-  require branch.children.size == items.size + 1, branch.starts.size == items.size + 2
-
-  total = weigh<T, W>(items) + branch.children.sum(child => child.total())
-  Node { items, branch: Box.of(branch), tally: W.Total.of(total) }
+// Adds up the parts of a new branch.
+inline fn tally_of<T: Owned, W: WeightRule<T>>(items: [T], children: [Node<T, W>]) -> W.Total {
+  W.Total.of(weigh<T, W>(items) + children.sum(child => child.total()))
 }
 
 internal fn Node.is_leaf(self) -> Bool { @branch is none }
@@ -138,9 +140,17 @@ internal inline fn Node.run_at(self, position: Size, start: Size) -> Run<T> {
 }
 
 // Returns what the items before a position weigh.
-internal fn Node.total_before(self, position: Int) -> i128 {
+internal fn Node.total_before<T, W: WeightRule<T> of i128>(self, position: Int) -> i128 {
+  proved require 0 <= position <= @count()
+  claim if @is_weighed() { result == total_of<T, W>(@sequence()[..position]) }
+
   branch = @branch else return weigh<T, W>(@items[..position])
   child = @child_at(position)
+  proof if @is_weighed() {
+    total_is_sum(self)
+    total_within_child(self, child, position - branch.starts[child])
+  }
+
   weigh<T, W>(@items[..child])
     + branch.children[..child].sum(passed => passed.total())
     + branch.children[child].total_before(position - branch.starts[child])
@@ -148,10 +158,23 @@ internal fn Node.total_before(self, position: Int) -> i128 {
 
 // Returns the position of the item that has a unit of weight, and which of its own units that is.
 // Units are numbered from 1, in the order of the items.
-internal fn Node.find_unit(self, unit: i128) -> (Int, i128) {
+internal fn Node.find_unit<T, W: WeightRule<T> of i128>(self, unit: i128) -> (Int, i128) {
+  spec is_here = @is_weighed() and 0 < unit <= @total()
+  claim if is_here { has_unit<T, W>(@sequence(), unit, result.0, result.1) }
+
   branch = @branch else return find_unit_in<T, W>(@items, unit)
   var child = 0, left = unit
   while left > branch.children[child].total() {
+    decreases @items.size - child
+    invariant 0 <= child <= @items.size
+    invariant if is_here { 0 < left and left == unit - @total_of_parts(child) }
+
+    proof if is_here {
+      total_is_sum(self)
+      total_within_child(self, child, branch.children[child].count())
+      parts_are_in_place(self)
+    }
+
     left -= branch.children[child].total()
     if left <= W.weight(@items[child]) { return (@end_of(child), left) }
     left -= W.weight(@items[child])
@@ -159,6 +182,12 @@ internal fn Node.find_unit(self, unit: i128) -> (Int, i128) {
   }
 
   (offset, rest) = branch.children[child].find_unit(left)
+  proof if is_here {
+    total_is_sum(self)
+    total_within_child(self, child, offset)
+    parts_are_in_place(self)
+  }
+
   (branch.starts[child] + offset, rest)
 }
 
@@ -239,6 +268,7 @@ internal fn Node.update<T: Owned, W: WeightRule<T>, E>(
 ) -> Bool fails E {
   claim @count() == (old self).count() and @height() == (old self).height()
   claim @items.size == old @items.size and @is_leaf() == (old self).is_leaf()
+  claim if (old self).is_weighed() { @is_weighed() }
   claim every widths: Widths {
     if (old self).is_balanced(widths) { @is_balanced(widths) }
   }
@@ -294,6 +324,7 @@ internal fn Node.put(
   claim @is_balanced(widths)
     and old @items.size <= @items.size <= old @items.size + Int(result is none)
   claim @count() == (old self).count() + Int(result is none) and @height() == (old self).height()
+  claim if (old self).is_weighed() { @is_weighed() }
   spec given = old item
   spec rank = (old self).rank(stored => before(stored, given))
   claim if (old self).is_in_order(
@@ -338,6 +369,15 @@ internal fn Node.put(
   @tally.add(branch.children[index].total())
   if left_over is none {
     shift(edit branch.starts, index + 1, 1)
+
+    // A gain is a loss in reverse. Without this step, the proof is too long to be found.
+    proof if (old self).is_in_order(
+      stored => before(stored, given),
+      stored => before(given, stored),
+    ) {
+      loss_passes_up(self, old self, index, rank - @starts()[index])
+    }
+
     if branch.children[index].is_overfull(widths) { @split_child(index, widths) }
   }
 
@@ -353,6 +393,7 @@ internal fn Node.remove(edit self, lies: fn(T, Side) -> Bool, widths: Widths) ->
   claim @count() == (old self).count() - Int(result is not none)
     and @height() == (old self).height()
   claim if result is none { @is_like(old self) }
+  claim @has_gained(old self, if result is some(lost) { -W.weight(lost) } else { 0 })
   spec rank = (old self).rank(item => lies(item, :early))
   claim if (old self).is_in_order(item => lies(item, :early), item => lies(item, :late)) {
     (result is not none)
@@ -395,6 +436,7 @@ internal fn Node.remove_at(edit self, position: Int, widths: Widths) -> T {
   claim @count() == (old self).count() - 1 and @height() == (old self).height()
   claim identical(result, (old self).at(position))
   claim @is_without(old self, position)
+  claim @has_gained(old self, -W.weight(result))
 
   if @is_leaf() { return @remove_from_leaf(position) }
   child = @child_at(position)
@@ -426,6 +468,7 @@ internal fn Node.attach(edit self, side: Side, take items: List<T>, widths: Widt
   claim @is_balanced(widths) and @height() == (old self).height()
   claim @is_leaf() or old @items.size <= @items.size <= old @items.size + 1
   claim @is_extended(old self, side, items)
+  claim @has_gained(old self, total_of<T, W>(items))
 
   outermost = if side is :early { 0 } else { @items.size }
   @tally.add(weigh<T, W>(items))
@@ -455,6 +498,7 @@ internal fn Node.detach(edit self, side: Side, widths: Widths) -> List<T> {
   claim @is_balanced(widths) and @height() == (old self).height()
   claim @is_leaf() or old @items.size - 1 <= @items.size <= old @items.size
   claim (old self).is_extended(self, side, result)
+  claim @has_gained(old self, -total_of<T, W>(result))
 
   edit branch = @branch else {
     @tally = W.Total.of(0)
@@ -499,7 +543,7 @@ fn Node.split_child(edit self, child: Int, widths: Widths) {
     and @children()[child].is_overfull(widths)
     and @children()[child].items.size <= 2 * usual_items(@children()[child].max_items(widths))
   claim @is_balanced(widths) and @items.size == old @items.size + 1
-  claim @is_like(old self) and @height() == (old self).height()
+  claim @is_like(old self) and @height() == (old self).height() and @has_gained(old self, 0)
 
   edit branch = @branch else never
   (separator, right) = branch.children[child].split_off(widths)
@@ -515,7 +559,7 @@ fn Node.refill_child(edit self, child: Int, widths: Widths) {
   proved require @is_balanced_except(child, widths) and @children()[child].is_underfull(widths)
   proved require @items.size > 0
   claim @is_balanced(widths) and old @items.size - 1 <= @items.size <= old @items.size
-  claim @is_like(old self) and @height() == (old self).height()
+  claim @is_like(old self) and @height() == (old self).height() and @has_gained(old self, 0)
 
   left = max(child - 1, 0)
   @merge_children(left)
@@ -531,7 +575,7 @@ fn Node.refill_child(edit self, child: Int, widths: Widths) {
 fn Node.merge_children(edit self, left: Int) {
   require not @is_leaf(), 0 <= left < @items.size
   proved require every child in @children() { child.height() == @height() - 1 }
-  claim @is_like(old self) and @height() == (old self).height()
+  claim @is_like(old self) and @height() == (old self).height() and @has_gained(old self, 0)
   claim not @is_leaf() and @items.size == old @items.size - 1
 
   edit branch = @branch else never
@@ -545,6 +589,7 @@ fn Node.join(edit self, take separator: T, take right: Node<T, W>) {
   proved require @height() == right.height() and @count() + 1 + right.count() <= max_count
   claim @is_joined(old self, separator, right)
   claim @items.size == old @items.size + 1 + right.items.size
+  claim if right.is_weighed() { @has_gained(old self, W.weight(separator) + right.total()) }
 
   base = @size() + 1
   @tally.add(right.total() + W.weight(separator))
@@ -565,16 +610,20 @@ fn Node.split_off(edit self, widths: Widths) -> (T, Node<T, W>) {
   proved require @is_balanced(widths)
   claim (old self).is_joined(self, result.0, result.1)
   claim @items.size < old @items.size
+  claim @has_gained(old self, -W.weight(result.0) - result.1.total())
+  claim if (old self).is_weighed() { result.1.is_weighed() }
 
   kept = max(@items.size / 2, @items.size - usual_items(@max_items(widths)) - 1)
   items = @items.split_off(kept + 1)
   separator = @items.remove(kept)
+  prove identical(old @items, @items + [separator] + items)
   right: Node<T, W> = if edit @branch is some(branch) {
     children = branch.children.split_off(kept + 1)
+    prove identical((old self).children(), branch.children + children)
     base = branch.starts[kept + 1]
     starts: List<Start> = branch.starts[kept + 1..].map(start => start - base)
     branch.starts.truncate(kept + 2)
-    Node.above(items, Branch { children, starts })
+    Node { tally: tally_of(items, children), items, branch: Box.of(Branch { children, starts }) }
   } else {
     Node.leaf(with_room(items, widths))
   }
@@ -587,12 +636,14 @@ fn Node.split_off(edit self, widths: Widths) -> (T, Node<T, W>) {
 internal inline fn Node.fit_height(edit self, widths: Widths) {
   proved require @is_balanced(widths)
   claim @is_like(old self) and @is_root(widths)
+  claim if (old self).is_weighed() { @is_weighed() }
 
   while @is_overfull(widths) {
     decreases @items.size
 
     // Each new level keeps the sequence and the balance.
     invariant @is_like(old self) and @is_balanced(widths)
+    invariant if (old self).is_weighed() { @is_weighed() }
 
     self = replace(edit self, Node.leaf([])).raised(widths)
   }
@@ -606,6 +657,7 @@ fn Node.raised(take self, widths: Widths) -> Node<T, W> {
   proved require @is_balanced(widths)
   claim result.is_like(self) and result.is_balanced(widths)
   claim 1 <= result.items.size <= @items.size - @max_items(widths)
+  claim if @is_weighed() { result.is_weighed() }
 
   spec whole = self
   width = @max_items(widths)
@@ -621,6 +673,9 @@ fn Node.raised(take self, widths: Widths) -> Node<T, W> {
       and @items.size >= @min_items(widths)
       and @height() == whole.height()
     invariant @is_part_of(whole, 0)
+    invariant if whole.is_weighed() {
+      @is_weighed() and every child in children { child.is_weighed() }
+    }
 
     // The pieces are in reverse order, so each one's start comes after its end in `starts`.
     invariant every i, child in children {
@@ -644,7 +699,7 @@ fn Node.raised(take self, widths: Widths) -> Node<T, W> {
   items.reverse()
   children.reverse()
   starts.reverse()
-  Node.above(items, Branch { children, starts })
+  Node { tally: tally_of(items, children), items, branch: Box.of(Branch { children, starts }) }
 }
 
 // Gives back the room that a split or a merge has left.
@@ -719,6 +774,25 @@ spec fn Node.child_of(self, position: Int) -> Int {
   claim 0 <= result < @children().size and @starts()[result] <= position < @starts()[result + 1]
 
   (@starts().find_where(start => start > position) else 0) - 1
+}
+
+// Whether totals are kept, and are right in and under this node.
+internal spec fn Node.is_weighed(self) -> Bool {
+  W.Total.is_kept
+    and @total() == total_of<T, W>(@items) + @children().sum(child => child.total())
+    and every child in @children() { child.is_weighed() }
+}
+
+// Whether the totals are still right, if they were, and this node's has grown by an amount.
+spec fn Node.has_gained(self, was: Node<T, W>, more: Int) -> Bool {
+  not was.is_weighed() or (@is_weighed() and @total() == was.total() + more)
+}
+
+// What a branch's children and its own items weigh, before a child.
+spec fn Node.total_of_parts(self, child: Int) -> Int {
+  require 0 <= child < @children().size
+
+  total_of<T, W>(@items[..child]) + @children()[..child].sum(passed => passed.total())
 }
 
 // Whether the items that pass a test come first.
@@ -884,4 +958,44 @@ proof fn loss_passes_up<T: Owned, W: WeightRule<T>>(
   require every i, start in now.starts() { start == was.starts()[i] - Int(i > index) }
   require now.children()[index].is_without(was.children()[index], offset)
   claim now.is_without(was, was.starts()[index] + offset)
+}
+
+// A node's total is that of its whole sequence, and so is each of its children's.
+internal proof fn total_is_sum<T: Owned, W: WeightRule<T> of i128>(node: Node<T, W>) {
+  require node.is_weighed()
+  claim node.total() == total_of<T, W>(node.sequence())
+  claim every child in node.children() { child.total() == total_of<T, W>(child.sequence()) }
+
+  if node.children().size > 0 {
+    prove every child in node.children() { child.total() == total_of<T, W>(child.sequence()) } by {
+      total_is_sum(child)
+    }
+
+    total_within_child(node, node.items.size, node.children()[node.items.size].count())
+  } else {
+    prove identical(node.sequence(), node.items)
+  }
+}
+
+// What a branch's sequence weighs, up to an offset in one of its children.
+proof fn total_within_child<T: Owned, W: WeightRule<T>>(node: Node<T, W>, index: Int, offset: Int) {
+  require 0 <= index < node.children().size, 0 <= offset <= node.children()[index].count()
+  require every child in node.children() { child.total() == total_of<T, W>(child.sequence()) }
+
+  spec start = node.starts()[index]
+  spec within = node.children()[index].sequence()[..offset]
+  claim total_of<T, W>(node.sequence()[..start + offset])
+    == node.total_of_parts(index) + total_of<T, W>(within)
+
+  decreases index
+
+  parts_are_in_place(node)
+  prove identical(node.sequence()[..start + offset], node.sequence()[..start] + within)
+  if index > 0 {
+    total_within_child(node, index - 1, node.children()[index - 1].count())
+    prove identical(
+      node.sequence()[..start],
+      node.sequence()[..start - 1] + [node.items[index - 1]],
+    )
+  }
 }

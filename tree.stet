@@ -5,7 +5,8 @@ import ./node { Node, Side, Widths }
 import ./run { Run }
 import ./search
 import ./weight {
-  Direction, Reached, Tally, Unweighted, Weight, WeightRule, change_weighed, find_unit_in, weigh,
+  Direction, Reached, Tally, Unweighted, Weight, WeightRule, change_weighed, find_unit_in, has_unit,
+  total_of, total_splits, weigh,
 }
 
 // A counted B-tree whose first and last leaves, its ends, are kept beside the root. Queues, windows
@@ -26,6 +27,10 @@ internal type Tree<T: Owned, W: WeightRule<T> = Unweighted> {
   // The back is only used after the front, and the root after both.
   claim @back.is_empty() or not @front.is_empty()
   claim @root.items.is_empty() or not @back.is_empty()
+  // No edit makes a total wrong, even if it fails.
+  claim every method {
+    if (old self).is_weighed() { @is_weighed() }
+  }
 
 // An end takes a leaf from the root when a removal leaves it with fewer items than this.
 fn min_end(widths: Widths) -> Int { (widths.leaf >> 1) + 1 }
@@ -35,7 +40,7 @@ fn min_end(widths: Widths) -> Int { (widths.leaf >> 1) + 1 }
 fn max_end(widths: Widths) -> Int { min_end(widths) + widths.leaf + (widths.leaf >> 2) }
 
 internal fn Tree.new(widths: Widths) -> Tree<T, W> {
-  claim result.items().size == 0
+  claim result.items().size == 0 and result.is_weighed() == W.Total.is_kept
 
   nothing = W.Total.of(0)
   Tree {
@@ -50,7 +55,7 @@ internal fn Tree.new(widths: Widths) -> Tree<T, W> {
 
 // Builds a tree in linear time.
 internal fn Tree.of(take items: List<T>, widths: Widths) -> Tree<T, W> {
-  claim identical(result.items(), items)
+  claim identical(result.items(), items) and result.is_weighed() == W.Total.is_kept
 
   var front = List<T>(), root = Node<T, W>.leaf(items), back = List<T>()
   root.fit_height(widths)
@@ -66,32 +71,65 @@ internal fn Tree.size(self) -> Size {
   @front.size + @root.size() + @back.size
 }
 
-internal fn Tree.total(self) -> i128 {
+internal fn Tree.total<T, W: WeightRule<T> of i128>(self) -> i128 {
+  claim if @is_weighed() { result == total_of<T, W>(@items()) }
+
+  proof if @is_weighed() { node.total_is_sum(@root) }
   @front_tally.amount() + @root.total() + @back_tally.amount()
 }
 
 // Returns what the items weigh whose positions are at least `start` and less than `end`.
-internal fn Tree.total_between(self, start: Int, end: Int) -> i128 {
+internal fn Tree.total_between<T, W: WeightRule<T> of i128>(self, start: Int, end: Int) -> i128 {
   (first, limit) = (max(start, 0), min(end, @size()))
   if first < limit { @total_before(limit) - @total_before(first) } else { 0 }
 }
 
-fn Tree.total_before(self, position: Size) -> i128 {
-  if position <= @front.size { return weigh<T, W>(@front[@front.size - position..]) }
+fn Tree.total_before<T, W: WeightRule<T> of i128>(self, position: Size) -> i128 {
+  proved require position <= @items().size
+  claim if @is_weighed() { result == total_of<T, W>(@items()[..position]) }
+
+  if position <= @front.size {
+    prove identical(@items()[..position], @front[@front.size - position..].reversed())
+    return weigh<T, W>(@front[@front.size - position..])
+  }
+
   offset = position - @front.size
-  if offset < @root.size() { return @front_tally.amount() + @root.total_before(offset) }
+  if offset < @root.size() {
+    prove identical(@items()[..position], @front.reversed() + @root.sequence()[..offset])
+    return @front_tally.amount() + @root.total_before(offset)
+  }
+
+  prove identical(@items(), @items()[..position] + @back[offset - @root.count()..])
   @total() - weigh<T, W>(@back[offset - @root.size()..])
 }
 
 // Goes through the positions from `start` up to `end`, in either direction, and returns the first
 // item at which the running total is at least an amount.
-internal fn Tree.reach(
+internal fn Tree.reach<T, W: WeightRule<T> of i128>(
   self,
   amount: i128,
   start: Size,
   end: Size,
   direction: Direction,
 ) -> Reached<T>? {
+  proved require start <= end <= @items().size
+  claim if @is_weighed() {
+    (result is not none) == (0 < amount <= total_of<T, W>(@items()[start..end]))
+  }
+
+  claim if @is_weighed() and result is some(found) {
+    start <= found.rank < end
+      and identical(found.entry, @items()[found.rank])
+      and 0 < found.part <= W.weight(found.entry)
+      and amount - found.part == total_of<T, W>(
+        if direction is :forward {
+          @items()[start..found.rank]
+        } else {
+          @items()[found.rank + 1..end]
+        }
+      )
+  }
+
   (low, high) = (@total_before(start), @total_before(end))
   if not 0 < amount <= high - low { return none }
 
@@ -99,25 +137,41 @@ internal fn Tree.reach(
   unit = if direction is :forward { low + amount } else { high - amount + 1 }
   (rank, left) = @find_unit(unit)
   entry = @get(rank) else never
-  part = if direction is :forward { left } else { W.weight(entry) - left + 1 }
+  own = W.weight(entry)
+  proof total_splits<T, W>(@items(), start, end, rank)
+  part = if direction is :forward { left } else { own - left + 1 }
   Reached { entry, rank, part: Weight(part) }
 }
 
 // The same as `Node.find_unit`, for the whole tree.
-fn Tree.find_unit(self, unit: i128) -> (Int, i128) {
+fn Tree.find_unit<T, W: WeightRule<T> of i128>(self, unit: i128) -> (Int, i128) {
+  spec is_here = @is_weighed() and 0 < unit <= total_of<T, W>(@items())
+  claim if is_here { has_unit<T, W>(@items(), unit, result.0, result.1) }
+
+  proof if @is_weighed() { node.total_is_sum(@root) }
   in_root = unit - @front_tally.amount()
   if in_root <= 0 {
     // The front is in reverse order, and so are the units that it counts.
     (index, left) = find_unit_in<T, W>(@front, 1 - in_root)
+    prove identical(@items()[..@front.size - 1 - index], @front[index + 1..].reversed())
+    proof total_splits<T, W>(@front, 0, @front.size, index)
     return (@front.size - 1 - index, W.weight(@front[index]) - left + 1)
   }
 
   if in_root <= @root.total() {
     (offset, left) = @root.find_unit(in_root)
+    prove if is_here {
+      identical(@items()[..@front.size + offset], @front.reversed() + @root.sequence()[..offset])
+    }
+
     return (@front.size + offset, left)
   }
 
   (index, left) = find_unit_in<T, W>(@back, in_root - @root.total())
+  prove identical(
+    @items()[..@front.size + @root.count() + index],
+    @front.reversed() + @root.sequence() + @back[..index],
+  )
   (@front.size + @root.size() + index, left)
 }
 
@@ -353,7 +407,7 @@ internal inline fn Tree.remove_at(edit self, position: Int) -> T? {
 }
 
 // Either end has its innermost item at index 0.
-fn Tree.end(self, side: Side) -> [T] {
+spec fn Tree.end(self, side: Side) -> [T] {
   if side is :early { @front } else { @back }
 }
 
@@ -425,10 +479,12 @@ fn refill<T: Owned, W: WeightRule<T>>(
   claim end.size <= max(old end.size, min_end(widths) + widths.leaf)
   claim root.is_root(widths) and (root.items.is_empty() or end.size >= min_end(widths))
   claim identical(joined(end, side, root), joined(old end, side, old root))
+  claim if (old root).is_weighed() { root.is_weighed() }
 
   while end.size < min_end(widths) and not root.items.is_empty() {
     decreases min_end(widths) - end.size
     invariant identical(joined(end, side, root), joined(old end, side, old root))
+    invariant if (old root).is_weighed() { root.is_weighed() }
 
     var items = root.detach(side, widths)
     root.fit_height(widths)
@@ -473,6 +529,13 @@ fn Tree.store(edit self, side: Side, take items: List<T>) {
 
 // All the items, in order.
 internal spec fn Tree.items(self) -> [T] { @front.reversed() + @root.sequence() + @back }
+
+// Whether totals are kept, and all of them are right.
+internal spec fn Tree.is_weighed(self) -> Bool {
+  @root.is_weighed()
+    and @front_tally.amount() == total_of<T, W>(@front)
+    and @back_tally.amount() == total_of<T, W>(@back)
+}
 
 // The items of one end and of the root, in order.
 spec fn joined<T: Owned, W: WeightRule<T>>(end: [T], side: Side, root: Node<T, W>) -> [T] {

@@ -15,7 +15,7 @@ Uneven is WeightRule<Int> {
 
 type Numbers = Tree<Int, Uneven>
 
-fn total_of(items: [Int]) -> i128 { items.sum(item => i128(Uneven.weight(item))) }
+fn added_up(items: [Int]) -> i128 { items.sum(item => i128(Uneven.weight(item))) }
 
 // Narrow nodes make a deep tree out of a few items.
 type NarrowWidth = Int where 3 <= it <= 9
@@ -31,7 +31,7 @@ fn checked_height(node: Node<Int, Uneven>, is_root: Bool, widths: Widths) -> Int
   width = if node.is_leaf() { widths.leaf } else { widths.branch }
   fewest = if is_root { Int(not node.is_leaf()) } else { width / 3 }
   expect fewest <= node.items.size <= width
-  expect node.total() == total_of(node.items) + node.children().sum(child => child.total())
+  expect node.total() == added_up(node.items) + node.children().sum(child => child.total())
   if node.is_leaf() { return 1 }
 
   heights = node.children().map(child => checked_height(child, false, widths))
@@ -49,7 +49,7 @@ fn expect_matches(tree: Numbers, model: [Int]) {
   expect fewest <= tree.back.size <= max_end(tree.widths)
   expect tree.front.is_empty() == model.is_empty()
   expect tree.size() == model.size
-  expect tree.front_tally.amount() == total_of(tree.front) and tree.total() == total_of(model)
+  expect tree.front_tally.amount() == added_up(tree.front) and tree.total() == added_up(model)
   for position in -1..=model.size { expect tree.get(position) == model.get(position) }
 }
 
@@ -231,8 +231,8 @@ test "each range of positions has the total of its items" (narrow: Narrow, size:
   tree = shuffled_tree(size, narrow, seed)
   model = List.filled_by(size, item => item)
   for cut in -1..=model.size + 1 {
-    expect tree.total_between(-1, cut) == total_of(model.filter(item => item < cut))
-    expect tree.total_between(cut, 200) == total_of(model.filter(item => cut <= item < 200))
+    expect tree.total_between(-1, cut) == added_up(model.filter(item => item < cut))
+    expect tree.total_between(cut, 200) == added_up(model.filter(item => cut <= item < 200))
   }
 }
 

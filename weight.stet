@@ -28,14 +28,21 @@ pub Unweighted is WeightRule {
 }
 
 internal trait Tally: Plain {
+  const is_kept: Bool
+
   of(amount: i128) -> Self uses nothing
+    claim result.amount() == if Self.is_kept { amount } else { 0 }
+
   amount(self) -> i128 uses nothing
+    claim Self.is_kept or result == 0
 }
 
 internal inline fn Tally.add(edit self, more: i128) { self = Self.of(@amount() + more) }
 
 // A tree has fewer than 2^56 items, and each weighs less than 2^63, so any total fits.
 i128 is Tally {
+  is_kept = true
+
   fn of(amount: i128) -> i128 { amount }
   fn amount(self) -> i128 { self }
 }
@@ -43,20 +50,30 @@ i128 is Tally {
 type Nothing = ()
 
 Nothing is Tally {
+  is_kept = false
+
   fn of(_amount: i128) -> Nothing { () }
   fn amount(self) -> i128 { 0 }
 }
 
 // Returns what some items weigh together.
 internal inline fn weigh<T: Owned, W: WeightRule<T>>(items: [T]) -> i128 {
+  claim result == total_of<T, W>(items)
+
   items.sum(item => i128(W.weight(item)))
 }
 
 // Returns the index of the item that has a unit of weight, and which of its own units that is.
 // Units are numbered from 1, in the order of the items.
 internal fn find_unit_in<T: Owned, W: WeightRule<T>>(items: [T], unit: i128) -> (Int, i128) {
+  claim if unit > 0 { has_unit<T, W>(items, unit, result.0, result.1) }
+
   var index = 0, left = unit
   while left > W.weight(items[index]) {
+    decreases items.size - index
+    invariant 0 <= index <= items.size and left == unit - total_of<T, W>(items[..index])
+    invariant unit <= 0 or left > 0
+
     left -= W.weight(items[index])
     index += 1
   }
@@ -77,4 +94,55 @@ internal inline fn change_weighed<T: Owned, W: WeightRule<T>, E>(
   }
 
   tally.add(W.weight(item))
+}
+
+// The claims about weights are written in terms of these definitions.
+
+internal spec fn total_of<T: Owned, W: WeightRule<T>>(items: [T]) -> Int {
+  items.sum(item => W.weight(item))
+}
+
+// Whether a unit of some items' weight is the given unit of the item at an index.
+internal spec fn has_unit<T: Owned, W: WeightRule<T>>(
+  items: [T],
+  unit: Int,
+  index: Int,
+  own_unit: Int,
+) -> Bool {
+  0 <= index < items.size
+    and 0 < own_unit <= W.weight(items[index])
+    and unit == total_of<T, W>(items[..index]) + own_unit
+}
+
+// How the total before an item compares with those before the two ends of a range.
+internal proof fn total_splits<T: Owned, W: WeightRule<T>>(
+  items: [T],
+  start: Int,
+  end: Int,
+  index: Int,
+) {
+  require 0 <= start <= end <= items.size, 0 <= index < items.size
+  require W.weight(items[index]) returns _
+
+  spec (low, high) = (total_of<T, W>(items[..start]), total_of<T, W>(items[..end]))
+  spec passed = total_of<T, W>(items[..index])
+  spec reached = total_of<T, W>(items[..index + 1])
+  claim reached == passed + W.weight(items[index])
+  claim if index < start {
+    reached <= low
+  } else {
+    passed == low + total_of<T, W>(items[start..index])
+  }
+
+  claim if index >= end {
+    high <= passed
+  } else {
+    high == reached + total_of<T, W>(items[index + 1..end])
+  }
+
+  prove if index < end {
+    identical(items[..end], items[..index + 1] + items[index + 1..end])
+  }
+
+  prove if index >= end { identical(items[..index], items[..end] + items[end..index]) }
 }
