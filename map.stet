@@ -236,3 +236,6 @@ pub fn SortedMap.reach<K, V, W: WeightRule<Entry<K, V>> of i128>(
 
 // All the entries, in order. This is for claims.
 pub spec fn SortedMap.entries(self) -> [Entry<K, V>] { @tree.items() }
+
+// Whether the map is weighted, and the totals that it keeps are right. This is for claims.
+pub spec fn SortedMap.is_weighed(self) -> Bool { @tree.is_weighed() }

@@ -56,7 +56,20 @@ internal fn Node.leaf(take items: List<T>) -> Node<T, W> {
 
 // Adds up the parts of a new branch.
 inline fn tally_of<T: Owned, W: WeightRule<T>>(items: [T], children: [Node<T, W>]) -> W.Total {
-  W.Total.of(weigh<T, W>(items) + children.sum(child => child.total()))
+  claim if W.Total.is_kept {
+    result.amount() == total_of<T, W>(items) + children.sum(child => child.total())
+  }
+
+  var tally = W.Total.of(weigh<T, W>(items))
+  for done, child in children {
+    invariant if W.Total.is_kept {
+      tally.amount() == total_of<T, W>(items) + children[..done].sum(it => it.total())
+    }
+
+    tally.add(child.total())
+  }
+
+  tally
 }
 
 internal fn Node.is_leaf(self) -> Bool { @branch is none }
@@ -296,7 +309,7 @@ internal fn Node.update<T: Owned, W: WeightRule<T>, E>(
 
   edit branch = @branch else return false
   edit child = branch.children[index]
-  @tally.add(-child.total())
+  @tally.subtract(child.total())
   is_found = child.update(lies, change, is_outcome) catch failure {
     @tally.add(child.total())
     fail failure
@@ -364,7 +377,7 @@ internal fn Node.put(
     return none
   }
 
-  @tally.add(-branch.children[index].total())
+  @tally.subtract(branch.children[index].total())
   left_over = branch.children[index].put(item, before, merge, merged, widths)
   @tally.add(branch.children[index].total())
   if left_over is none {
@@ -414,7 +427,7 @@ internal fn Node.remove(edit self, lies: fn(T, Side) -> Bool, widths: Widths) ->
   edit branch = @branch else return none
   removed = branch.children[index].remove(lies, widths)
   if removed is some(lost) {
-    @tally.add(-W.weight(lost))
+    @tally.subtract(W.weight(lost))
     shift(edit branch.starts, index + 1, -1)
 
     // Without this step, the proof is too long to be found for every type of item.
@@ -447,7 +460,7 @@ internal fn Node.remove_at(edit self, position: Int, widths: Widths) -> T {
   var item =
     branch.children[child].remove_at(position - branch.starts[child] - Int(is_own_item), widths)
   if is_own_item { swap(edit item, edit @items[child]) }
-  @tally.add(-W.weight(item))
+  @tally.subtract(W.weight(item))
   shift(edit branch.starts, child + 1, -1)
   if branch.children[child].is_underfull(widths) { @refill_child(child, widths) }
   item
@@ -456,7 +469,7 @@ internal fn Node.remove_at(edit self, position: Int, widths: Widths) -> T {
 inline fn Node.remove_from_leaf(edit self, index: Int) -> T {
   require @is_leaf(), 0 <= index < @items.size
 
-  @tally.add(-W.weight(@items[index]))
+  @tally.subtract(W.weight(@items[index]))
   @items.remove(index)
 }
 
@@ -508,7 +521,7 @@ internal fn Node.detach(edit self, side: Side, widths: Widths) -> List<T> {
   outermost = if side is :early { 0 } else { @items.size }
   if not branch.children[outermost].is_leaf() {
     items = branch.children[outermost].detach(side, widths)
-    @tally.add(-weigh<T, W>(items))
+    @tally.subtract(weigh<T, W>(items))
     shift(edit branch.starts, outermost + 1, -items.size)
     if branch.children[outermost].is_underfull(widths) { @refill_child(outermost, widths) }
     return items
@@ -517,7 +530,7 @@ internal fn Node.detach(edit self, side: Side, widths: Widths) -> List<T> {
   var items = branch.children.remove(outermost).items
   next = outermost - Int(side is :late)
   items.insert(if side is :early { items.size } else { 0 }, @items.remove(next))
-  @tally.add(-weigh<T, W>(items))
+  @tally.subtract(weigh<T, W>(items))
   branch.starts.remove(outermost + 1)
   shift(edit branch.starts, outermost + 1, -items.size)
 
@@ -592,7 +605,8 @@ fn Node.join(edit self, take separator: T, take right: Node<T, W>) {
   claim if right.is_weighed() { @has_gained(old self, W.weight(separator) + right.total()) }
 
   base = @size() + 1
-  @tally.add(right.total() + W.weight(separator))
+  @tally.add(W.weight(separator))
+  @tally.add(right.total())
   if take right.branch is some(more) {
     edit branch = @branch else never
     branch.starts.append(more.starts[1..].map(start => start + base))
@@ -628,7 +642,8 @@ fn Node.split_off(edit self, widths: Widths) -> (T, Node<T, W>) {
     Node.leaf(with_room(items, widths))
   }
 
-  @tally.add(-right.total() - W.weight(separator))
+  @tally.subtract(W.weight(separator))
+  @tally.subtract(right.total())
   (separator, right)
 }
 

@@ -1,16 +1,32 @@
 // Proves that the package's calls give what a sorted array would. This file is only here for its
-// proofs, and the package's users can't import it.
+// proofs, and the package's users can't import it. A law that takes a `WeightRule` is proved
+// without knowing the rule, so it covers plain and weighted types alike.
 
-part laws/map_laws, laws/set_laws, laws/loading, laws/comparators, laws/no_panics
+part laws/map_laws, laws/set_laws, laws/loading, laws/weights, laws/comparators, laws/no_panics
 
-import ./ranked { Bound, Cursor, Entry, NotSorted, SortedMap, SortedSet, ascending, descending }
+import ./ranked {
+  Bound, Cursor, Direction, Entry, NotSorted, Reached, SortedMap, SortedSet, Unweighted, Weight,
+  WeightRule, ascending, descending,
+}
 import ./tree
+import ./weight { Tally }
 
 // A proof needs a particular comparator. Any consistent order amounts to giving each key a weight,
 // so this one stands for the rest. The label tells apart two keys that it treats as the same.
 pub data Key { weight: Int, label: Int }
 
 fn before(a: Key, b: Key) -> Bool { a.weight < b.weight }
+
+// A rule for the laws that need a particular one. It can give any weight, by the key or the value.
+pub type Labels {}
+
+pub Labels is WeightRule<Key> {
+  fn weight(key: Key) -> Weight { max(key.label, 0) }
+}
+
+pub Labels is WeightRule<Pair> {
+  fn weight(entry: Pair) -> Weight { max(max(entry.key.label, entry.value), 0) }
+}
 
 spec fn is_within(key: Key, low: Bound<Key>, high: Bound<Key>) -> Bool {
   is_high_enough = match low {

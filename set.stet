@@ -167,3 +167,6 @@ pub fn SortedSet.reach<K, W: WeightRule<K> of i128>(
 
 // All the keys, in order. This is for claims.
 pub spec fn SortedSet.keys(self) -> [K] { @tree.items() }
+
+// Whether the set is weighted, and the totals that it keeps are right. This is for claims.
+pub spec fn SortedSet.is_weighed(self) -> Bool { @tree.is_weighed() }

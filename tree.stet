@@ -80,6 +80,12 @@ internal fn Tree.total<T, W: WeightRule<T> of i128>(self) -> i128 {
 
 // Returns what the items weigh whose positions are at least `start` and less than `end`.
 internal fn Tree.total_between<T, W: WeightRule<T> of i128>(self, start: Int, end: Int) -> i128 {
+  spec low = max(start, 0)
+  spec high = min(end, @items().size)
+  claim if @is_weighed() {
+    result == if low < high { total_of<T, W>(@items()[low..high]) } else { 0 }
+  }
+
   (first, limit) = (max(start, 0), min(end, @size()))
   if first < limit { @total_before(limit) - @total_before(first) } else { 0 }
 }
@@ -426,9 +432,11 @@ inline fn Tree.insert_into(edit self, side: Side, index: Int, take item: T) {
   edit tally = if side is :early { @front_tally } else { @back_tally }
   tally.add(W.weight(item))
   if index == end.size { end.push(item) } else { end.insert(index, item) }
+  prove if (old self).is_weighed() { tally.amount() == total_of<T, W>(end) }
   if end.size > max_end(@widths) {
     spilled = spill(edit end, @widths)
-    tally.add(-weigh<T, W>(spilled))
+    tally.subtract(weigh<T, W>(spilled))
+    prove if (old self).is_weighed() { tally.amount() == total_of<T, W>(end) }
     @store(side, spilled)
   }
 }
@@ -447,7 +455,7 @@ inline fn Tree.remove_from(edit self, side: Side, index: Int) -> T {
   edit end = if side is :early { @front } else { @back }
   edit tally = if side is :early { @front_tally } else { @back_tally }
   removed = if index == end.size - 1 { end.pop() else never } else { end.remove(index) }
-  tally.add(-W.weight(removed))
+  tally.subtract(W.weight(removed))
   if end.size >= min_end(@widths) { return removed }
   if not @root.items.is_empty() {
     refill(edit end, side, edit @root, @widths)
@@ -464,7 +472,7 @@ inline fn Tree.remove_from(edit self, side: Side, index: Int) -> T {
 // Panics if a root's count would pass its limit. The heap would be full long before that, but a
 // proof doesn't know it. `out_of_memory` would suit it, but every user's release would list that as
 // a risk.
-inline fn check_room<T: Owned, W: WeightRule<T>>(root: Node<T, W>, more: Size) {
+internal inline fn check_room<T: Owned, W: WeightRule<T>>(root: Node<T, W>, more: Size) {
   _ = node.Count(root.size() + more)
 }
 

@@ -39,6 +39,8 @@ internal trait Tally: Plain {
 
 internal inline fn Tally.add(edit self, more: i128) { self = Self.of(@amount() + more) }
 
+internal inline fn Tally.subtract(edit self, less: i128) { self = Self.of(@amount() - less) }
+
 // A tree has fewer than 2^56 items, and each weighs less than 2^63, so any total fits.
 i128 is Tally {
   is_kept = true
@@ -87,7 +89,7 @@ internal inline fn change_weighed<T: Owned, W: WeightRule<T>, E>(
   edit tally: W.Total,
   change: fn(edit T) fails E,
 ) fails E {
-  tally.add(-W.weight(item))
+  tally.subtract(W.weight(item))
   change(edit item) catch failure {
     tally.add(W.weight(item))
     fail failure

@@ -3,7 +3,7 @@
 part of proved
 
 pub type Pair = Entry<Key, Int>
-pub type Dictionary = SortedMap<Key, Int>
+pub type Dictionary<W: WeightRule<Pair>> = SortedMap<Key, Int, W>
 
 // In order, with no key twice.
 spec fn is_sorted(entries: [Pair]) -> Bool {
@@ -20,7 +20,7 @@ spec fn rank_in(entries: [Pair], key: Key) -> Int {
   entries.find_where(entry => entry.key.weight >= key.weight) else entries.size
 }
 
-pub proof fn map_searches(map: Dictionary, key: Key) {
+pub proof fn map_searches<W: WeightRule<Pair>>(map: Dictionary<W>, key: Key) {
   require is_sorted(map.entries())
 
   spec entries = map.entries()
@@ -32,40 +32,44 @@ pub proof fn map_searches(map: Dictionary, key: Key) {
   claim map.successor(key, before) == entries.first_where(it => it.key.weight > key.weight)
 }
 
-pub fn map_rank(map: Dictionary, key: Key) -> Size {
+pub fn map_rank<W: WeightRule<Pair>>(map: Dictionary<W>, key: Key) -> Size {
   proved require is_sorted(map.entries())
   claim result == rank_in(map.entries(), key)
 
   map.rank(key, before)
 }
 
-pub fn map_select(map: Dictionary, rank: Int) -> Pair? {
+pub fn map_select<W: WeightRule<Pair>>(map: Dictionary<W>, rank: Int) -> Pair? {
   claim result == map.entries().get(rank)
 
   map.select(rank)
 }
 
-pub fn map_size(map: Dictionary) -> (Size, Bool) {
+pub fn map_size<W: WeightRule<Pair>>(map: Dictionary<W>) -> (Size, Bool) {
   claim result.0 == map.entries().size and result.1 == (map.entries().size == 0)
 
   (map.size(), map.is_empty())
 }
 
-pub fn map_ends(map: Dictionary) -> (Pair?, Pair?) {
+pub fn map_ends<W: WeightRule<Pair>>(map: Dictionary<W>) -> (Pair?, Pair?) {
   claim result.0 == map.entries().first() and result.1 == map.entries().last()
 
   (map.first(), map.last())
 }
 
 // Selecting at a stored key's rank returns that key.
-pub fn map_select_at_rank(map: Dictionary, entry: Pair) -> Pair? {
+pub fn map_select_at_rank<W: WeightRule<Pair>>(map: Dictionary<W>, entry: Pair) -> Pair? {
   proved require is_sorted(map.entries()) and map.entries().has(entry)
   claim result == entry
 
   map.select(map.rank(entry.key, before))
 }
 
-pub fn map_range(map: Dictionary, low: Bound<Key>, high: Bound<Key>) -> Cursor<Pair> {
+pub fn map_range<W: WeightRule<Pair>>(
+  map: Dictionary<W>,
+  low: Bound<Key>,
+  high: Bound<Key>,
+) -> Cursor<Pair, W> {
   proved require is_sorted(map.entries())
   claim result.range() == map.entries().filter(it => is_within(it.key, low, high))
   claim result.index() == 0
@@ -81,20 +85,28 @@ pub fn map_range(map: Dictionary, low: Bound<Key>, high: Bound<Key>) -> Cursor<P
   cursor
 }
 
-pub fn map_cursor(map: Dictionary) -> Cursor<Pair> {
+pub fn map_cursor<W: WeightRule<Pair>>(map: Dictionary<W>) -> Cursor<Pair, W> {
   claim result.range() == map.entries() and result.index() == 0 and result.rank() == 0
 
   map.cursor()
 }
 
-pub fn map_range_by_rank(map: Dictionary, start: Int, end: Int) -> Cursor<Pair> {
+pub fn map_range_by_rank<W: WeightRule<Pair>>(
+  map: Dictionary<W>,
+  start: Int,
+  end: Int,
+) -> Cursor<Pair, W> {
   claim result.range() == between_ranks(map.entries(), start, end) and result.index() == 0
   claim result.rank() == min(max(start, 0), map.entries().size)
 
   map.range_by_rank(start, end)
 }
 
-pub fn map_count(map: Dictionary, low: Bound<Key>, high: Bound<Key>) -> Size {
+pub fn map_count<W: WeightRule<Pair>>(
+  map: Dictionary<W>,
+  low: Bound<Key>,
+  high: Bound<Key>,
+) -> Size {
   proved require is_sorted(map.entries())
   claim result == map.entries().filter(it => is_within(it.key, low, high)).size
 
@@ -112,7 +124,7 @@ spec fn after_put(entries: [Pair], entry: Pair) -> [Pair] {
   }
 }
 
-pub fn map_put(edit map: Dictionary, key: Key, value: Int) -> Int? {
+pub fn map_put<W: WeightRule<Pair>>(edit map: Dictionary<W>, key: Key, value: Int) -> Int? {
   proved require is_sorted(map.entries())
   spec was = (old map).entries()
   claim result == lookup(was, key)
@@ -123,7 +135,11 @@ pub fn map_put(edit map: Dictionary, key: Key, value: Int) -> Int? {
 }
 
 // Whatever `change` does, and even if it fails, only its key's value can change.
-pub fn map_update<E>(edit map: Dictionary, key: Key, change: fn(edit Int) fails E) -> Bool fails E {
+pub fn map_update<W: WeightRule<Pair>, E>(
+  edit map: Dictionary<W>,
+  key: Key,
+  change: fn(edit Int) fails E,
+) -> Bool fails E {
   proved require is_sorted(map.entries())
   spec was = (old map).entries()
   claim (fails or result) == (lookup(was, key) is not none)
@@ -140,7 +156,12 @@ pub data Refused {}
 
 // `change` gets the stored value, what it leaves is stored, and its failure is passed on. A proof
 // needs a particular edit, so this one adds any amount.
-pub fn map_update_stores(edit map: Dictionary, key: Key, amount: Int, should_fail: Bool) -> Bool {
+pub fn map_update_stores<W: WeightRule<Pair>>(
+  edit map: Dictionary<W>,
+  key: Key,
+  amount: Int,
+  should_fail: Bool,
+) -> Bool {
   proved require is_sorted(map.entries())
   spec was = (old map).entries()
   claim fails == (should_fail and lookup(was, key) is not none)
@@ -161,7 +182,7 @@ pub fn map_update_stores(edit map: Dictionary, key: Key, amount: Int, should_fai
 
 fn holds(fact: Bool) -> ProofOnly<Bool> { proof_only(fact) }
 
-pub fn map_remove(edit map: Dictionary, key: Key) -> Int? {
+pub fn map_remove<W: WeightRule<Pair>>(edit map: Dictionary<W>, key: Key) -> Int? {
   proved require is_sorted(map.entries())
   spec was = (old map).entries()
   claim result == lookup(was, key) and is_sorted(map.entries())
@@ -176,7 +197,7 @@ pub fn map_remove(edit map: Dictionary, key: Key) -> Int? {
   map.remove(key, before)
 }
 
-pub fn map_remove_at(edit map: Dictionary, rank: Int) -> Pair? {
+pub fn map_remove_at<W: WeightRule<Pair>>(edit map: Dictionary<W>, rank: Int) -> Pair? {
   spec was = (old map).entries()
   claim result == was.get(rank)
   claim map.entries() == if result is none { was } else { was.without(rank) }
@@ -185,33 +206,33 @@ pub fn map_remove_at(edit map: Dictionary, rank: Int) -> Pair? {
   map.remove_at(rank)
 }
 
-pub fn map_pop_first(edit map: Dictionary) -> Pair? {
+pub fn map_pop_first<W: WeightRule<Pair>>(edit map: Dictionary<W>) -> Pair? {
   spec was = (old map).entries()
   claim result == was.first() and map.entries() == was[min(1, was.size)..]
 
   map.pop_first()
 }
 
-pub fn map_pop_last(edit map: Dictionary) -> Pair? {
+pub fn map_pop_last<W: WeightRule<Pair>>(edit map: Dictionary<W>) -> Pair? {
   spec was = (old map).entries()
   claim result == was.last() and map.entries() == was[..max(was.size - 1, 0)]
 
   map.pop_last()
 }
 
-pub fn map_clear(edit map: Dictionary) {
+pub fn map_clear<W: WeightRule<Pair>>(edit map: Dictionary<W>) {
   claim map.entries().size == 0
 
   map.clear()
 }
 
-pub fn map_new() -> Dictionary {
+pub fn map_new<W: WeightRule<Pair>>() -> Dictionary<W> {
   claim result.entries().size == 0
 
   SortedMap.new()
 }
 
-pub fn map_from_sorted(take entries: List<Pair>) -> Dictionary {
+pub fn map_from_sorted<W: WeightRule<Pair>>(take entries: List<Pair>) -> Dictionary<W> {
   claim fails == any i in 1..entries.size { entries[i].key.weight < entries[i - 1].key.weight }
   claim if fails NotSorted { index } {
     0 < index < entries.size and every i in 1..=index {
@@ -231,7 +252,7 @@ pub fn map_from_sorted(take entries: List<Pair>) -> Dictionary {
   SortedMap.from_sorted(entries, before)
 }
 
-pub fn map_of(take entries: List<Pair>) -> Dictionary {
+pub fn map_of<W: WeightRule<Pair>>(take entries: List<Pair>) -> Dictionary<W> {
   claim result.entries() == one_by_one(entries, after_put) and is_sorted(result.entries())
 
   proof inserts_keep_order(entries, (a, b) => before(a.key, b.key), after_put)
@@ -252,4 +273,10 @@ pub fn map_of(take entries: List<Pair>) -> Dictionary {
   }
 
   SortedMap.of(entries, before)
+}
+
+// The lemmas about loading need a particular comparator, so these two laws need particular rules.
+pub fn map_loads_by_rule(entries: List<Pair>) {
+  _ = (map_of<Unweighted>(entries), map_of<Labels>(entries))
+  _ = (map_from_sorted<Unweighted>(entries), map_from_sorted<Labels>(entries))
 }

@@ -19,7 +19,7 @@ pub port Answers {
 
 pub data Arguments { key: Key, low: Bound<Key>, high: Bound<Key>, start: Int, end: Int }
 
-pub fn map_reads(map: Dictionary, given: Arguments) {
+pub fn map_reads(map: Dictionary<Unweighted>, given: Arguments) {
   claim never panics except ["deep recursion"]
   claim terminates
 
@@ -38,11 +38,20 @@ pub fn map_reads(map: Dictionary, given: Arguments) {
 
 pub type Edit = put | update | remove | remove_at | pop_first | pop_last | clear
 
-pub fn map_edits(edit map: Dictionary, step: Edit, key: Key, number: Int) {
+pub fn map_edits(edit map: Dictionary<Unweighted>, step: Edit, key: Key, number: Int) {
   proved require step is not :put or map.entries().size < 1 << 55
   claim never panics except ["deep recursion"]
   claim terminates
 
+  edit_map(edit map, step, key, number)
+}
+
+inline fn edit_map<W: WeightRule<Pair>>(
+  edit map: Dictionary<W>,
+  step: Edit,
+  key: Key,
+  number: Int,
+) {
   match step {
     :put => _ = map.put(key, number, (_, _) => Answers.next())
     :update => _ = map.update(
@@ -90,6 +99,15 @@ pub fn set_edits(edit set: SortedSet<Key>, step: Edit, key: Key, rank: Int) {
   claim never panics except ["deep recursion"]
   claim terminates
 
+  edit_set(edit set, step, key, rank)
+}
+
+inline fn edit_set<W: WeightRule<Key>>(
+  edit set: SortedSet<Key, W>,
+  step: Edit,
+  key: Key,
+  rank: Int,
+) {
   match step {
     :put | :update => _ = set.add(key, (_, _) => Answers.next())
     :remove => _ = set.remove(key, (_, _) => Answers.next())
@@ -125,4 +143,50 @@ pub fn cursor_moves(take cursor: Cursor<Pair>, move: Move) {
 
   var backward = cursor.reversed()
   _ = backward.next()
+}
+
+// A weighted map or set runs the same code, and also keeps totals. So these cover the calls that
+// change one. An i128 holds any total that's right, but that a total never overflows isn't proved.
+// And `check_room`, which doesn't look at weights, is only proved to pass for the plain types
+// above.
+
+pub fn weighted_map_edits(edit map: Dictionary<Labels>, step: Edit, key: Key, number: Int) {
+  claim never panics except ["deep recursion", Tally.add, Tally.subtract, tree.check_room]
+  claim terminates
+
+  edit_map(edit map, step, key, number)
+}
+
+pub fn weighted_set_edits(edit set: SortedSet<Key, Labels>, step: Edit, key: Key, rank: Int) {
+  claim never panics except ["deep recursion", Tally.add, Tally.subtract, tree.check_room]
+  claim terminates
+
+  edit_set(edit set, step, key, rank)
+}
+
+pub fn weighted_loads(entries: List<Pair>, keys: List<Key>, start: Start) {
+  claim never panics except ["deep recursion", Tally.add, Tally.subtract]
+  claim terminates
+
+  _ = map_starts_weighed<Labels>(entries, start)
+  _ = set_starts_weighed<Labels>(keys, start)
+}
+
+// These only end. A search would panic if the totals were wrong, and a claim about panics can't
+// suppose that they're right in a call that recurses.
+pub fn weighted_reads(
+  map: Dictionary<Labels>,
+  set: SortedSet<Key, Labels>,
+  given: Arguments,
+  amount: i128,
+  direction: Direction,
+) {
+  claim terminates
+
+  _ = (map.total(), map.total_by_rank(given.start, given.end))
+  _ = map.total_between(given.low, given.high, (_, _) => Answers.next())
+  _ = map.reach(amount, given.low, given.high, direction, (_, _) => Answers.next())
+  _ = (set.total(), set.total_by_rank(given.start, given.end))
+  _ = set.total_between(given.low, given.high, (_, _) => Answers.next())
+  _ = set.reach(amount, given.low, given.high, direction, (_, _) => Answers.next())
 }

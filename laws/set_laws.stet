@@ -15,7 +15,7 @@ spec fn rank_among(keys: [Key], key: Key) -> Int {
   keys.find_where(it => it.weight >= key.weight) else keys.size
 }
 
-pub proof fn set_searches(set: SortedSet<Key>, key: Key) {
+pub proof fn set_searches<W: WeightRule<Key>>(set: SortedSet<Key, W>, key: Key) {
   require is_rising(set.keys())
 
   spec keys = set.keys()
@@ -26,40 +26,44 @@ pub proof fn set_searches(set: SortedSet<Key>, key: Key) {
   claim set.successor(key, before) == keys.first_where(it => it.weight > key.weight)
 }
 
-pub fn set_rank(set: SortedSet<Key>, key: Key) -> Size {
+pub fn set_rank<W: WeightRule<Key>>(set: SortedSet<Key, W>, key: Key) -> Size {
   proved require is_rising(set.keys())
   claim result == rank_among(set.keys(), key)
 
   set.rank(key, before)
 }
 
-pub fn set_select(set: SortedSet<Key>, rank: Int) -> Key? {
+pub fn set_select<W: WeightRule<Key>>(set: SortedSet<Key, W>, rank: Int) -> Key? {
   claim result == set.keys().get(rank)
 
   set.select(rank)
 }
 
-pub fn set_size(set: SortedSet<Key>) -> (Size, Bool) {
+pub fn set_size<W: WeightRule<Key>>(set: SortedSet<Key, W>) -> (Size, Bool) {
   claim result.0 == set.keys().size and result.1 == (set.keys().size == 0)
 
   (set.size(), set.is_empty())
 }
 
-pub fn set_ends(set: SortedSet<Key>) -> (Key?, Key?) {
+pub fn set_ends<W: WeightRule<Key>>(set: SortedSet<Key, W>) -> (Key?, Key?) {
   claim result.0 == set.keys().first() and result.1 == set.keys().last()
 
   (set.first(), set.last())
 }
 
 // Selecting at a stored key's rank returns that key.
-pub fn set_select_at_rank(set: SortedSet<Key>, key: Key) -> Key? {
+pub fn set_select_at_rank<W: WeightRule<Key>>(set: SortedSet<Key, W>, key: Key) -> Key? {
   proved require is_rising(set.keys()) and set.keys().has(key)
   claim result == key
 
   set.select(set.rank(key, before))
 }
 
-pub fn set_range(set: SortedSet<Key>, low: Bound<Key>, high: Bound<Key>) -> Cursor<Key> {
+pub fn set_range<W: WeightRule<Key>>(
+  set: SortedSet<Key, W>,
+  low: Bound<Key>,
+  high: Bound<Key>,
+) -> Cursor<Key, W> {
   proved require is_rising(set.keys())
   claim result.range() == set.keys().filter(it => is_within(it, low, high))
   claim result.index() == 0
@@ -70,20 +74,28 @@ pub fn set_range(set: SortedSet<Key>, low: Bound<Key>, high: Bound<Key>) -> Curs
   cursor
 }
 
-pub fn set_cursor(set: SortedSet<Key>) -> Cursor<Key> {
+pub fn set_cursor<W: WeightRule<Key>>(set: SortedSet<Key, W>) -> Cursor<Key, W> {
   claim result.range() == set.keys() and result.index() == 0 and result.rank() == 0
 
   set.cursor()
 }
 
-pub fn set_range_by_rank(set: SortedSet<Key>, start: Int, end: Int) -> Cursor<Key> {
+pub fn set_range_by_rank<W: WeightRule<Key>>(
+  set: SortedSet<Key, W>,
+  start: Int,
+  end: Int,
+) -> Cursor<Key, W> {
   claim result.range() == between_ranks(set.keys(), start, end) and result.index() == 0
   claim result.rank() == min(max(start, 0), set.keys().size)
 
   set.range_by_rank(start, end)
 }
 
-pub fn set_count(set: SortedSet<Key>, low: Bound<Key>, high: Bound<Key>) -> Size {
+pub fn set_count<W: WeightRule<Key>>(
+  set: SortedSet<Key, W>,
+  low: Bound<Key>,
+  high: Bound<Key>,
+) -> Size {
   proved require is_rising(set.keys())
   claim result == set.keys().filter(it => is_within(it, low, high)).size
 
@@ -97,7 +109,7 @@ spec fn after_add(keys: [Key], key: Key) -> [Key] {
   if has_key(keys, key) { keys } else { keys[..rank] + [key] + keys[rank..] }
 }
 
-pub fn set_add(edit set: SortedSet<Key>, key: Key) -> Bool {
+pub fn set_add<W: WeightRule<Key>>(edit set: SortedSet<Key, W>, key: Key) -> Bool {
   proved require is_rising(set.keys())
   spec was = (old set).keys()
   claim result == not has_key(was, key)
@@ -106,7 +118,7 @@ pub fn set_add(edit set: SortedSet<Key>, key: Key) -> Bool {
   set.add(key, before)
 }
 
-pub fn set_remove(edit set: SortedSet<Key>, key: Key) -> Bool {
+pub fn set_remove<W: WeightRule<Key>>(edit set: SortedSet<Key, W>, key: Key) -> Bool {
   proved require is_rising(set.keys())
   spec was = (old set).keys()
   claim result == has_key(was, key) and is_rising(set.keys())
@@ -115,7 +127,7 @@ pub fn set_remove(edit set: SortedSet<Key>, key: Key) -> Bool {
   set.remove(key, before)
 }
 
-pub fn set_remove_at(edit set: SortedSet<Key>, rank: Int) -> Key? {
+pub fn set_remove_at<W: WeightRule<Key>>(edit set: SortedSet<Key, W>, rank: Int) -> Key? {
   spec was = (old set).keys()
   claim result == was.get(rank)
   claim set.keys() == if result is none { was } else { was.without(rank) }
@@ -124,33 +136,33 @@ pub fn set_remove_at(edit set: SortedSet<Key>, rank: Int) -> Key? {
   set.remove_at(rank)
 }
 
-pub fn set_pop_first(edit set: SortedSet<Key>) -> Key? {
+pub fn set_pop_first<W: WeightRule<Key>>(edit set: SortedSet<Key, W>) -> Key? {
   spec was = (old set).keys()
   claim result == was.first() and set.keys() == was[min(1, was.size)..]
 
   set.pop_first()
 }
 
-pub fn set_pop_last(edit set: SortedSet<Key>) -> Key? {
+pub fn set_pop_last<W: WeightRule<Key>>(edit set: SortedSet<Key, W>) -> Key? {
   spec was = (old set).keys()
   claim result == was.last() and set.keys() == was[..max(was.size - 1, 0)]
 
   set.pop_last()
 }
 
-pub fn set_clear(edit set: SortedSet<Key>) {
+pub fn set_clear<W: WeightRule<Key>>(edit set: SortedSet<Key, W>) {
   claim set.keys().size == 0
 
   set.clear()
 }
 
-pub fn set_new() -> SortedSet<Key> {
+pub fn set_new<W: WeightRule<Key>>() -> SortedSet<Key, W> {
   claim result.keys().size == 0
 
   SortedSet.new()
 }
 
-pub fn set_from_sorted(take keys: List<Key>) -> SortedSet<Key> {
+pub fn set_from_sorted<W: WeightRule<Key>>(take keys: List<Key>) -> SortedSet<Key, W> {
   claim fails == any i in 1..keys.size { keys[i].weight < keys[i - 1].weight }
   claim if fails NotSorted { index } {
     0 < index < keys.size
@@ -169,7 +181,7 @@ pub fn set_from_sorted(take keys: List<Key>) -> SortedSet<Key> {
   SortedSet.from_sorted(keys, before)
 }
 
-pub fn set_of(take keys: List<Key>) -> SortedSet<Key> {
+pub fn set_of<W: WeightRule<Key>>(take keys: List<Key>) -> SortedSet<Key, W> {
   claim result.keys() == one_by_one(keys, after_add) and is_rising(result.keys())
 
   proof inserts_keep_order(keys, before, after_add)
@@ -182,4 +194,9 @@ pub fn set_of(take keys: List<Key>) -> SortedSet<Key> {
   }
 
   SortedSet.of(keys, before)
+}
+
+pub fn set_loads_by_rule(keys: List<Key>) {
+  _ = (set_of<Unweighted>(keys), set_of<Labels>(keys))
+  _ = (set_from_sorted<Unweighted>(keys), set_from_sorted<Labels>(keys))
 }
