@@ -21,9 +21,9 @@ fn evaluate(line: Str) -> List<Case> {
   result.cases
 }
 
-// Returns the work of each job of one kind, apart from setting it up.
-fn measure(function: Str, kind: Str, size: Int) -> List<Job> {
-  arguments = "each(Collection.all), each({kind}.all), {size}"
+// Returns the work of each job that some choices make, apart from setting it up.
+fn measure(function: Str, choices: Str, size: Int) -> List<Job> {
+  arguments = "{choices}, {size}"
   totals = evaluate("{function}({arguments}, true)")
   setups = evaluate("{function}({arguments}, false)")
   List.filled_by(totals.size, index => Job {
@@ -33,8 +33,8 @@ fn measure(function: Str, kind: Str, size: Int) -> List<Job> {
 }
 
 // Whether the work of every job grows by at most a factor, from one size to another.
-fn keeps_to(factor: F64, function: Str, kind: Str, small: Int, large: Int) -> Bool {
-  (befores, afters) = (measure(function, kind, small), measure(function, kind, large))
+fn keeps_to(factor: F64, function: Str, choices: Str, small: Int, large: Int) -> Bool {
+  (befores, afters) = (measure(function, choices, small), measure(function, choices, large))
   var is_within = true
   for index, before in befores {
     growth = F64(afters[index].work) / F64(before.work)
@@ -50,13 +50,20 @@ fn keeps_to(factor: F64, function: Str, kind: Str, small: Int, large: Int) -> Bo
 
 fn main() -> u8 {
   // The root gains a second level of branches, and a wider one. Linear work would grow 64 times.
-  are_calls_logarithmic = keeps_to(3.0, "run_calls", "Call", 1 << 12, 1 << 18)
+  are_calls_logarithmic =
+    keeps_to(3.0, "run_calls", "each(Collection.all), each(Call.all)", 1 << 12, 1 << 18)
+  are_totals_logarithmic =
+    keeps_to(3.0, "run_questions", "each(Weighted.all), each(questions)", 1 << 12, 1 << 18)
 
   // The small collection has no root to go back to. In the large one, doing that between leaves may
   // add half to the work for each entry, but doing it at every step would add far more.
-  are_walks_linear = keeps_to(4096.0 * 1.5, "run_walk", "Walk", 1 << 6, 1 << 18)
+  are_walks_linear =
+    keeps_to(4096.0 * 1.5, "run_walk", "each(Collection.all), each(Walk.all)", 1 << 6, 1 << 18)
 
   // The logarithm doubles, and the work for each entry may only grow by a tenth.
-  are_loads_linear = keeps_to(1024.0 * 1.1, "run_load", "Load", 1 << 10, 1 << 20)
-  u8(not (are_calls_logarithmic and are_walks_linear and are_loads_linear))
+  are_loads_linear =
+    keeps_to(1024.0 * 1.1, "run_load", "each(Collection.all), each(Load.all)", 1 << 10, 1 << 20)
+  u8(
+    not (are_calls_logarithmic and are_totals_logarithmic and are_walks_linear and are_loads_linear)
+  )
 }

@@ -1,8 +1,8 @@
 // How often the package calls a comparator, and what happens if that isn't a consistent order.
 
 import random
-import ranked { Entry, NotSorted, SortedMap, SortedSet, ascending, descending }
-import ./array { bounds_at }
+import ranked { Direction, Entry, NotSorted, SortedMap, SortedSet, ascending, descending }
+import ./array { Uneven, bounds_at, weight_of }
 
 fn counted(edit calls: Int, a: Int, b: Int) -> Bool {
   calls += 1
@@ -110,6 +110,25 @@ test "a range or a count makes one search for each bound, of any kind" {
   })
 }
 
+type WeightCall = map_total | map_reach | set_total | set_reach
+
+test "a total or a search for an amount makes one search for each bound, and no more" {
+  (call, low_kind, high_kind) = (each(WeightCall.all), each(0..3), each(0..3))
+  map = SortedMap<Int, Int, Uneven>.from_sorted(entries_of(even_keys()), ascending)
+  set = SortedSet<Int, Uneven>.from_sorted(even_keys(), ascending)
+  searches = Int(low_kind > 0) + Int(high_kind > 0)
+  expect_at_most(searches * search_limit, (key, edit calls) => {
+    (far, way) = (key + stored, Direction.all[key.floor_mod(2)])
+    (low, high) = (bounds_at(key)[low_kind], bounds_at(far)[high_kind])
+    match call {
+      :map_total => _ = map.total_between(low, high, (a, b) => counted(edit calls, a, b))
+      :map_reach => _ = map.reach(far, low, high, way, (a, b) => counted(edit calls, a, b))
+      :set_total => _ = set.total_between(low, high, (a, b) => counted(edit calls, a, b))
+      :set_reach => _ = set.reach(far, low, high, way, (a, b) => counted(edit calls, a, b))
+    }
+  })
+}
+
 test "a bulk load compares each key twice, and a walk only searches for its bounds" {
   size = 1 << 13
   var calls = 0
@@ -158,6 +177,18 @@ test "a comparator that answers at random can't damage the tree" (seed: Int) {
   }
 
   expect set.cursor().list().size == size
+}
+
+test "a comparator that answers at random can't make a total wrong" (seed: Int) {
+  var rng = random.new(seed), set = SortedSet<Int, Uneven>.new()
+  for key in 0..800 {
+    _ = set.add(key, (_, _) => rng.below(2) == 0)
+    if key % 2 == 0 { _ = set.remove(key, (_, _) => rng.below(2) == 0) }
+    way = Direction.all[key % 2]
+    _ = set.reach(key, :included(key), :included(key), way, (_, _) => rng.below(2) == 0)
+  }
+
+  expect set.total() == set.cursor().map(key => i128(weight_of(key, 0))).sum()
 }
 
 test "a key that's NaN leaves the other entries alone" {

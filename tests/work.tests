@@ -2,9 +2,23 @@
 // so that the script can leave out the work of setting it up.
 
 import random
-import ranked { Cursor, Entry, SortedMap, SortedSet, ascending }
+import ranked { Cursor, Direction, Entry, SortedMap, SortedSet, Weight, WeightRule, ascending }
 
-type Collection = map | set
+type Collection = map | set | weighted_map | weighted_set
+
+// Only one key in 4,096 weighs anything, so a search that walked over the others would show.
+type Sparse {}
+
+Sparse is WeightRule<Int> {
+  fn weight(key: Int) -> Weight { Int(key % 4096 == 0) }
+}
+
+Sparse is WeightRule<Entry<Int, Int>> {
+  fn weight(entry: Entry<Int, Int>) -> Weight { Int(entry.key % 4096 == 0) }
+}
+
+type WeightedMap = SortedMap<Int, Int, Sparse>
+type WeightedSet = SortedSet<Int, Sparse>
 
 // These should take logarithmic time. A set makes its nearest call for `get` and `update`.
 type Call =
@@ -33,6 +47,18 @@ type Call =
   | pop_first
   | pop_last
 
+// So should these, which only a weighted collection has.
+type Weighted = map | set
+type Question = total | total_between | total_by_rank | reach(Direction)
+
+const questions: [Question; _] = [
+  :total,
+  :total_between,
+  :total_by_rank,
+  :reach(:forward),
+  :reach(:backward),
+]
+
 // These should take constant time for each entry.
 type Walk = forward | backward | reversed
 type Load = distinct | repeated
@@ -60,11 +86,52 @@ fn run_calls(collection: Collection, call: Call, size: Int, should_call: Bool) {
         for step, rank in ranks { call_set(edit set, call, rank, 2 * size + step) }
       }
     }
+    :weighted_map => {
+      var map = WeightedMap.from_sorted(entries_of(even_keys(size)), ascending)
+      if should_call {
+        for step, rank in ranks { call_map(edit map, call, rank, 2 * size + step) }
+      }
+    }
+    :weighted_set => {
+      var set = WeightedSet.from_sorted(even_keys(size), ascending)
+      if should_call {
+        for step, rank in ranks { call_set(edit set, call, rank, 2 * size + step) }
+      }
+    }
+  }
+}
+
+// Asks about ranges of every length.
+fn run_questions(collection: Weighted, question: Question, size: Int, should_call: Bool) {
+  var rng = random.new(1)
+  ranks = List.filled_by(calls_per_job, _ => rng.below(size))
+  map = WeightedMap.from_sorted(entries_of(even_keys(size)), ascending)
+  set = WeightedSet.from_sorted(even_keys(size), ascending)
+  if not should_call { return }
+  for rank in ranks {
+    (key, amount) = (2 * rank, 1 + rank / 4096)
+    match (collection, question) {
+      (:map, :total) => _ = map.total()
+      (:set, :total) => _ = set.total()
+      (:map, :total_between) => _ = map.total_between(:included(key / 2), :included(key), ascending)
+      (:set, :total_between) => _ = set.total_between(:included(key / 2), :included(key), ascending)
+      (:map, :total_by_rank) => _ = map.total_by_rank(rank / 2, rank)
+      (:set, :total_by_rank) => _ = set.total_by_rank(rank / 2, rank)
+      (:map, :reach(way)) =>
+        expect map.reach(amount, :unbounded, :included(key), way, ascending) is not none
+      (:set, :reach(way)) =>
+        expect set.reach(amount, :unbounded, :included(key), way, ascending) is not none
+    }
   }
 }
 
 // `beyond` is greater than any key so far.
-fn call_map(edit map: SortedMap<Int, Int>, call: Call, rank: Int, beyond: Int) {
+fn call_map<W: WeightRule<Entry<Int, Int>>>(
+  edit map: SortedMap<Int, Int, W>,
+  call: Call,
+  rank: Int,
+  beyond: Int,
+) {
   key = 2 * rank
   match call {
     :size => _ = (map.size(), map.is_empty())
@@ -94,7 +161,7 @@ fn call_map(edit map: SortedMap<Int, Int>, call: Call, rank: Int, beyond: Int) {
   }
 }
 
-fn call_set(edit set: SortedSet<Int>, call: Call, rank: Int, beyond: Int) {
+fn call_set<W: WeightRule<Int>>(edit set: SortedSet<Int, W>, call: Call, rank: Int, beyond: Int) {
   key = 2 * rank
   match call {
     :size => _ = (set.size(), set.is_empty())
@@ -122,16 +189,16 @@ fn call_set(edit set: SortedSet<Int>, call: Call, rank: Int, beyond: Int) {
   }
 }
 
-fn walk_a_few<T: Owned>(take cursor: Cursor<T>) {
+fn walk_a_few<T: Owned, W: WeightRule<T>>(take cursor: Cursor<T, W>) {
   for _ in 0..3 { _ = cursor.next() }
 }
 
-fn walk_a_few_back<T: Owned>(take cursor: Cursor<T>) {
+fn walk_a_few_back<T: Owned, W: WeightRule<T>>(take cursor: Cursor<T, W>) {
   var backward = cursor.reversed()
   for _ in 0..3 { _ = backward.next() }
 }
 
-fn seek_around<T: Owned>(take cursor: Cursor<T>, rank: Int) {
+fn seek_around<T: Owned, W: WeightRule<T>>(take cursor: Cursor<T, W>, rank: Int) {
   cursor.seek_end()
   _ = cursor.previous()
   cursor.seek_start()
@@ -149,10 +216,18 @@ fn run_walk(collection: Collection, walk: Walk, size: Int, should_call: Bool) {
       set = SortedSet.from_sorted(even_keys(size), ascending)
       if should_call { walk_all(set.cursor(), walk) }
     }
+    :weighted_map => {
+      map = WeightedMap.from_sorted(entries_of(even_keys(size)), ascending)
+      if should_call { walk_all(map.cursor(), walk) }
+    }
+    :weighted_set => {
+      set = WeightedSet.from_sorted(even_keys(size), ascending)
+      if should_call { walk_all(set.cursor(), walk) }
+    }
   }
 }
 
-fn walk_all<T: Owned>(take cursor: Cursor<T>, walk: Walk) {
+fn walk_all<T: Owned, W: WeightRule<T>>(take cursor: Cursor<T, W>, walk: Walk) {
   match walk {
     :forward => for _ in take cursor {}
     :backward => {
@@ -171,5 +246,10 @@ fn run_load(collection: Collection, load: Load, size: Int, should_call: Bool) {
       if should_call { _ = SortedMap.from_sorted(entries, ascending) }
     }
     :set => if should_call { _ = SortedSet.from_sorted(keys, ascending) }
+    :weighted_map => {
+      entries = entries_of(keys)
+      if should_call { _ = WeightedMap.from_sorted(entries, ascending) }
+    }
+    :weighted_set => if should_call { _ = WeightedSet.from_sorted(keys, ascending) }
   }
 }
