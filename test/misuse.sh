@@ -1,0 +1,52 @@
+#!/bin/sh
+# Checks that a negative weight stops a program wherever it would be stored, and that a map with no
+# weights can't be asked for a total. A panic would end an ordinary test, so each is a program.
+set -eu
+mkdir -p tmp
+
+cat > tmp/negative.stet <<'END'
+import ranked { Entry, SortedMap, Weight, WeightRule, ascending }
+
+type Shares {}
+
+Shares is WeightRule<Entry<Int, Int>> {
+  fn weight(level: Entry<Int, Int>) -> Weight { level.value }
+}
+
+type Book = SortedMap<Int, Int, Shares>
+
+fn main() {
+  [call, place, number] = Env.args() else panic("usage")
+  (key, shares) = (place.to_int() else never, number.to_int() else never)
+  var levels = List.filled_by(1000, rank => Entry { key: 2 * rank, value: 1 })
+  if call.utf8_lossy() == "load" { levels[key / 2].value = shares }
+  var book = Book.from_sorted(levels, ascending)
+  match call.utf8_lossy() {
+    "insert" => _ = book.put(key + 1, shares, ascending)
+    "overwrite" => _ = book.put(key, shares, ascending)
+    "update" => _ = book.update(key, ascending, (edit value) => value = shares)
+    else => {}
+  }
+
+  Console.print("stored")
+}
+END
+
+stet build tmp/negative.stet --dev -o tmp/negative
+for call in load insert overwrite update; do
+  # These keys are in the front, the root and the back.
+  for key in 0 1000 1998; do
+    echo "$call at $key"
+    test "$(tmp/negative $call $key 0)" = stored
+    tmp/negative $call $key -1 2>&1 | grep -q 'negative.stet:6'
+  done
+done
+
+cat > tmp/plain_total.stet <<'END'
+import ranked { SortedSet }
+
+fn main() { Console.print("{SortedSet<Int>.new().total()}") }
+END
+
+stet check tmp/plain_total.stet 2>&1 | grep 'error: unmet-trait'
+rm tmp/negative tmp/negative.stet tmp/plain_total.stet
