@@ -1,6 +1,6 @@
 // Two uses of the package: a leaderboard's standings, and an order book's price levels.
 
-import ranked { Entry, SortedMap, SortedSet, ascending }
+import ranked { Entry, SortedMap, SortedSet, Weight, WeightRule, ascending }
 
 data Standing { player: Text, score: Int }
 
@@ -27,11 +27,21 @@ fn show_leaderboard() {
   Console.print("Cy is number {place} of {board.size()}")
 }
 
+// Each level has a price in cents, and the number of shares on offer, which is its weight.
+type Level = Entry<Int, Weight>
+type Shares {}
+
+Shares is WeightRule<Level> {
+  fn weight(level: Level) -> Weight { level.value }
+}
+
 fn show_order_book() {
-  // Each level has a price in cents, and the number of shares on offer.
-  levels =
-    [(995, 40), (1000, 25), (1010, 60), (1025, 10)].map(((key, value)) => Entry { key, value })
-  var offers = SortedMap<Int, Int>.from_sorted(levels, ascending)
+  levels = [(995, 40), (1000, 25), (1010, 60), (1025, 10)].map(((key, value)) => Level {
+    key,
+    value: Weight(value),
+  })
+
+  var offers = SortedMap<Int, Weight, Shares>.from_sorted(levels, ascending)
   _ = offers.update(1010, ascending, (edit shares) => shares -= 15)
 
   if offers.floor(1005, ascending) is some(level) {
@@ -42,6 +52,12 @@ fn show_order_book() {
   Console.print("{count} levels are at 1000 or more:")
   for level in offers.range(:included(1000), :unbounded, ascending).reversed() {
     Console.print("  {level.value} shares at {level.key}")
+  }
+
+  cheap = offers.total_between(:unbounded, :included(1005), ascending)
+  Console.print("{cheap} of {offers.total()} shares are offered up to 1005")
+  if offers.reach(100, :unbounded, :unbounded, :forward, ascending) is some(fill) {
+    Console.print("An order for 100 takes its last {fill.part} shares at {fill.entry.key}")
   }
 }
 

@@ -14,6 +14,8 @@ test "the demo prints the standings and the price levels" {
       10 shares at 1025
       45 shares at 1010
       25 shares at 1000
+    65 of 120 shares are offered up to 1005
+    An order for 100 takes its last 35 shares at 1010
 
     """
 }
