@@ -1,6 +1,7 @@
 # ranked
 Sorted maps and sets for Stet that can also be read by position. They're built on a counted B-tree,
-take any key and value types, and are ordered by a comparator that you pass.
+take any key and value types, and are ordered by a comparator that you pass. If you give the entries
+weights, they also add up any range, and find the entry at which an amount is reached.
 
 To add the package to your program, with this folder as DIR:
 
@@ -78,11 +79,66 @@ A cursor borrows its map, so the compiler refuses an edit while one is still in 
 walk, save `cursor.rank()`, make the edit, and carry on with `range_by_rank`, allowing for any entries
 that you added or removed before that rank.
 
+## Weights
+To make a map or set weighted, declare a type that says what an entry weighs, and give it as the last
+type argument. This order book finds the level that fills an order:
+
+```stet
+import local/ranked { Entry, SortedMap, Weight, WeightRule, ascending }
+
+type Level = Entry<Int, Weight>  // A price, and the shares that are offered at it.
+type Shares {}
+
+Shares is WeightRule<Level> {
+  fn weight(level: Level) -> Weight { level.value }
+}
+
+fn main() {
+  var offers = SortedMap<Int, Weight, Shares>.new()
+  _ = offers.put(995, 40, ascending)
+  _ = offers.put(1000, 25, ascending)
+  _ = offers.put(1010, 60, ascending)
+
+  Console.print("{offers.total_between(:unbounded, :included(1007), ascending)} up to 1007")  // 65
+
+  // An order for 70 shares, at no more than 1020, takes all of two levels and 5 shares at 1010.
+  if offers.reach(70, :unbounded, :included(1020), :forward, ascending) is some(fill) {
+    Console.print("{fill.rank} whole levels, and {fill.part} shares at {fill.entry.key}")
+  }
+}
+```
+
+A set's rule weighs a key, as in `Points is WeightRule<Standing>` for a `SortedSet<Standing, Points>`.
+A weighted map or set has all the calls above, and its totals follow every edit. It also has these:
+
+| Call | What it does |
+|-|-|
+| `total()` | Adds up all the weights. |
+| `total_between(low, high, before)` | Adds up the entries that `range` would give. |
+| `total_by_rank(start, end)` | Adds up the entries that `range_by_rank` would give. |
+| `reach(amount, low, high, direction, before)` | Finds the first entry within the bounds at which the running total is at least `amount`. |
+
+`reach` goes `:forward` from the low bound, or `:backward` from the high one, and changes nothing. It
+returns a `Reached { entry, rank, part }`. The rank is in the whole map, and `part` is the amount less
+the weights passed before that entry, so it's from 1 to the entry's weight. It returns none if the
+amount is 0 or less, or is more than the range's total.
+
+- A `Weight` is an Int from 0 to 2^63 - 1. Totals and amounts are i128s, so they're always exact.
+- If your rule works out a negative number, it panics in the call that would have stored the entry.
+  To rule that out, keep the quantity as a `Weight`, as above, and test outside input by `Weight.of`.
+- The rule has to give the same entry the same weight every time, and can't use a port.
+- Weights aren't stored, so a total or a search may call the rule some hundreds of times, as may an
+  edit that splits or merges a node. Keep it cheap: if a level has a queue of orders, keep their sum
+  in the value too.
+- A cursor's type has the rule, as in `Cursor<Level, Shares>`. A plain map's rule is `Unweighted`, so a
+  function that's generic over `W: WeightRule<Level>` takes either kind.
+
 ## Speed
-Each lookup, edit, count or seek takes logarithmic time in the worst case. A walk in one direction
-takes one search, and then constant time for each entry on average. `clear` takes linear time. So do
-the methods that a cursor has just because it's an iterator, such as `last()` and
-`reversed().count()`. For the last entry of a range, write `reversed().first()`.
+Each lookup, edit, count, seek, total or `reach` takes logarithmic time in the worst case, whatever
+the weights. A walk in one direction takes one search, and then constant time for each entry on
+average. `clear` takes linear time. So do the methods that a cursor has just because it's an
+iterator, such as `last()` and `reversed().count()`. For the last entry of a range, write
+`reversed().first()`.
 
 bench/main.stet measured these times for Int keys and values in random order, on one machine:
 
@@ -113,6 +169,26 @@ suits queues, sliding windows and order books. bench/loads.stet times whole call
 - `ascending` and `descending` look for a NaN. That's free for Int keys, and adds up to half to the
   time for others. If your keys can't hold one, `(a, b) => a < b` saves that.
 
+bench/weights.stet measured a map whose weight is its value beside a plain one, with calls in random
+order. Differences of a tenth or so are noise.
+
+| | 1 million, weighted | Plain | 10 million, weighted | Plain |
+|-|-|-|-|-|
+| `put` | 330 ns | 350 ns | 610 ns | 570 ns |
+| `update` | 180 ns | 160 ns | 490 ns | 470 ns |
+| `remove` | 320 ns | 290 ns | 640 ns | 570 ns |
+| `count` | 290 ns | 330 ns | 950 ns | 830 ns |
+| `total_between` | 740 ns | | 1,500 ns | |
+| `total_by_rank` | 590 ns | | 1,400 ns | |
+| `reach` with no bounds | 420 ns | | 940 ns | |
+| `reach` with two bounds | 1,100 ns | | 2,300 ns | |
+| Bulk load, for each | 16 ns | 12 ns | 15 ns | 11 ns |
+| Peak memory | 31.7 MB | 31.4 MB | 315 MB | 311 MB |
+
+`total()` takes constant time. The totals take 16 bytes for each node, which is about 0.3 for each
+entry, and the peak includes 8 for each entry in the benchmark's own list of keys. A plain map or set
+keeps no totals, and an optimized build does no work for them.
+
 ## What's proved
 About the tree under both types:
 
@@ -138,7 +214,19 @@ About the calls (proved.stet and laws/):
   and none from outside it. Its seeks go to the place that's asked for, or to the nearer bound.
   Its `rank` is its position in the whole map, even if its range is empty.
 - `ascending` and `descending` are consistent orders for every Int and F64, including NaN.
-- No call panics or runs forever, whatever its arguments are and whatever the comparator answers.
+- No call on a plain map or set panics or runs forever, whatever its arguments are and whatever the
+  comparator answers.
+
+About weights (laws/weights.stet):
+
+- The rules above about what a call returns or changes hold for a weighted map or set too.
+- The totals that it keeps are right when it's new or loaded, and after every edit, even an `update`
+  that fails.
+- So `total` and `total_by_rank` give the exact sum of their entries' weights. While the keys are in
+  order, so does `total_between`.
+- While they're in order, `reach` finds nothing exactly when the amount is 0 or less, or more than the
+  range's total. Otherwise it gives the entry, the rank and the part that a walk from that bound would.
+- No edit, load, total or `reach` runs forever.
 
 Where the proofs stop:
 
@@ -146,17 +234,26 @@ Where the proofs stop:
   Int field, ties included, and not for each user's own.
 - What `change` gets and leaves, and that its failure is passed on, are proved for one that adds any
   amount and may then fail. That proof is of the internal call that is `update`'s whole body.
-- Your own closure may still panic, and a program may run out of memory or of stack. A recursion only
+- The rules about weights are for any rule that always returns. Those about what a load contains, and
+  about running forever, are for one that goes by an Int in the key or the value.
+- For that rule, a weighted edit or load can only panic if a total overflows, or at the check on its
+  size. Neither can happen in any memory, but that's an argument and not a proof.
+- Your own closure or rule may still panic, and a program may run out of memory or of stack. A recursion only
   goes as deep as the tree, and an insert panics if it would pass 2^55 entries, which no memory holds.
-- `stet add` doesn't use claims, so it reports 28 unproved guards. Apart from those on the stack and
-  on that limit, they're proved never to fail (laws/no_panics.stet), though they still run.
+- `stet add` doesn't use claims, so it reports 57 unproved guards. Apart from those on the stack, on
+  that limit and on weights, they're proved never to fail (laws/no_panics.stet), though they still run.
   Some of them stop the release of a program that says `must not panic`.
 
 ## What's only tested
 The tests compare the public calls with a plain sorted array, under three comparators, and
-test/large.stet checks a map of a million entries. Only tests cover:
+test/large.stet and test/large_weights.stet check maps of a million entries. Only tests cover:
 
 - the calls with other key and value types, and with other comparators;
+- that a weighted map's or set's calls don't panic, and that a negative weight does (test/misuse.sh);
 - running time. The tests limit the comparisons of every call that makes any. test/work.stet counts
-  all the work of lookups, edits, walks and sorted loads, and limits how it grows with the size. For
-  lookups and edits that's the average of 500 calls, so it could miss a rare slow one.
+  all the work of lookups, edits, totals, `reach`, walks and sorted loads, with and without weights,
+  and limits how it grows with the size. For single calls that's the average of 500, so it could miss
+  a rare slow one.
+
+That weights cost a plain map nothing was only measured, by counting the instructions of
+bench/loads.stet and by its memory.
