@@ -61,13 +61,7 @@ inline fn tally_of<T: Owned, W: WeightRule<T>>(items: [T], children: [Node<T, W>
   }
 
   var tally = W.Total.of(weigh<T, W>(items))
-  for done, child in children {
-    invariant if W.Total.is_kept {
-      tally.amount() == total_of<T, W>(items) + children[..done].sum(it => it.total())
-    }
-
-    tally.add(child.total())
-  }
+  for child in children { tally.add(child.total()) }
 
   tally
 }
@@ -630,7 +624,6 @@ fn Node.split_off(edit self, widths: Widths) -> (T, Node<T, W>) {
   kept = max(@items.size / 2, @items.size - usual_items(@max_items(widths)) - 1)
   items = @items.split_off(kept + 1)
   separator = @items.remove(kept)
-  prove identical(old @items, @items + [separator] + items)
   right: Node<T, W> = if edit @branch is some(branch) {
     children = branch.children.split_off(kept + 1)
     prove identical((old self).children(), branch.children + children)
@@ -987,8 +980,6 @@ internal proof fn total_is_sum<T: Owned, W: WeightRule<T> of i128>(node: Node<T,
     }
 
     total_within_child(node, node.items.size, node.children()[node.items.size].count())
-  } else {
-    prove identical(node.sequence(), node.items)
   }
 }
 
@@ -1004,7 +995,6 @@ proof fn total_within_child<T: Owned, W: WeightRule<T>>(node: Node<T, W>, index:
 
   decreases index
 
-  parts_are_in_place(node)
   prove identical(node.sequence()[..start + offset], node.sequence()[..start] + within)
   if index > 0 {
     total_within_child(node, index - 1, node.children()[index - 1].count())

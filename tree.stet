@@ -160,7 +160,6 @@ fn Tree.find_unit<T, W: WeightRule<T> of i128>(self, unit: i128) -> (Int, i128) 
     // The front is in reverse order, and so are the units that it counts.
     (index, left) = find_unit_in<T, W>(@front, 1 - in_root)
     prove identical(@items()[..@front.size - 1 - index], @front[index + 1..].reversed())
-    proof total_splits<T, W>(@front, 0, @front.size, index)
     return (@front.size - 1 - index, W.weight(@front[index]) - left + 1)
   }
 
@@ -436,7 +435,6 @@ inline fn Tree.insert_into(edit self, side: Side, index: Int, take item: T) {
   if end.size > max_end(@widths) {
     spilled = spill(edit end, @widths)
     tally.subtract(weigh<T, W>(spilled))
-    prove if (old self).is_weighed() { tally.amount() == total_of<T, W>(end) }
     @store(side, spilled)
   }
 }

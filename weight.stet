@@ -73,8 +73,9 @@ internal fn find_unit_in<T: Owned, W: WeightRule<T>>(items: [T], unit: i128) -> 
   var index = 0, left = unit
   while left > W.weight(items[index]) {
     decreases items.size - index
+
+    // `left` is the same unit, numbered from the item at `index`.
     invariant 0 <= index <= items.size and left == unit - total_of<T, W>(items[..index])
-    invariant unit <= 0 or left > 0
 
     left -= W.weight(items[index])
     index += 1
@@ -142,9 +143,11 @@ internal proof fn total_splits<T: Owned, W: WeightRule<T>>(
     high == reached + total_of<T, W>(items[index + 1..end])
   }
 
+  // A longer prefix is a shorter one and some more items, and none of those weighs less than 0.
   prove if index < end {
     identical(items[..end], items[..index + 1] + items[index + 1..end])
   }
 
+  // The same goes for an item past the end, whose own prefix is then the longer one.
   prove if index >= end { identical(items[..index], items[..end] + items[end..index]) }
 }
