@@ -238,8 +238,9 @@ Where the proofs stop:
   about running forever, are for one that goes by an Int in the key or the value.
 - For that rule, a weighted edit or load can only panic if a total overflows, or at the check on its
   size. Neither can happen in any memory, but that's an argument and not a proof.
-- Your own closure or rule may still panic, and a program may run out of memory or of stack. A recursion only
-  goes as deep as the tree, and an insert panics if it would pass 2^55 entries, which no memory holds.
+- Your own closure or rule may still panic, and a program may run out of memory or of stack. A
+  recursion only goes as deep as the tree, and an insert panics if it would pass 2^55 entries, which
+  no memory holds.
 - `stet add` doesn't use claims, so it reports 57 unproved guards. Apart from those on the stack, on
   that limit and on weights, they're proved never to fail (laws/no_panics.stet), though they still run.
   Some of them stop the release of a program that says `must not panic`.
@@ -255,5 +256,6 @@ test/large.stet and test/large_weights.stet check maps of a million entries. Onl
   and limits how it grows with the size. For single calls that's the average of 500, so it could miss
   a rare slow one.
 
-That weights cost a plain map nothing was only measured, by counting the instructions of
-bench/loads.stet and by its memory.
+That weights cost a plain map nothing was only measured. Each caller in bench/loads.stet runs as many
+instructions as it did before there were weights, to within 0.3%, and its time and memory differ no
+more than they do from run to run.
