@@ -1,7 +1,11 @@
 # Notes
 
 ## Open questions
-None. README.md gives the choices that the spec leaves to the builder.
+README.md gives the choices that the spec leaves to the builder. This one is for the owner:
+
+1. What should a move do if another entry already has the new key? The ticket doesn't say. It moves
+   nothing and says so, since replacing or merging the two would lose an entry, against rule 1. So on
+   an order book, a caller that moves a level to a price that's in use has to merge the two itself.
 
 ## Rules that must always hold
 1. Every answer is the one that a sorted array would give, and an edit never loses, repeats or
@@ -18,6 +22,9 @@ None. README.md gives the choices that the spec leaves to the builder.
    weights and the order of edits, and its sorted load is linear too.
 8. A negative weight is never stored.
 9. A plain map or set pays nothing for weights, in time or in memory.
+10. After a move, the entry is at the rank that the call gave, with its new key exactly as given and
+    the value that it had. A call that says that it didn't move the entry has changed nothing.
+11. A move takes logarithmic time, and no other call pays for it.
 
 ## Other rules
 - `range_by_rank` and `seek` keep to the ranks that exist, so one that's out of range isn't an error.
@@ -26,5 +33,5 @@ None. README.md gives the choices that the spec leaves to the builder.
   and is weighed.
 - A cursor that turns back and forth at one spot may take logarithmic time for each step.
 - Keys and values needn't be copyable, but they have to own their data, so use Text and not Str.
-- An entry is only weighed as it's stored. So a key or a value that a `put`, an `add` or a load drops
-  is never given to the rule.
+- An entry is only weighed as it's stored. So a key or a value that a `put`, an `add`, a load or a
+  refused `move` drops is never given to the rule.
