@@ -107,6 +107,15 @@ pub fn SortedMap.remove(edit self, key: K, before: fn(K, K) -> Bool) -> V? {
   removed.value
 }
 
+// Gives an entry a new key, which is stored as given even if it's the same key as the present one.
+// Returns none, and changes nothing, if `key` isn't stored or another entry has `new_key`.
+pub fn SortedMap.move(edit self, key: K, take new_key: K, before: fn(K, K) -> Bool) -> Moved? {
+  moved = try plan_move(@tree, key, new_key, (entry, side, it) => lies(entry.key, side, it, before))
+  removed = @remove_at(moved.old_rank) else never
+  _ = @put(new_key, removed.value, before)
+  moved
+}
+
 // Returns the number of stored keys that come before a key, whether or not that one is stored.
 pub fn SortedMap.rank(self, key: K, before: fn(K, K) -> Bool) -> Size {
   @tree.count_early(entry => before(entry.key, key))

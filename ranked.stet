@@ -45,6 +45,9 @@ NotSorted is Shown {
   fn text(self) -> Text { "the key at index {@index} is out of order" }
 }
 
+// The rank that an entry had before a move, and the one that it has after it.
+pub data Moved { old_rank: Size, new_rank: Size }
+
 // The comparator for smallest first. As in a `sort`, the keys that are or hold a NaN tie with each
 // other, and come last. By `<` alone they'd tie with other keys too, and so replace them.
 pub fn ascending<K: Ordered>(a: K, b: K) -> Bool {
@@ -62,6 +65,27 @@ inline fn lies<K>(stored: K, side: Side, key: K, before: fn(K, K) -> Bool) -> Bo
     :early => before(stored, key)
     :late => before(key, stored)
   }
+}
+
+// Returns the ranks that a move would give, or none if it can't be made. `item_lies` is `lies`, for
+// an item's own key.
+inline fn plan_move<K, T: Owned, W: WeightRule<T>>(
+  tree: Tree<T, W>,
+  key: K,
+  new_key: K,
+  item_lies: fn(T, Side, K) -> Bool,
+) -> Moved? {
+  old_rank = tree.count_early(item => item_lies(item, :early, key))
+  if item_lies(try tree.get(old_rank), :late, key) { return none }
+
+  // If another item has the new key, one of the two would be lost.
+  gap = tree.count_early(item => item_lies(item, :early, new_key))
+  if gap != old_rank and tree.get(gap) is some(other) and not item_lies(other, :late, new_key) {
+    return none
+  }
+
+  // An item that moves later was itself counted among those before the gap.
+  Moved { old_rank, new_rank: if gap > old_rank { gap - 1 } else { gap } }
 }
 
 // Returns the index of the first item that doesn't come after the one before it, or else the number

@@ -1,6 +1,6 @@
 // The plain version that the package is compared with: a sorted array, searched from the start.
 
-import ranked { Bound, Direction, Entry, Weight, WeightRule }
+import ranked { Bound, Direction, Entry, Moved, Weight, WeightRule }
 
 pub type Array { pub readonly entries: List<Entry<Int, Int>> = [], order: Order }
 
@@ -37,6 +37,15 @@ pub fn Array.remove(edit self, key: Int) -> Int? { @entries.remove(try @find(key
 
 pub fn Array.remove_at(edit self, rank: Int) -> Entry<Int, Int>? {
   if 0 <= rank < @entries.size { @entries.remove(rank) } else { none }
+}
+
+pub fn Array.move(edit self, key: Int, new_key: Int) -> Moved? {
+  old_rank = try @find(key)
+  if @find(new_key) is some(holder) and holder != old_rank { return none }
+  @entries[old_rank].key = new_key
+  order = @order
+  @entries.sort_by(entry => order.weight(entry.key))
+  Moved { old_rank, new_rank: @find(new_key) else never }
 }
 
 pub fn Array.between(self, low: Bound<Int>, high: Bound<Int>) -> List<Entry<Int, Int>> {

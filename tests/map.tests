@@ -86,15 +86,16 @@ test "keys and values needn't be copyable or ordered" {
   expect swaps.remove(Ticket { number: 150 }, by_number)?.number == -150
 }
 
-type Action = put | remove | update | remove_at | pop_first | pop_last
+type Action = put | remove | update | move | remove_at | pop_first | pop_last
 
-// Takes the action on both, and expects the same result.
+// Takes the action on both, and expects the same result. Only a move uses `new_key`.
 fn apply<W: WeightRule<Entry<Int, Int>>>(
   edit map: SortedMap<Int, Int, W>,
   edit array: Array,
   order: Order,
   action: Action,
   key: Int,
+  new_key: Int,
 ) {
   before = Order.before(order, _, _)
   match action {
@@ -107,6 +108,7 @@ fn apply<W: WeightRule<Entry<Int, Int>>>(
       expect map.update(key, before, (edit value) => value += 1) == (array.get(key) is not none)
       if array.get(key) is some(value) { _ = array.put(key, value + 1) }
     }
+    :move => expect map.move(key, new_key, before) == array.move(key, new_key)
     :remove_at => expect map.remove_at(key) == array.remove_at(key)
     :pop_first => expect map.pop_first() == array.remove_at(0)
     :pop_last => expect map.pop_last() == array.remove_at(array.entries.size - 1)
@@ -171,12 +173,12 @@ fn expect_same_ranges<W: WeightRule<Entry<Int, Int>>>(
 }
 
 type SmallKey = Int where -30 <= it <= 30
-type Steps = List<(Action, SmallKey)> where it.size <= 60
+type Steps = List<(Action, SmallKey, SmallKey)> where it.size <= 60
 
 test "a small map agrees with a sorted array" (order: Order, steps: Steps, from: SmallKey) {
   var map = SortedMap<Int, Int>.new(), array = Array.new(order)
-  for (action, key) in steps {
-    apply(edit map, edit array, order, action, key)
+  for (action, key, new_key) in steps {
+    apply(edit map, edit array, order, action, key, new_key)
     for near in key - 1..=key + 1 { expect_same_answers(map, array, order, near) }
     expect_same_ranges(map, array, order, from, key)
   }
@@ -189,10 +191,10 @@ test "a map agrees with a sorted array as it grows to many nodes and shrinks aga
   for usual in [Action.put, :remove] {
     rng.shuffle(edit keys)
     for key in keys {
-      apply(edit map, edit array, order, usual, key)
+      apply(edit map, edit array, order, usual, key, key)
       other = keys[rng.below(keys.size)]
       if rng.below(8) == 0 {
-        apply(edit map, edit array, order, try rng.choice(Action.all), other)
+        apply(edit map, edit array, order, try rng.choice(Action.all), other, key + 1)
       }
 
       expect_same_answers(map, array, order, other + rng.below(3) - 1)
@@ -263,8 +265,8 @@ test "a small weighted map agrees with a sorted array" (
   from: SmallKey,
 ) {
   var map = WeightedMap.new(), array = Array.new(order)
-  for (action, key) in steps {
-    apply(edit map, edit array, order, action, key)
+  for (action, key, new_key) in steps {
+    apply(edit map, edit array, order, action, key, new_key)
     expect_same_answers(map, array, order, key)
     expect_same_ranges(map, array, order, from, key)
     expect_same_weights(map, array, order, from, key)
@@ -282,9 +284,9 @@ test "a weighted map agrees with a sorted array as it's loaded, grows and shrink
     rng.shuffle(edit keys)
     for key in keys {
       other = keys[rng.below(keys.size)]
-      apply(edit map, edit array, order, usual, key)
+      apply(edit map, edit array, order, usual, key, key)
       if rng.below(4) == 0 {
-        apply(edit map, edit array, order, try rng.choice(Action.all), other)
+        apply(edit map, edit array, order, try rng.choice(Action.all), other, key + 1)
       }
 
       expect map.total() == total_of(array.entries)
@@ -293,6 +295,29 @@ test "a weighted map agrees with a sorted array as it's loaded, grows and shrink
         expect_same_ranges(map, array, order, key, other)
         expect_same_weights(map, array, order, key, other)
       }
+    }
+  }
+}
+
+test "moves agree with a sorted array, within and between the ends and the root" {
+  order = each(Order.all)
+  var array = Array.new(order), rng = random.new(1)
+  for value in 0..800 { _ = array.put(20 * value, value) }
+  var plain = SortedMap.from_sorted(array.entries, (a, b) => order.before(a, b))
+  var weighted = WeightedMap.from_sorted(array.entries, (a, b) => order.before(a, b))
+  for step in 0..1500 {
+    (key, other) = ((try rng.choice(array.entries)).key, (try rng.choice(array.entries)).key)
+
+    // The new key is near the present one, in use, or among the few at which the entries gather.
+    new_key = [key + rng.below(5) - 2, other, rng.below(3000), rng.below(3000)][step % 4]
+    expected = array.move(key, new_key)
+    expect plain.move(key, new_key, (a, b) => order.before(a, b)) == expected
+    expect weighted.move(key, new_key, (a, b) => order.before(a, b)) == expected
+    expect weighted.total() == total_of(array.entries)
+    if step % 100 == 99 {
+      expect_walk(plain.cursor(), array.entries)
+      expect_walk(weighted.cursor(), array.entries)
+      expect_same_weights(weighted, array, order, key, other)
     }
   }
 }
