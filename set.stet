@@ -43,6 +43,15 @@ pub fn SortedSet.remove(edit self, key: K, before: fn(K, K) -> Bool) -> Bool {
   @tree.remove((stored, side) => lies(stored, side, key, before)) is not none
 }
 
+// Replaces a key with a new one, which is stored as given even if it's the same key. Returns none,
+// and changes nothing, if `key` isn't stored or another stored key is the same as `new_key`.
+pub fn SortedSet.move(edit self, key: K, take new_key: K, before: fn(K, K) -> Bool) -> Moved? {
+  moved = try plan_move(@tree, key, new_key, (stored, side, it) => lies(stored, side, it, before))
+  _ = @remove_at(moved.old_rank)
+  _ = @add(new_key, before)
+  moved
+}
+
 // Returns the number of stored keys that come before a key, whether or not that one is stored.
 pub fn SortedSet.rank(self, key: K, before: fn(K, K) -> Bool) -> Size {
   @tree.count_early(stored => before(stored, key))

@@ -1,6 +1,6 @@
 // Examples of moving an entry to a new key.
 
-import ranked { Entry, Moved, SortedMap, Unweighted, Weight, WeightRule, ascending }
+import ranked { Entry, Moved, SortedMap, SortedSet, Unweighted, Weight, WeightRule, ascending }
 
 fn moved(old_rank: Size, new_rank: Size) -> Moved { Moved { old_rank, new_rank } }
 
@@ -77,4 +77,98 @@ fn move_tickets<W: WeightRule<Entry<Ticket, Ticket>>>() -> SortedMap<Ticket, Tic
 test "a map's keys and values needn't be copyable to move" {
   expect move_tickets<Unweighted>().size() == 1000
   expect move_tickets<Numbers>().total() == 1_000_500
+}
+
+test "a set's keys needn't be copyable to move" {
+  var queue = SortedSet<Ticket>.new()
+  for number in 0..1000 { _ = queue.add(Ticket { number }, by_number) }
+  expect queue.move(Ticket { number: 500 }, Ticket { number: 7 }, by_number) is none
+  expect queue.move(Ticket { number: 500 }, Ticket { number: 2000 }, by_number) == moved(500, 999)
+  expect queue.last()?.number == 2000 and queue.size() == 1000
+}
+
+data Standing { name: Text, score: Int }
+
+fn standing(name: Str, score: Int) -> Standing { Standing { name, score } }
+
+fn is_ahead(a: Standing, b: Standing) -> Bool {
+  a.score > b.score or (a.score == b.score and a.name < b.name)
+}
+
+fn by_name(a: Standing, b: Standing) -> Bool { a.name < b.name }
+
+type Points {}
+
+Points is WeightRule<Standing> {
+  fn weight(player: Standing) -> Weight { player.score }
+}
+
+type Board = SortedSet<Standing, Points>
+
+fn five_players() -> List<Standing> {
+  scores = [("Bo", 95), ("Ed", 88), ("Ann", 70), ("Cy", 70), ("Di", 40)]
+  scores.map(((name, score)) => standing(name, score))
+}
+
+fn shown<W: WeightRule<Standing>>(board: SortedSet<Standing, W>) -> Text {
+  board.cursor().map(it => "{it.name} {it.score}").join(", ")
+}
+
+test "a higher score moves a player up, on a weighted board or a plain one" {
+  var board = Board.of(five_players(), is_ahead)
+  expect board.total() == 363
+  expect board.move(standing("Di", 40), standing("Di", 90), is_ahead) == moved(4, 1)
+  expect shown(board) == "Bo 95, Di 90, Ed 88, Ann 70, Cy 70" and board.total() == 413
+  expect not board.has(standing("Di", 40), is_ahead)
+
+  var plain = SortedSet<Standing>.of(five_players(), is_ahead)
+  expect plain.move(standing("Di", 40), standing("Di", 90), is_ahead) == moved(4, 1)
+  expect shown(plain) == shown(board)
+}
+
+test "a lower score moves a player down, and a search for an amount follows" {
+  var board = Board.of(five_players(), is_ahead)
+  expect board.move(standing("Bo", 95), standing("Bo", 70), is_ahead) == moved(0, 2)
+  expect shown(board) == "Ed 88, Ann 70, Bo 70, Cy 70, Di 40" and board.total() == 338
+  expect board.reach(159, :unbounded, :unbounded, :forward, is_ahead) is some(found)
+    and (found.entry.name == "Bo" and found.rank == 2 and found.part == 1)
+}
+
+test "a move may keep its rank, and never adds a player" {
+  var board = Board.of(five_players(), is_ahead)
+  expect board.move(standing("Ed", 88), standing("Ed", 94), is_ahead) == moved(1, 1)
+  expect board.total() == 369
+  expect board.move(standing("Flo", 50), standing("Flo", 60), is_ahead) is none
+  expect shown(board) == "Bo 95, Ed 94, Ann 70, Cy 70, Di 40" and board.total() == 369
+}
+
+test "nothing moves in an empty set" {
+  var plain = SortedSet<Int>.new(), board = Board.new()
+  expect plain.move(1, 2, ascending) is none and plain.is_empty()
+  expect board.move(standing("Flo", 50), standing("Flo", 60), is_ahead) is none and board.is_empty()
+}
+
+test "a set's key is replaced by one that's the same to the comparator" {
+  var board = Board.of([standing("Ann", 70), standing("Bo", 95)], by_name)
+  expect board.move(standing("Ann", 0), standing("Ann", 99), by_name) == moved(0, 0)
+  expect shown(board) == "Ann 99, Bo 95" and board.total() == 194
+  expect board.move(standing("Bo", 95), standing("Bo", 95), by_name) == moved(1, 1)
+  expect not board.add(standing("Ann", 1), by_name)
+  expect shown(board) == "Ann 99, Bo 95" and board.total() == 194
+}
+
+test "a set refuses a move to another player's key, and doesn't weigh a key that it refuses" {
+  var board = Board.of([standing("Ann", 70), standing("Bo", 95)], by_name)
+  score = each(95, 1, -1)
+  for (name, new_name) in [("Ann", "Bo"), ("Bo", "Ann"), ("Flo", "Flo")] {
+    expect board.move(standing(name, 0), standing(new_name, score), by_name) is none
+    expect shown(board) == "Ann 70, Bo 95" and board.total() == 165
+  }
+}
+
+test "the present key may be one that's read from the set itself" {
+  var board = Board.of(five_players(), is_ahead)
+  last = try board.last()
+  expect board.move(last, Standing { ..last, score: 99 }, is_ahead) == moved(4, 0)
+  expect shown(board) == "Di 99, Bo 95, Ed 88, Ann 70, Cy 70"
 }

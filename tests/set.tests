@@ -52,23 +52,25 @@ fn expect_same_answers<W: WeightRule<Int>>(
   }
 }
 
-type Action = add | remove | remove_at | pop_first | pop_last
+type Action = add | remove | move | remove_at | pop_first | pop_last
 type SmallKey = Int where -100 <= it <= 100
 type Keys = List<SmallKey> where it.size <= 300
 type Steps = List<(Action, SmallKey, SmallKey)> where it.size <= 30
 
-// Takes the action on both, and expects the same result.
+// Takes the action on both, and expects the same result. Only a move uses `new_key`.
 fn apply<W: WeightRule<Int>>(
   edit set: SortedSet<Int, W>,
   edit array: Array,
   order: Order,
   action: Action,
   key: Int,
+  new_key: Int,
 ) {
   before = Order.before(order, _, _)
   match action {
     :add => expect set.add(key, before) == (array.put(key, 0) is none)
     :remove => expect set.remove(key, before) == (array.remove(key) is not none)
+    :move => expect set.move(key, new_key, before) == array.move(key, new_key)
     :remove_at => expect set.remove_at(key) == array.remove_at(key)?.key
     :pop_first => expect set.pop_first() == array.remove_at(0)?.key
     :pop_last => expect set.pop_last() == array.remove_at(array.entries.size - 1)?.key
@@ -84,7 +86,7 @@ test "a set agrees with a sorted array" (order: Order, loaded: Keys, steps: Step
   keys.sort_with(before)
   var set = SortedSet.from_sorted(keys, before)
   for (action, key, other) in steps {
-    apply(edit set, edit array, order, action, key)
+    apply(edit set, edit array, order, action, key, other)
     expect_same_answers(set, array, order, key, other)
   }
 }
@@ -131,7 +133,7 @@ test "a weighted set agrees with a sorted array" (order: Order, loaded: Keys, st
   keys.sort_with(before)
   var set = WeightedSet.from_sorted(keys, before)
   for (action, key, other) in steps {
-    apply(edit set, edit array, order, action, key)
+    apply(edit set, edit array, order, action, key, other)
     expect_same_answers(set, array, order, key, other)
     expect_same_weights(set, array, order, key, other)
   }
