@@ -1,12 +1,13 @@
 // Runs a map of a million entries through each kind of call, and checks every answer. Its keys are
-// the even numbers, so that the answers are easy to work out.
+// mostly the even numbers, so that the answers are easy to work out.
 
 import random
-import ranked { Entry, SortedMap, ascending }
+import ranked { Entry, Moved, SortedMap, ascending }
 
 const size = 1_000_000
 
 data Mismatch { call: Text, rank: Int }
+data TooSlow { time: Duration }
 
 fn check(is_right: Bool, call: Str, rank: Int) {
   if not is_right { fail Mismatch { call, rank } }
@@ -41,6 +42,36 @@ fn check_order(edit map: SortedMap<Int, Int>, ranks: [Int]) {
   check_reads(map)
 }
 
+// Moves every entry to the odd key after its own, and then moves each back.
+fn check_short_moves(edit map: SortedMap<Int, Int>, ranks: [Int]) {
+  for (offset, new_offset) in [(0, 1), (1, 0)] {
+    for rank in ranks {
+      moved = map.move(2 * rank + offset, 2 * rank + new_offset, ascending)
+      check(moved == Moved { old_rank: rank, new_rank: rank }, "short move", rank)
+    }
+  }
+
+  check_reads(map)
+}
+
+// Moves every entry from the first rank to the last.
+fn check_long_moves() {
+  start = Clock.monotonic()
+  var map = SortedMap.from_sorted(List.filled_by(size, key => Entry { key, value: key }), ascending)
+  for key in 0..size {
+    moved = map.move(key, key + size, ascending)
+    check(moved == Moved { old_rank: 0, new_rank: size - 1 }, "long move", key)
+  }
+
+  check(map.size() == size, "size", size)
+  for rank in 0..size {
+    check(map.select(rank) == Entry { key: rank + size, value: rank }, "select", rank)
+  }
+
+  time = Clock.monotonic() - start
+  if time >= 10s { fail TooSlow { time } }
+}
+
 fn main() {
   var ranks = List.filled_by(size, rank => rank), rng = random.new(1)
   var map =
@@ -51,4 +82,6 @@ fn main() {
   check_order(edit map, ranks)
   rng.shuffle(edit ranks)
   check_order(edit map, ranks)
+  check_short_moves(edit map, ranks)
+  check_long_moves()
 }

@@ -42,6 +42,49 @@ for call in load insert overwrite update; do
   done
 done
 
+# A move keeps its value, so only a rule that reads the key can go negative in one.
+cat > tmp/negative_move.stet <<'END'
+import ranked { Entry, SortedMap, SortedSet, Weight, WeightRule }
+
+type Scores {}
+
+// A key is a player's number and score, and is ordered by the number alone.
+Scores is WeightRule<(Int, Int)> {
+  fn weight(key: (Int, Int)) -> Weight { key.1 }
+}
+
+Scores is WeightRule<Entry<(Int, Int), Int>> {
+  fn weight(entry: Entry<(Int, Int), Int>) -> Weight { entry.key.1 }
+}
+
+fn before(a: (Int, Int), b: (Int, Int)) -> Bool { a.0 < b.0 }
+
+fn main() {
+  [kind, place, number] = Env.args() else panic("usage")
+  new_key = (place.to_int() else never, number.to_int() else never)
+  keys = List.filled_by(1000, rank => (2 * rank, 1))
+  var set = SortedSet<(Int, Int), Scores>.of(keys, before)
+  var map = SortedMap<(Int, Int), Int, Scores>.of(keys.map(key => Entry { key, value: 0 }), before)
+  moved = if kind.utf8_lossy() == "set" {
+    set.move((1000, 1), new_key, before)
+  } else {
+    map.move((1000, 1), new_key, before)
+  }
+
+  if moved is not none { Console.print("stored") }
+}
+END
+
+stet build tmp/negative_move.stet --dev -o tmp/negative_move
+for kind in set:7 map:11; do
+  # These keys are in the front, the root and the back, and 1000 is the present one.
+  for key in 1 1001 1999 1000; do
+    echo "move in a ${kind%:*} to $key"
+    test "$(tmp/negative_move ${kind%:*} $key 0)" = stored
+    tmp/negative_move ${kind%:*} $key -1 2>&1 | grep -q "negative_move.stet:${kind#*:}"
+  done
+done
+
 cat > tmp/plain_total.stet <<'END'
 import ranked { SortedSet }
 
@@ -49,4 +92,4 @@ fn main() { Console.print("{SortedSet<Int>.new().total()}") }
 END
 
 stet check tmp/plain_total.stet 2>&1 | grep 'error: unmet-trait'
-rm tmp/negative tmp/negative.stet tmp/plain_total.stet
+rm tmp/negative tmp/negative.stet tmp/negative_move tmp/negative_move.stet tmp/plain_total.stet

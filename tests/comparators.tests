@@ -91,6 +91,19 @@ test "each of a set's calls makes one search, wherever the key is" {
   })
 }
 
+test "a move makes three searches, however far it goes" {
+  distance = each(0, 1, 2, stored + 1, -stored - 1)
+  var map = SortedMap.from_sorted(entries_of(even_keys()), ascending)
+  expect_at_most(3 * search_limit, (key, edit calls) => {
+    _ = map.move(key, key + distance, (a, b) => counted(edit calls, a, b))
+  })
+
+  var set = SortedSet.from_sorted(even_keys(), ascending)
+  expect_at_most(3 * search_limit, (key, edit calls) => {
+    _ = set.move(key, key + distance, (a, b) => counted(edit calls, a, b))
+  })
+}
+
 type RangeCall = map_range | map_count | set_range | set_count
 
 test "a range or a count makes one search for each bound, of any kind" {
@@ -184,6 +197,7 @@ test "a comparator that answers at random can't make a total wrong" (seed: Int) 
   for key in 0..800 {
     _ = set.add(key, (_, _) => rng.below(2) == 0)
     if key % 2 == 0 { _ = set.remove(key, (_, _) => rng.below(2) == 0) }
+    if key % 3 == 0 { _ = set.move(key, -key, (_, _) => rng.below(2) == 0) }
     way = Direction.all[key % 2]
     _ = set.reach(key, :included(key), :included(key), way, (_, _) => rng.below(2) == 0)
   }

@@ -41,6 +41,9 @@ type Call =
   | put_again
   | update
   | remove
+  | move_far
+  | move_in_place
+  | move_refused
   | remove_at
   | push_first
   | push_last
@@ -153,6 +156,9 @@ fn call_map<W: WeightRule<Entry<Int, Int>>>(
     :put_again => _ = map.put(key, 1, ascending)
     :update => _ = map.update(key, ascending, (edit value) => value += 1)
     :remove => _ = map.remove(key, ascending)
+    :move_far => _ = map.move(key, (beyond - key) | 1, ascending)
+    :move_in_place => _ = map.move(key, key, ascending)
+    :move_refused => _ = map.move(key, key + 2, ascending)
     :remove_at => _ = map.remove_at(rank)
     :push_first => _ = map.put(-beyond, 1, ascending)
     :push_last => _ = map.put(beyond, 1, ascending)
@@ -181,6 +187,9 @@ fn call_set<W: WeightRule<Int>>(edit set: SortedSet<Int, W>, call: Call, rank: I
     :put_new => _ = set.add(key + 1, ascending)
     :put_again | :update => _ = set.add(key, ascending)
     :remove => _ = set.remove(key, ascending)
+    :move_far => _ = set.move(key, (beyond - key) | 1, ascending)
+    :move_in_place => _ = set.move(key, key, ascending)
+    :move_refused => _ = set.move(key, key + 2, ascending)
     :remove_at => _ = set.remove_at(rank)
     :push_first => _ = set.add(-beyond, ascending)
     :push_last => _ = set.add(beyond, ascending)
