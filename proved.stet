@@ -5,8 +5,8 @@
 part laws/map_laws, laws/set_laws, laws/loading, laws/weights, laws/comparators, laws/no_panics
 
 import ./ranked {
-  Bound, Cursor, Direction, Entry, NotSorted, Reached, SortedMap, SortedSet, Unweighted, Weight,
-  WeightRule, ascending, descending,
+  Bound, Cursor, Direction, Entry, Moved, NotSorted, Reached, SortedMap, SortedSet, Unweighted,
+  Weight, WeightRule, ascending, descending,
 }
 import ./tree
 import ./weight { Tally }

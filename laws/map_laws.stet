@@ -197,6 +197,28 @@ pub fn map_remove<W: WeightRule<Pair>>(edit map: Dictionary<W>, key: Key) -> Int
   map.remove(key, before)
 }
 
+pub fn map_move<W: WeightRule<Pair>>(edit map: Dictionary<W>, key: Key, new_key: Key) -> Moved? {
+  proved require is_sorted(map.entries())
+  spec was = (old map).entries()
+  spec is_taken = new_key.weight != key.weight and lookup(was, new_key) is not none
+  claim (result is not none) == (lookup(was, key) is not none and not is_taken)
+  claim if result is none { map.entries() == was }
+  claim if result is some(moved) {
+    was.get(moved.old_rank) is some(entry)
+      and entry.key.weight == key.weight
+      and map.entries().get(moved.new_rank) == Pair { key: new_key, value: entry.value }
+  }
+
+  // No other entry is lost, repeated or changed.
+  claim if result is some(moved) {
+    map.entries().without(moved.new_rank) == was.without(moved.old_rank)
+  }
+
+  claim is_sorted(map.entries())
+
+  map.move(key, new_key, before)
+}
+
 pub fn map_remove_at<W: WeightRule<Pair>>(edit map: Dictionary<W>, rank: Int) -> Pair? {
   spec was = (old map).entries()
   claim result == was.get(rank)

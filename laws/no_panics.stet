@@ -36,10 +36,10 @@ pub fn map_reads(map: Dictionary<Unweighted>, given: Arguments) {
   _ = (map.cursor(), map.range_by_rank(given.start, given.end))
 }
 
-pub type Edit = put | update | remove | remove_at | pop_first | pop_last | clear
+pub type Edit = put | update | remove | move(Key) | remove_at | pop_first | pop_last | clear
 
 pub fn map_edits(edit map: Dictionary<Unweighted>, step: Edit, key: Key, number: Int) {
-  proved require step is not :put or map.entries().size < 1 << 55
+  proved require step is not (:put | :move(_)) or map.entries().size < 1 << 55
   claim never panics except ["deep recursion"]
   claim terminates
 
@@ -63,6 +63,7 @@ inline fn edit_map<W: WeightRule<Pair>>(
       },
     )
     :remove => _ = map.remove(key, (_, _) => Answers.next())
+    :move(new_key) => _ = map.move(key, new_key, (_, _) => Answers.next())
     :remove_at => _ = map.remove_at(number)
     :pop_first => _ = map.pop_first()
     :pop_last => _ = map.pop_last()
@@ -95,7 +96,7 @@ pub fn set_reads(set: SortedSet<Key>, given: Arguments) {
 }
 
 pub fn set_edits(edit set: SortedSet<Key>, step: Edit, key: Key, rank: Int) {
-  proved require step is not (:put | :update) or set.keys().size < 1 << 55
+  proved require step is not (:put | :update | :move(_)) or set.keys().size < 1 << 55
   claim never panics except ["deep recursion"]
   claim terminates
 
@@ -111,6 +112,7 @@ inline fn edit_set<W: WeightRule<Key>>(
   match step {
     :put | :update => _ = set.add(key, (_, _) => Answers.next())
     :remove => _ = set.remove(key, (_, _) => Answers.next())
+    :move(new_key) => _ = set.move(key, new_key, (_, _) => Answers.next())
     :remove_at => _ = set.remove_at(rank)
     :pop_first => _ = set.pop_first()
     :pop_last => _ = set.pop_last()

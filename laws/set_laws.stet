@@ -127,6 +127,26 @@ pub fn set_remove<W: WeightRule<Key>>(edit set: SortedSet<Key, W>, key: Key) -> 
   set.remove(key, before)
 }
 
+pub fn set_move<W: WeightRule<Key>>(edit set: SortedSet<Key, W>, key: Key, new_key: Key) -> Moved? {
+  proved require is_rising(set.keys())
+  spec was = (old set).keys()
+  spec is_taken = new_key.weight != key.weight and has_key(was, new_key)
+  claim (result is not none) == (has_key(was, key) and not is_taken)
+  claim if result is none { set.keys() == was }
+  claim if result is some(moved) {
+    was.get(moved.old_rank)?.weight == key.weight and set.keys().get(moved.new_rank) == new_key
+  }
+
+  // No other key is lost, repeated or changed.
+  claim if result is some(moved) {
+    set.keys().without(moved.new_rank) == was.without(moved.old_rank)
+  }
+
+  claim is_rising(set.keys())
+
+  set.move(key, new_key, before)
+}
+
 pub fn set_remove_at<W: WeightRule<Key>>(edit set: SortedSet<Key, W>, rank: Int) -> Key? {
   spec was = (old set).keys()
   claim result == was.get(rank)

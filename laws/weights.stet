@@ -57,6 +57,7 @@ pub fn map_stays_weighed<W: WeightRule<Pair> of i128, E>(
     :put => _ = map.put(key, number, (_, _) => Answers.next())
     :update => _ = map.update(key, (_, _) => Answers.next(), change)
     :remove => _ = map.remove(key, (_, _) => Answers.next())
+    :move(new_key) => _ = map.move(key, new_key, (_, _) => Answers.next())
     :remove_at => _ = map.remove_at(number)
     :pop_first => _ = map.pop_first()
     :pop_last => _ = map.pop_last()
@@ -158,6 +159,7 @@ pub fn set_stays_weighed<W: WeightRule<Key> of i128>(
   match step {
     :put | :update => _ = set.add(key, (_, _) => Answers.next())
     :remove => _ = set.remove(key, (_, _) => Answers.next())
+    :move(new_key) => _ = set.move(key, new_key, (_, _) => Answers.next())
     :remove_at => _ = set.remove_at(rank)
     :pop_first => _ = set.pop_first()
     :pop_last => _ = set.pop_last()
