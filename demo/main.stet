@@ -16,8 +16,10 @@ fn show_leaderboard() {
   }
 
   // The score is part of the key, so a new score means a new key.
-  _ = board.remove(Standing { player: "Di", score: 40 }, is_ahead)
-  _ = board.add(Standing { player: "Di", score: 90 }, is_ahead)
+  (was, now) = (Standing { player: "Di", score: 40 }, Standing { player: "Di", score: 90 })
+  if board.move(was, now, is_ahead) is some(moved) {
+    Console.print("Di goes from number {moved.old_rank + 1} to number {moved.new_rank + 1}")
+  }
 
   for rank, standing in board.range_by_rank(0, 3) {
     Console.print("{rank + 1}. {standing.player} {standing.score}")

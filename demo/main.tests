@@ -5,6 +5,7 @@ test "the demo prints the standings and the price levels" {
   code = with Console = edit stdout, Log = FakeLog.new() { main() }
   expect code == 0
   expect stdout.out.utf8_lossy() == """
+    Di goes from number 5 to number 2
     1. Bo 95
     2. Di 90
     3. Ed 88
