@@ -54,7 +54,36 @@ fn time_load<W: WeightRule<Level>>(size: Int) {
   })
 }
 
-type Job = weighted | plain | weighted_load | plain_load
+// Moves each even key to an odd one somewhere else, and then back by the four calls that a move
+// replaces.
+fn time_moves<W: WeightRule<Level>>(keys: [Int]) {
+  var map = Book<W>.new()
+  size = keys.size
+  for key in keys { _ = map.put(2 * key, 1, ascending) }
+  measure("move", size, () => {
+    var distance = 0
+    for index, key in keys {
+      moved = map.move(2 * key, 2 * keys[size - 1 - index] + 1, ascending) else never
+      distance += (moved.new_rank - moved.old_rank).abs()
+    }
+
+    distance
+  })
+
+  measure("rank, remove, put, rank", size, () => {
+    var distance = 0
+    for index, key in reverse keys {
+      present = 2 * keys[size - 1 - index] + 1
+      old_rank = map.rank(present, ascending)
+      _ = map.put(2 * key, map.remove(present, ascending) else never, ascending)
+      distance += (map.rank(2 * key, ascending) - old_rank).abs()
+    }
+
+    distance
+  })
+}
+
+type Job = weighted | plain | weighted_load | plain_load | weighted_moves | plain_moves
 
 fn main() -> u8 {
   [name, number] = Env.args() else return usage()
@@ -70,6 +99,8 @@ fn main() -> u8 {
     :plain => time_edits<Unweighted>(shuffled(size), _ => {})
     :weighted_load => time_load<Shares>(size)
     :plain_load => time_load<Unweighted>(size)
+    :weighted_moves => time_moves<Shares>(shuffled(size))
+    :plain_moves => time_moves<Unweighted>(shuffled(size))
   }
 
   0
@@ -82,6 +113,7 @@ fn shuffled(size: Int) -> List<Int> {
 }
 
 fn usage() -> u8 {
-  Log.line("usage: weights weighted|plain|weighted_load|plain_load NUMBER_OF_KEYS")
+  Log.line("usage: weights JOB NUMBER_OF_KEYS")
+  Log.line("jobs: weighted, plain, weighted_load, plain_load, weighted_moves, plain_moves")
   2
 }
