@@ -56,6 +56,7 @@ return whether they changed it. Ranks start at 0, and a call that finds nothing 
 | `put(key, value, before)` | Stores a value, and returns the one that it replaced. |
 | `update(key, before, change)` | Lets `change` edit a value in place, and says whether there was one. |
 | `remove(key, before)` | Removes a key, and returns its value. |
+| `move(key, new_key, before)` | Gives an entry a new key, and returns its rank before and after. |
 | `floor(key, before)`, `ceiling(…)` | Find the nearest entry at or before a key, or at or after it. |
 | `predecessor(key, before)`, `successor(…)` | Find the nearest entry strictly before a key, or after it. |
 | `rank(key, before)` | Counts the keys before a key, which needn't be stored. |
@@ -67,6 +68,34 @@ return whether they changed it. Ranks start at 0, and a call that finds nothing 
 
 A bound is `:included(key)`, `:excluded(key)` or `:unbounded`, and bounds that cross give an empty
 range. If a key is put or loaded twice, the map keeps the first key and the last value.
+
+## Moving an entry
+`move` gives an entry a new key, such as a player's new score or a level's new price. In a map the
+value goes with it, and in a set the new key takes the old one's place.
+
+```stet
+import local/ranked { SortedMap, ascending }
+
+fn main() {
+  var offers = SortedMap<Int, Text>.new()
+  _ = offers.put(995, "Ann", ascending)
+  _ = offers.put(1000, "Bo", ascending)
+
+  if offers.move(1000, 990, ascending) is some(moved) {
+    Console.print("Bo goes from rank {moved.old_rank} to rank {moved.new_rank}")  // 1 to 0
+  } else {
+    Console.print("There's no offer at 1000, or there's already one at 990")
+  }
+}
+```
+
+- It returns a `Moved { old_rank, new_rank }`, which has the entry's ranks before and after the call.
+- It returns none, and changes nothing, if the present key isn't stored, or if another entry already
+  has the new key. So it never overwrites an entry. `has(key, before)` then tells you which it was.
+  The new key is dropped, as it is by an `add` that changes nothing.
+- The new key is stored exactly as given, even if the comparator calls it the same as the present
+  one. That counts as a move, with both ranks equal.
+- A weighted map or set weighs the entry again, with its new key.
 
 ## Cursors
 A cursor rests between two entries, and begins at the start of its range. `next()` and `previous()`
@@ -134,7 +163,7 @@ amount is 0 or less, or is more than the range's total.
   function that's generic over `W: WeightRule<Level>` takes either kind.
 
 ## Speed
-Each lookup, edit, count, seek, total or `reach` takes logarithmic time in the worst case, whatever
+Each lookup, edit, move, count, seek, total or `reach` takes logarithmic time in the worst case, whatever
 the weights. A walk in one direction takes one search, and then constant time for each entry on
 average. `clear` takes linear time. So do the methods that a cursor has just because it's an
 iterator, such as `last()` and `reversed().count()`. For the last entry of a range, write
@@ -189,6 +218,10 @@ order. Differences of a tenth or so are noise.
 entry, and the peak includes 8 for each entry in the benchmark's own list of keys. A plain map or set
 keeps no totals, and an optimized build does no work for them.
 
+A `move` between random Int keys takes about 1.0 us on a million entries and 1.8 us on ten million,
+with or without weights. That's up to a fifth more than a `remove`, a `put` and two `rank`s, which
+wouldn't notice that the new key is in use.
+
 ## What's proved
 About the tree under both types:
 
@@ -205,6 +238,9 @@ About the calls (proved.stet and laws/):
 - Putting or adding a new key, and removing a key, change just that entry.
 - Putting a key that's already there returns the old value, keeps the stored key, stores the new
   value and changes nothing else. Adding one to a set leaves its keys exactly as they were.
+- `move` moves an entry exactly when its key is stored and no other entry has the new key. The entry
+  was then at the first rank that it gives, and is at the second, with exactly the new key and the
+  value that it had. All the others are as they were. If it returns none, it has changed no entry.
 - `update` says whether the key is there, and can only change that key's value, even if `change`
   fails. `change` gets the stored value, what it leaves is stored, and its failure is passed on.
 - `from_sorted` fails exactly when its input is out of order, and gives the first index at which it
@@ -241,7 +277,7 @@ Where the proofs stop:
 - Your own closure or rule may still panic, and a program may run out of memory or of stack. A
   recursion only goes as deep as the tree, and an insert panics if it would pass 2^55 entries, which
   no memory holds.
-- `stet add` doesn't use claims, so it reports 57 unproved guards. Apart from those on the stack, on
+- `stet add` doesn't use claims, so it reports 58 unproved guards. Apart from those on the stack, on
   that limit and on weights, they're proved never to fail (laws/no_panics.stet), though they still run.
   Some of them stop the release of a program that says `must not panic`.
 
@@ -252,10 +288,10 @@ test/large.stet and test/large_weights.stet check maps of a million entries. Onl
 - the calls with other key and value types, and with other comparators;
 - that a weighted map's or set's calls don't panic, and that a negative weight does (test/misuse.sh);
 - running time. The tests limit the comparisons of every call that makes any. test/work.stet counts
-  all the work of lookups, edits, totals, `reach`, walks and sorted loads, with and without weights,
-  and limits how it grows with the size. For single calls that's the average of 500, so it could miss
-  a rare slow one.
+  all the work of lookups, edits, moves, totals, `reach`, walks and sorted loads, with and without
+  weights, and limits how it grows with the size. For single calls that's the average of 500, so it
+  could miss a rare slow one.
 
 That weights cost a plain map nothing was only measured. Each caller in bench/loads.stet runs as many
 instructions as it did before there were weights, to within 0.3%, and its time and memory differ no
-more than they do from run to run.
+more than they do from run to run. Adding `move` left those callers' machine code exactly as it was.
