@@ -223,6 +223,10 @@ with or without weights. That's up to a fifth more than a `remove`, a `put` and 
 wouldn't notice that the new key is in use.
 
 ## What's proved
+The proofs about maps and sets use one sample key type, a record, with Int values. Where order matters,
+they use one comparator, which goes by an Int in the key and so allows ties. Your own types and
+comparator run the same code, but aren't part of the proofs.
+
 About the tree under both types:
 
 - It acts as a list. Reading, removing and loading by position give exactly what a list would.
@@ -239,23 +243,27 @@ About the calls (proved.stet and laws/):
 - Putting a key that's already there returns the old value, keeps the stored key, stores the new
   value and changes nothing else. Adding one to a set leaves its keys exactly as they were.
 - `move` moves an entry exactly when its key is stored and no other entry has the new key. The entry
-  was then at the first rank that it gives, and is at the second, with exactly the new key and the
-  value that it had. All the others are as they were. If it returns none, it has changed no entry.
+  was at `old_rank` and is now at `new_rank`, with exactly the new key and the value that it had.
+  All the others are as they were. If it returns none, it has changed no entry.
 - `update` says whether the key is there, and can only change that key's value, even if `change`
   fails. `change` gets the stored value, what it leaves is stored, and its failure is passed on.
+  Those last three are proved of the one helper that `update` calls, for a sample `change` that adds
+  any amount and may then fail.
 - `from_sorted` fails exactly when its input is out of order, and gives the first index at which it
   is. Otherwise its result is what inserting the entries one by one gives, even if keys repeat. So is
   `of`'s, for input in any order.
-- A cursor's `next` and `previous`, and its `reversed` walk, give each entry in its range in turn,
-  and none from outside it. Its seeks go to the place that's asked for, or to the nearer bound.
-  Its `rank` is its position in the whole map, even if its range is empty.
-- `ascending` and `descending` are consistent orders for every Int and F64, including NaN.
+- A cursor's `next` and `previous` give each entry in its range in turn, and none from outside it.
+  `reversed` gives the entries that are still ahead of the cursor, from last to first, so it gives
+  none after `seek_end`. A seek goes to the place that's asked for, or to the nearer bound. A
+  cursor's `rank` is its position in the whole map, even if its range is empty.
+- `ascending` and `descending` are consistent orders for every Int and F64, including NaN. For other
+  keys, such as a tuple that holds a float, that's only tested.
 - No call on a plain map or set panics or runs forever, whatever its arguments are and whatever the
-  comparator answers.
+  comparator answers, apart from the limits below.
 
 About weights (laws/weights.stet):
 
-- The rules above about what a call returns or changes hold for a weighted map or set too.
+- A weighted map's or set's calls return and change just what a plain one's do.
 - The totals that it keeps are right when it's new or loaded, and after every edit, even an `update`
   that fails.
 - So `total` and `total_by_rank` give the exact sum of their entries' weights. While the keys are in
@@ -266,20 +274,17 @@ About weights (laws/weights.stet):
 
 Where the proofs stop:
 
-- They're for record keys and Int values. The rules about order are for a comparator that goes by an
-  Int field, ties included, and not for each user's own.
-- What `change` gets and leaves, and that its failure is passed on, are proved for one that adds any
-  amount and may then fail. That proof is of the internal call that is `update`'s whole body.
-- The rules about weights are for any rule that always returns. Those about what a load contains, and
-  about running forever, are for one that goes by an Int in the key or the value.
-- For that rule, a weighted edit or load can only panic if a total overflows, or at the check on its
-  size. Neither can happen in any memory, but that's an argument and not a proof.
-- Your own closure or rule may still panic, and a program may run out of memory or of stack. A
-  recursion only goes as deep as the tree, and an insert panics if it would pass 2^55 entries, which
-  no memory holds.
-- `stet add` doesn't use claims, so it reports 58 unproved guards. Apart from those on the stack, on
-  that limit and on weights, they're proved never to fail (laws/no_panics.stet), though they still run.
-  Some of them stop the release of a program that says `must not panic`.
+- Most proofs about weights hold for any weight rule that always returns. Those about what a load
+  contains, about panics and about running forever use a sample rule, which reads an Int in the entry.
+- With that rule, a weighted edit or load can only panic if a total overflows or the map grows too
+  large. No memory holds enough entries for either, but that's an argument and not a proof.
+- Your own closure or weight rule may still panic, and a program may run out of memory or of stack.
+  A recursion only goes as deep as the tree. An insert panics if it would pass 2^55 entries, which no
+  memory holds.
+- `stet add` reports 58 unproved guards, which are checks at run time, because it doesn't use these
+  proofs. They're proved never to fail (laws/no_panics.stet), except for those on the stack, on the
+  limit of 2^55 and on weights. Even so, they stop the release of a program that says
+  `must not panic`, if it so much as calls `put` or `size`.
 
 ## What's only tested
 The tests compare the public calls with a plain sorted array, under three comparators, and
