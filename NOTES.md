@@ -25,6 +25,8 @@ README.md gives the choices that the spec leaves to the builder. This one is for
 10. After a move, the entry is at the rank that the call gave, with its new key exactly as given and
     the value that it had. A call that says that it didn't move the entry has changed nothing.
 11. A move takes logarithmic time, and no other call pays for it.
+12. Each key and value that's given to a map or set is cleaned up exactly once, and never while it's
+    still stored. One that a call returns is the caller's to drop.
 
 ## Other rules
 - `range_by_rank` and `seek` keep to the ranks that exist, so one that's out of range isn't an error.
