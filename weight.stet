@@ -11,7 +11,10 @@ pub data Reached<T: Owned> { entry: read T, rank: Size, part: Weight }
 
 // Says what an item weighs, which has to be the same every time. A type that meets this only names
 // the rule, and no value of it is ever made.
-pub trait WeightRule<T: Owned>: Owned {
+//
+// `Any` says that weighing never drops an item. Without it, `Unweighted` would count as running an
+// item's cleanup, which `uses nothing` rules out.
+pub trait WeightRule<T: Owned + Any>: Owned {
   weight(item: T) -> Weight uses nothing
 
   // Where a tree keeps a total. Only `Unweighted` changes this.
@@ -27,25 +30,35 @@ pub Unweighted is WeightRule {
   fn weight(_item: T) -> Weight { 0 }
 }
 
+// No member may return a Self. Stet would then suppose that any function of the tree can run an
+// item's cleanup, and refuse to build the contracts that call one, if that cleanup uses a port.
 internal trait Tally: Plain {
   const is_kept: Bool
+  const zero: Self
 
-  of(amount: i128) -> Self uses nothing
-    claim result.amount() == if Self.is_kept { amount } else { 0 }
+  set(edit self, amount: i128) uses nothing
+    claim @amount() == if Self.is_kept { amount } else { 0 }
 
   amount(self) -> i128 uses nothing
     claim Self.is_kept or result == 0
 }
 
-internal inline fn Tally.add(edit self, more: i128) { self = Self.of(@amount() + more) }
+internal inline fn Tally.of(amount: i128) -> Self {
+  var tally = Self.zero
+  if Self.is_kept { tally.set(amount) }  // Stet can't build an edit of a `()` that's a constant's.
+  tally
+}
 
-internal inline fn Tally.subtract(edit self, less: i128) { self = Self.of(@amount() - less) }
+internal inline fn Tally.add(edit self, more: i128) { @set(@amount() + more) }
+
+internal inline fn Tally.subtract(edit self, less: i128) { @set(@amount() - less) }
 
 // A tree has fewer than 2^56 items, and each weighs less than 2^63, so any total fits.
 i128 is Tally {
   is_kept = true
+  zero = 0
 
-  fn of(amount: i128) -> i128 { amount }
+  fn set(edit self, amount: i128) { self = amount }
   fn amount(self) -> i128 { self }
 }
 
@@ -53,8 +66,9 @@ type Nothing = ()
 
 Nothing is Tally {
   is_kept = false
+  zero = ()
 
-  fn of(_amount: i128) -> Nothing { () }
+  fn set(edit self, _amount: i128) {}
   fn amount(self) -> i128 { 0 }
 }
 
