@@ -27,6 +27,8 @@ README.md gives the choices that the spec leaves to the builder. This one is for
 11. A move takes logarithmic time, and no other call pays for it.
 12. Each key and value that's given to a map or set is cleaned up exactly once, and never while it's
     still stored. One that a call returns is the caller's to drop.
+13. Keys and values that have a cleanup work in every call, plain or weighted, and don't stop a
+    program's release.
 
 ## Other rules
 - `range_by_rank` and `seek` keep to the ranks that exist, so one that's out of range isn't an error.

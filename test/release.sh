@@ -20,6 +20,9 @@ in_order() {
   awk '{ run += !/^released/; print run, /^released/ + 0, $0 }' | LC_ALL=C sort -k1,1n -k2
 }
 
+release every_call
+test "$(../every_call/program)" = "0 seats are out"
+
 release holds
 ../holds/program 2> ../log
 in_order < ../log > ../actual
