@@ -739,7 +739,9 @@ fn Node.lower(edit self) {
   require not @is_leaf(), @items.is_empty()
   claim @is_like(old self) and identical(self, (old self).children()[0])
 
-  edit branch = @branch else never
+  // The old root is dropped below. If items have a cleanup, a release needs it to be valid then,
+  // which a branch that had lost its child wouldn't be.
+  var branch = @branch.take() else never
   self = branch.children.remove(0)
 }
 
