@@ -63,7 +63,14 @@ fn main() -> u8 {
   // The logarithm doubles, and the work for each entry may only grow by a tenth.
   are_loads_linear =
     keeps_to(1024.0 * 1.1, "run_load", "each(Collection.all), each(Load.all)", 1 << 10, 1 << 20)
+
+  // A key that has no float can't hold a NaN, so the part that doesn't decide its order isn't read.
+  are_tails_free = keeps_to(1.1, "run_tags", "each(Comparator.all)", 1, 1000)
   u8(
-    not (are_calls_logarithmic and are_totals_logarithmic and are_walks_linear and are_loads_linear)
+    not (are_calls_logarithmic
+      and are_totals_logarithmic
+      and are_walks_linear
+      and are_loads_linear
+      and are_tails_free)
   )
 }

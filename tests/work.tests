@@ -2,7 +2,9 @@
 // so that the script can leave out the work of setting it up.
 
 import random
-import ranked { Cursor, Direction, Entry, SortedMap, SortedSet, Weight, WeightRule, ascending }
+import ranked {
+  Cursor, Direction, Entry, SortedMap, SortedSet, Weight, WeightRule, ascending, descending,
+}
 
 type Collection = map | set | weighted_map | weighted_set
 
@@ -260,5 +262,26 @@ fn run_load(collection: Collection, load: Load, size: Int, should_call: Bool) {
       if should_call { _ = WeightedMap.from_sorted(entries, ascending) }
     }
     :weighted_set => if should_call { _ = WeightedSet.from_sorted(keys, ascending) }
+  }
+}
+
+type Comparator = ascending | descending
+
+fn run_tags(comparator: Comparator, size: Int, should_call: Bool) {
+  compare_keys(List.filled_by(size, index => "tag {index}"), comparator, should_call)
+}
+
+// Compares keys that are a whole number, which decides the order, and then a tail, which doesn't.
+fn compare_keys<T: Ordered + Copy>(tail: T, comparator: Comparator, should_call: Bool) {
+  keys = List.filled_by(10, number => (number, tail))
+  if not should_call { return }
+  for a in keys {
+    for b in keys {
+      if a.0 == b.0 { continue }
+      match comparator {
+        :ascending => expect ascending(a, b) == (a.0 < b.0)
+        :descending => expect descending(a, b) == (a.0 > b.0)
+      }
+    }
   }
 }
