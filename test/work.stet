@@ -34,18 +34,22 @@ fn measure(function: Str, choices: Str, size: Int) -> List<Job> {
 
 // Whether the work of every job grows by at most a factor, from one size to another.
 fn keeps_to(factor: F64, function: Str, choices: Str, small: Int, large: Int) -> Bool {
-  (befores, afters) = (measure(function, choices, small), measure(function, choices, large))
-  var is_within = true
+  is_within(factor, measure(function, choices, small), measure(function, choices, large))
+}
+
+// Whether each of the later jobs does at most a multiple of the earlier one's work.
+fn is_within(factor: F64, befores: [Job], afters: [Job]) -> Bool {
+  var are_all_within = true
   for index, before in befores {
     growth = F64(afters[index].work) / F64(before.work)
-    Console.print("{before.name}: {growth.to_fixed(2)} times the work, of at most {factor}")
+    Console.print("{afters[index].name}: {growth.to_fixed(2)} times the work, of at most {factor}")
     if not (0.0 < growth <= factor) {
-      Log.line("too much work: {before.name}")
-      is_within = false
+      Log.line("too much work: {afters[index].name}")
+      are_all_within = false
     }
   }
 
-  is_within
+  are_all_within
 }
 
 fn main() -> u8 {
@@ -65,12 +69,18 @@ fn main() -> u8 {
     keeps_to(1024.0 * 1.1, "run_load", "each(Collection.all), each(Load.all)", 1 << 10, 1 << 20)
 
   // A key that has no float can't hold a NaN, so the part that doesn't decide its order isn't read.
-  are_tails_free = keeps_to(1.1, "run_tags", "each(Comparator.all)", 1, 1000)
+  are_tails_free = keeps_to(1.1, "run_tails", "each(Tail.all), each(comparators)", 1, 1000)
+
+  // If keys can hold a NaN, only one of the two is read.
+  reading = measure("run_floats", ":one_reading", 1000)
+  is_one_key_read =
+    is_within(1.1, reading.repeat(2), measure("run_floats", "each(comparators)", 1000))
   u8(
     not (are_calls_logarithmic
       and are_totals_logarithmic
       and are_walks_linear
       and are_loads_linear
-      and are_tails_free)
+      and are_tails_free
+      and is_one_key_read)
   )
 }

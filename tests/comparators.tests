@@ -240,3 +240,17 @@ test "the comparators go by the order of a sort, wherever a key has a float" {
   expect_order_of_sort(floats.flat_map(score => ["Ann", "Bo"].map(name => (score, Text(name)))))
   expect_order_of_sort(floats.flat_map(a => List.filled_by(3, size => List.filled(size, a))))
 }
+
+// A NaN can come after the part that decides the order, in either key or in both.
+test "that's so for any keys that have a list of floats" (keys: [(Bool, List<u8>)]) {
+  floats = odd_floats()
+  expect_order_of_sort(keys.map(((flag, picks)) => {
+    (flag, picks.last_items(3).map(pick => floats[Int(pick) % floats.size]))
+  }))
+}
+
+test "all keys that hold a NaN are the same key" {
+  var set = SortedSet<(F64, Text)>.new()
+  expect set.add((F64.nan(), "Ann"), ascending) and not set.add((F64.nan(), "Bo"), ascending)
+  expect set.size() == 1 and set.first()?.1 == "Ann"
+}

@@ -265,10 +265,29 @@ fn run_load(collection: Collection, load: Load, size: Int, should_call: Bool) {
   }
 }
 
-type Comparator = ascending | descending
+// `one_reading` only looks through one of the two keys, as any search for a NaN in it has to.
+type Comparator = ascending | descending | one_reading
 
-fn run_tags(comparator: Comparator, size: Int, should_call: Bool) {
-  compare_keys(List.filled_by(size, index => "tag {index}"), comparator, should_call)
+const comparators: [Comparator; _] = [:ascending, :descending]
+
+// These can't hold a NaN.
+type Tail = text | ints | texts | records | lists
+
+data Tag is Ordered { name: Text, is_shown: Bool }
+
+fn run_tails(tail: Tail, comparator: Comparator, size: Int, should_call: Bool) {
+  match tail {
+    :text => compare_keys("x".repeat(size), comparator, should_call)
+    :ints => compare_keys(List.filled(size, 7), comparator, should_call)
+    :texts => compare_keys(List.filled_by(size, index => "tag {index}"), comparator, should_call)
+    :records =>
+      compare_keys(List.filled(size, Tag { name: "new", is_shown: true }), comparator, should_call)
+    :lists => compare_keys(List.filled(size, List.filled(2, 7)), comparator, should_call)
+  }
+}
+
+fn run_floats(comparator: Comparator, size: Int, should_call: Bool) {
+  compare_keys(List.filled(size, 0.5), comparator, should_call)
 }
 
 // Compares keys that are a whole number, which decides the order, and then a tail, which doesn't.
@@ -281,6 +300,7 @@ fn compare_keys<T: Ordered + Copy>(tail: T, comparator: Comparator, should_call:
       match comparator {
         :ascending => expect ascending(a, b) == (a.0 < b.0)
         :descending => expect descending(a, b) == (a.0 > b.0)
+        :one_reading => expect a == a
       }
     }
   }
