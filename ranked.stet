@@ -10,6 +10,7 @@ pub module
 
 part map, set
 
+import hint
 import ./cursor
 import ./node { Side, Widths }
 import ./tree { Tree }
@@ -51,13 +52,29 @@ pub data Moved { old_rank: Size, new_rank: Size }
 // The comparator for smallest first. As in a `sort`, the keys that are or hold a NaN tie with each
 // other, and come last. By `<` alone they'd tie with other keys too, and so replace them.
 pub fn ascending<K: Ordered>(a: K, b: K) -> Bool {
-  if has_nan(a) or has_nan(b) { not has_nan(a) } else { a < b }
+  // If the lesser key by `<` has no NaN, it's in the right place whatever the other holds. It's
+  // picked by an index, since a branch on `is_less` would be mispredicted all through a search.
+  is_less = a < b
+  pair: [read K; 2] = [b, a]
+  if has_nan(pair[Int(is_less)]) { has_no_nan(a) } else { is_less }
 }
 
 // The comparator for largest first, which is the reverse of that.
 pub fn descending<K: Ordered>(a: K, b: K) -> Bool { ascending(b, a) }
 
-inline fn has_nan<K: Ordered>(key: K) -> Bool { key != key }
+// `max` returns its first operand if that holds a NaN, and here it otherwise returns the second.
+// Unlike `key != key`, it doesn't read a key whose type has no float.
+inline fn has_nan<K: Ordered>(key: K) -> Bool {
+  first: (Int, read K) = (0, key)
+  second: (Int, read K) = (1, key)
+  max(first, second).0 == 0
+}
+
+// This is seldom called. Keeping it apart leaves `ascending` small enough to inline in a search.
+fn has_no_nan<K: Ordered>(key: K) -> Bool {
+  hint.no_inline()
+  key == key
+}
 
 // Whether a stored key lies on the given side of another key.
 inline fn lies<K>(stored: K, side: Side, key: K, before: fn(K, K) -> Bool) -> Bool {
