@@ -3,9 +3,12 @@
 ## Open questions
 README.md gives the choices that the spec leaves to the builder. This one is for the owner:
 
-1. What should a move do if another entry already has the new key? The ticket doesn't say. It moves
-   nothing and says so, since replacing or merging the two would lose an entry, against rule 1. So on
-   an order book, a caller that moves a level to a price that's in use has to merge the two itself.
+1. May small keys that have a float be a little slower, so that large keys are much faster? The ticket
+   asks both for a cheaper NaN check and that no program is slower, and I found no way to write
+   `ascending` that does both. A key with no float now pays nothing, and a long one with floats pays
+   half. But adding a key such as `(F64, Int)` or `(Text, F64)` takes a tenth to a fifth longer, and
+   in a JavaScript build a key that's just an F64 takes about 2.5 times as long. Natively, that one
+   is no slower.
 
 ## Rules that must always hold
 1. Every answer is the one that a sorted array would give, and an edit never loses, repeats or
@@ -29,6 +32,8 @@ README.md gives the choices that the spec leaves to the builder. This one is for
     still stored. One that a call returns is the caller's to drop.
 13. Keys and values that have a cleanup work in every call, plain or weighted, and don't stop a
     program's release.
+14. `ascending` and `descending` don't look for a NaN in a key whose type has no float, and otherwise
+    look through only one of the two keys, unless that one holds a NaN.
 
 ## Other rules
 - `range_by_rank` and `seek` keep to the ranks that exist, so one that's out of range isn't an error.

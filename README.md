@@ -41,6 +41,21 @@ A comparator is a function or a closure, `before(a, b)`, that says whether `a` c
 - "First", "floor" and "low" all go by the comparator. With `descending`, the first key is the
   largest.
 
+If a key has a float among other fields, go field by field, and use `ascending` for just the float:
+
+```stet
+data Run { seconds: F64, name: Text, laps: List<F64> }
+
+fn is_faster(a: Run, b: Run) -> Bool {
+  if ascending(a.seconds, b.seconds) { return true }
+  if ascending(b.seconds, a.seconds) { return false }
+  a.name < b.name
+}
+```
+
+Runs whose time is NaN then come last, and their names still tell them apart. It reads `name` only if
+the times tie, and never reads `laps`. Given a whole key, `ascending` would read it all (see Speed).
+
 ## Calls
 This table is for `SortedMap<K, V>`, which gives entries as `Entry { key, value }`. `SortedSet<K>`
 gives keys instead, has `add` in place of `put`, and has no `get` or `update`. Its `add` and `remove`
@@ -195,8 +210,28 @@ suits queues, sliding windows and order books. bench/loads.stet times whole call
   consider keeping a value of hundreds of bytes in a `Box`.
 - In a large map, a comparator that follows a pointer, as comparing Texts does, waits for memory at
   most steps. That's half of the leaderboard's time.
-- `ascending` and `descending` look for a NaN. That's free for Int keys, and adds up to half to the
-  time for others. If your keys can't hold one, `(a, b) => a < b` saves that.
+
+`ascending` and `descending` look for a NaN. That's free if the key's type has no float anywhere in it.
+If it has one, each comparison reads the whole of one key, even its Texts and the fields that don't
+decide the order. So the cost grows with the size of the key, without limit. bench/comparators.stet
+measured adding 20,000 keys to a set, in random order, where the first field decides:
+
+| Key | `<` | `ascending` or `descending` |
+|-|-|-|
+| An Int | 2.6 ms | 2.7 ms |
+| A Text | 6.2 ms | 6.4 ms |
+| An Int and 20 short Texts | 4.0 ms | 4.2 ms |
+| An F64 | 2.8 ms | 3.3 ms |
+| An F64 and an Int | 3.6 ms | 4.3 ms |
+| An F64 and a Text | 4.3 ms | 5.5 ms |
+| A Text and an F64 | 6.7 ms | 9.7 ms |
+| An F64 and 20 short Texts | 4.2 ms | 32 ms |
+| An Int and 10 F64s | 4.1 ms | 7.5 ms |
+| An Int and 1,000 F64s | 4.2 ms | 300 ms |
+
+Those are native times, and a key that's just an F64 pays more in a JavaScript build. For a large key
+that has a float, write a comparator that goes field by field, as under Comparators. If you know that
+no key holds a NaN, `(a, b) => a < b` also saves the cost.
 
 bench/weights.stet measured a map whose weight is its value beside a plain one, with calls in random
 order. Differences of a tenth or so are noise.
@@ -295,7 +330,7 @@ test/large.stet and test/large_weights.stet check maps of a million entries. Onl
 - running time. The tests limit the comparisons of every call that makes any. test/work.stet counts
   all the work of lookups, edits, moves, totals, `reach`, walks and sorted loads, with and without
   weights, and limits how it grows with the size. For single calls that's the average of 500, so it
-  could miss a rare slow one.
+  could miss a rare slow one. It also limits how much of a key `ascending` and `descending` read.
 
 That weights cost a plain map nothing was only measured. Each caller in bench/loads.stet runs as many
 instructions as it did before there were weights, to within 0.3%, and its time and memory differ no

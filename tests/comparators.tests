@@ -254,3 +254,22 @@ test "all keys that hold a NaN are the same key" {
   expect set.add((F64.nan(), "Ann"), ascending) and not set.add((F64.nan(), "Bo"), ascending)
   expect set.size() == 1 and set.first()?.1 == "Ann"
 }
+
+data Run { seconds: F64, name: Text, laps: List<F64> = [] }
+
+// README.md shows this comparator.
+fn is_faster(a: Run, b: Run) -> Bool {
+  if ascending(a.seconds, b.seconds) { return true }
+  if ascending(b.seconds, a.seconds) { return false }
+  a.name < b.name
+}
+
+test "a comparator that goes field by field keeps apart keys that hold a NaN" {
+  var runs = SortedMap<Run, Int>.new()
+  for (seconds, name) in [(F64.nan(), "Bo"), (F64.nan(), "Ann"), (0.5, "Cy")] {
+    expect runs.put(Run { seconds, name }, 0, is_faster) is none
+  }
+
+  expect runs.cursor().map(entry => entry.key.name).join(" ") == "Cy Ann Bo"
+  expect runs.has(Run { seconds: 0.5, name: "Cy", laps: [F64.nan()] }, is_faster)
+}
