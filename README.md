@@ -201,8 +201,19 @@ suits queues, sliding windows and order books. bench/loads.stet times whole call
 | A sliding window of a million timestamps | 20 million arrivals | 0.33 s | 17 MB |
 | An index of five million keys | 5 million mixed calls | 2.2 s | 167 MB |
 
-- A map of Int keys and values takes 17 bytes for each entry if it was loaded or filled in order, and
-  about 24 if it was filled at random. After many removals it can take up to about 50.
+- A map of Int keys and values uses 17 bytes for each entry if it was loaded or filled in order, and
+  about 24 if it was filled at random. After many removals it can use up to about 50.
+- After removals the process holds more than the map uses, since Stet's allocator keeps much of what's
+  freed. It can hold all that it did when the map was largest, so set a memory limit by that size, and
+  not by the entries that are left. With ten million entries put and removed in scattered order:
+
+  | Entries left | The process holds | For each entry left |
+  |-|-|-|
+  | All 10 million | 250 MB | 25 bytes |
+  | One in three | 250 MB | 75 bytes |
+  | One in ten | 110 MB | 110 bytes |
+  | One in a hundred | 52 MB | 520 bytes |
+
 - While a map of millions shrinks, a rare removal takes several milliseconds, as Stet's allocator
   gives memory back to the system.
 - A bulk load holds its input until the tree is built, so for a moment it needs room for both.
