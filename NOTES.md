@@ -41,6 +41,5 @@ README.md gives the choices that the spec leaves to the builder. This one is for
 - If the closure that's given to `update` fails, the failure passes on, and what it had changed stays,
   and is weighed.
 - A cursor that turns back and forth at one spot may take logarithmic time for each step.
-- Keys and values needn't be copyable, but they have to own their data, so use Text and not Str.
 - An entry is only weighed as it's stored. So a key or a value that a `put`, an `add`, a load or a
   refused `move` drops is never given to the rule.

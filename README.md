@@ -1,7 +1,11 @@
 # ranked
 Sorted maps and sets for Stet that can also be read by position. They're built on a counted B-tree,
-take any key and value types, and are ordered by a comparator that you pass. If you give the entries
-weights, they also add up any range, and find the entry at which an amount is reached.
+and are ordered by a comparator that you pass. If you give the entries weights, they also add up any
+range, and find the entry at which an amount is reached.
+
+They take any key and value types, even those that can't be copied or have a cleanup, with two limits.
+A type has to own its data, so use Text and not Str. And it can't say `must finish`, or hold something
+that does, since a map may drop what it holds.
 
 To add the package to your program, with this folder as DIR:
 
@@ -112,6 +116,15 @@ fn main() {
   one. That counts as a move, with both ranks equal.
 - A weighted map or set weighs the entry again, with its new key.
 
+## Cleanups
+Each key and value that you give to a map or set is cleaned up exactly once, and never while it's stored.
+
+- One that a call returns, as `put`, `remove` and `pop_first` do, is yours to drop.
+- One that a call neither keeps nor returns is dropped by that call. That's so for the key that
+  `remove` or `move` takes out, a repeated key, a value that a load replaces, and all the input of a
+  load that fails.
+- `clear` drops all the entries, and so does dropping the map. Neither promises an order.
+
 ## Cursors
 A cursor rests between two entries, and begins at the start of its range. `next()` and `previous()`
 move over one entry and return it, or return none at a bound. `for` walks it forward, and
@@ -170,7 +183,8 @@ amount is 0 or less, or is more than the range's total.
 - A `Weight` is an Int from 0 to 2^63 - 1. Totals and amounts are i128s, so they're always exact.
 - If your rule works out a negative number, it panics in the call that would have stored the entry.
   To rule that out, keep the quantity as a `Weight`, as above, and test outside input by `Weight.of`.
-- The rule has to give the same entry the same weight every time, and can't use a port.
+- The rule has to give the same entry the same weight every time, and can't use a port. For a key or
+  a value that has a cleanup, name its type in the rule, since Stet refuses a rule that's generic in it.
 - Weights aren't stored, so a total or a search may call the rule some hundreds of times, as may an
   edit that splits or merges a node. Keep it cheap: if a level has a queue of orders, keep their sum
   in the value too.
@@ -337,6 +351,8 @@ The tests compare the public calls with a plain sorted array, under three compar
 test/large.stet and test/large_weights.stet check maps of a million entries. Only tests cover:
 
 - the calls with other key and value types, and with other comparators;
+- that each key and value is cleaned up once, and not while it's stored (tests/ownership.tests), and
+  that a program whose types have a cleanup can be released (test/release.sh);
 - that a weighted map's or set's calls don't panic, and that a negative weight does (test/misuse.sh);
 - running time. The tests limit the comparisons of every call that makes any. test/work.stet counts
   all the work of lookups, edits, moves, totals, `reach`, walks and sorted loads, with and without

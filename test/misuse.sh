@@ -1,6 +1,7 @@
 #!/bin/sh
-# Checks that a negative weight stops a program wherever it would be stored, and that a map with no
-# weights can't be asked for a total. A panic would end an ordinary test, so each is a program.
+# Checks that a negative weight stops a program wherever it would be stored, that a map with no
+# weights can't be asked for a total, and that a type which borrows or must be finished is refused.
+# A panic would end an ordinary test, so each is a program.
 set -eu
 mkdir -p tmp
 
@@ -92,4 +93,20 @@ fn main() { Console.print("{SortedSet<Int>.new().total()}") }
 END
 
 stet check tmp/plain_total.stet 2>&1 | grep 'error: unmet-trait'
+
+for type in 'SortedSet<Owed>' 'SortedMap<Owed, Int>' 'SortedMap<Int, List<Owed>>' \
+  'SortedSet<Str>' 'SortedMap<Str, Int>' 'SortedMap<Int, Str>'; do
+  cat > tmp/refused.stet <<END
+import ranked
+
+pub unique type Owed { cents: Int } must finish
+
+fn main() { Console.print("{ranked.$type.new().size()}") }
+END
+
+  echo "$type"
+  stet check tmp/refused.stet 2>&1 | grep -q 'error: unmet-trait'
+done
+
+rm tmp/refused.stet
 rm tmp/negative tmp/negative.stet tmp/negative_move tmp/negative_move.stet tmp/plain_total.stet
