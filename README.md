@@ -238,7 +238,7 @@ suits queues, sliding windows and order books. bench/loads.stet times whole call
 
 `ascending` and `descending` look for a NaN. That's free if the key's type has no float anywhere in it.
 If it has one, each comparison reads the whole of one key, even its Texts and the fields that don't
-decide the order. So the cost grows with the size of the key, without limit. bench/comparators.stet
+decide the order. So the cost grows with the size of the key, without limit. bench/comparators.sh
 measured adding 20,000 keys to a set, in random order, where the first field decides:
 
 | Key | `<` | `ascending` or `descending` |

@@ -1,6 +1,7 @@
 #!/bin/sh
 # Releases the programs in test/released as a user would, in a project that has added the package.
 # A release checks the package's code again for the user's types, which a test or a build doesn't.
+# They aren't .stet files, or `stet prove` would take minutes to prove the tree for their types.
 set -eu
 package=$PWD
 folder=$(mktemp -d)
@@ -11,7 +12,7 @@ cd user
 stet add "$package" local/ranked
 
 release() {
-  sed 's|^import ranked|import local/ranked|' "$package/test/released/$1.stet" > src/main.stet
+  cp "$package/test/released/$1.stet.in" src/main.stet
   stet release -o "../$1/program"
 }
 

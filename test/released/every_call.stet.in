@@ -2,7 +2,7 @@
 // release only checks the functions that a program reaches, and what it asks of one depends on the
 // cleanup.
 
-import ranked { Cursor, Entry, SortedMap, SortedSet, Unweighted, Weight, WeightRule }
+import local/ranked { Cursor, Entry, SortedMap, SortedSet, Unweighted, Weight, WeightRule }
 
 trait Numbered: Owned {
   new(number: Weight) -> Self

@@ -1,5 +1,11 @@
-// Times adding keys of several shapes to a set, with `<` and with the ready-made comparators.
+#!/bin/sh
+# Times adding keys of several shapes to a set, with `<` and with the ready-made comparators. Run it
+# from the project's top. The program isn't a file of the project, or `stet prove` would prove the
+# tree again for each shape.
+set -eu
+mkdir -p tmp
 
+cat > tmp/comparators.stet <<'END'
 import random
 import ranked { SortedSet, ascending, descending }
 
@@ -43,3 +49,8 @@ fn main() {
   compare("Int, 10 F64s", number => (number, List.filled(10, 0.5)))
   compare("Int, 1,000 F64s", number => (number, List.filled(1000, 0.5)))
 }
+END
+
+stet build tmp/comparators.stet -o tmp/comparators
+tmp/comparators
+rm tmp/comparators tmp/comparators.stet

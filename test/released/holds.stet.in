@@ -1,7 +1,7 @@
 // Keeps holds in maps and sets, and logs what each call gives among the releases. test/release.sh
 // has the log that it should write.
 
-import ranked { Entry, SortedMap, SortedSet, Weight, WeightRule, ascending }
+import local/ranked { Entry, SortedMap, SortedSet, Weight, WeightRule, ascending }
 
 unique type Hold { name: Text, seats: Weight = 1 } cleanup release(name)
 
