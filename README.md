@@ -243,16 +243,16 @@ measured adding 20,000 keys to a set, in random order, where the first field dec
 
 | Key | `<` | `ascending` or `descending` |
 |-|-|-|
-| An Int | 2.6 ms | 2.7 ms |
-| A Text | 6.2 ms | 6.4 ms |
-| An Int and 20 short Texts | 4.0 ms | 4.2 ms |
-| An F64 | 2.8 ms | 3.3 ms |
-| An F64 and an Int | 3.6 ms | 4.3 ms |
-| An F64 and a Text | 4.3 ms | 5.5 ms |
-| A Text and an F64 | 6.7 ms | 9.7 ms |
-| An F64 and 20 short Texts | 4.2 ms | 32 ms |
-| An Int and 10 F64s | 4.1 ms | 7.5 ms |
-| An Int and 1,000 F64s | 4.2 ms | 300 ms |
+| An Int | 2.4 ms | 2.4 ms |
+| A Text | 5.8 ms | 5.8 ms |
+| An Int and 20 short Texts | 3.5 ms | 3.7 ms |
+| An F64 | 2.6 ms | 3.2 ms |
+| An F64 and an Int | 3.1 ms | 3.8 ms |
+| An F64 and a Text | 3.9 ms | 5.3 ms |
+| A Text and an F64 | 6.4 ms | 8.7 ms |
+| An F64 and 20 short Texts | 4.1 ms | 30 ms |
+| An Int and 10 F64s | 3.6 ms | 6.9 ms |
+| An Int and 1,000 F64s | 3.5 ms | 350 ms |
 
 Those are native times, and a key that's just an F64 pays more in a JavaScript build. For a large key
 that has a float, write a comparator that goes field by field, as under Comparators. If you know that

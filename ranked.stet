@@ -10,7 +10,6 @@ pub module
 
 part map, set
 
-import hint
 import ./cursor
 import ./node { Side, Widths }
 import ./tree { Tree }
@@ -56,7 +55,10 @@ pub fn ascending<K: Ordered>(a: K, b: K) -> Bool {
   // picked by an index, since a branch on `is_less` would be mispredicted all through a search.
   is_less = a < b
   pair: [read K; 2] = [b, a]
-  if has_nan(pair[Int(is_less)]) { has_no_nan(a) } else { is_less }
+  if not has_nan(pair[Int(is_less)]) { return is_less }
+
+  // Otherwise that key belongs last, unless both have a NaN, and so tie.
+  pair.count(has_nan) == 1 and not is_less
 }
 
 // The comparator for largest first, which is the reverse of that.
@@ -68,12 +70,6 @@ inline fn has_nan<K: Ordered>(key: K) -> Bool {
   first: (Int, read K) = (0, key)
   second: (Int, read K) = (1, key)
   max(first, second).0 == 0
-}
-
-// This is seldom called. Keeping it apart leaves `ascending` small enough to inline in a search.
-fn has_no_nan<K: Ordered>(key: K) -> Bool {
-  hint.no_inline()
-  key == key
 }
 
 // Whether a stored key lies on the given side of another key.
