@@ -44,6 +44,8 @@ internal trait Tally: Plain {
 }
 
 internal inline fn Tally.of(amount: i128) -> Self {
+  claim result.amount() == if Self.is_kept { amount } else { 0 }
+
   var tally = Self.zero
   if Self.is_kept { tally.set(amount) }  // Stet can't build an edit of a `()` that's a constant's.
   tally
