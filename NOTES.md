@@ -7,7 +7,8 @@ README.md gives the choices that the spec leaves to the builder. This one is for
    asks both for a cheaper NaN check and that no program is slower, and I found no way to write
    `ascending` that does both. A key with no float now pays nothing, and a long one with floats pays
    half. But adding a key such as `(F64, Int)` or `(Text, F64)` takes a tenth to a fifth longer. A key
-   that's just an F64 takes about as long natively, but 1.3 to 2.5 times as long in a JavaScript build.
+   that's just an F64 takes about as long natively, but 1.3 to 2.5 times as long in a JavaScript
+   build.
 
 ## Rules that must always hold
 1. Every answer is the one that a sorted array would give, and an edit never loses, repeats or

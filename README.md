@@ -117,7 +117,8 @@ fn main() {
 - A weighted map or set weighs the entry again, with its new key.
 
 ## Cleanups
-Each key and value that you give to a map or set is cleaned up exactly once, and never while it's stored.
+Each key and value that you give to a map or set is cleaned up exactly once, and never while it's
+stored.
 
 - One that a call returns, as `put`, `remove` and `pop_first` do, is yours to drop.
 - One that a call neither keeps nor returns is dropped by that call. That's so for the key that
@@ -184,7 +185,8 @@ amount is 0 or less, or is more than the range's total.
 - If your rule works out a negative number, it panics in the call that would have stored the entry.
   To rule that out, keep the quantity as a `Weight`, as above, and test outside input by `Weight.of`.
 - The rule has to give the same entry the same weight every time, and can't use a port. For a key or
-  a value that has a cleanup, name its type in the rule, since Stet refuses a rule that's generic in it.
+  a value that has a cleanup, name its type in the rule, since Stet refuses a rule that's generic
+  in it.
 - Weights aren't stored, so a total or a search may call the rule some hundreds of times, as may an
   edit that splits or merges a node. Keep it cheap: if a level has a queue of orders, keep their sum
   in the value too.
@@ -236,10 +238,11 @@ suits queues, sliding windows and order books. bench/loads.stet times whole call
 - In a large map, a comparator that follows a pointer, as comparing Texts does, waits for memory at
   most steps. That's half of the leaderboard's time.
 
-`ascending` and `descending` look for a NaN. That's free if the key's type has no float anywhere in it.
-If it has one, each comparison reads the whole of one key, even its Texts and the fields that don't
-decide the order. So the cost grows with the size of the key, without limit. bench/comparators.sh
-measured adding 20,000 keys to a set, in random order, where the first field decides:
+`ascending` and `descending` look for a NaN. That's free if the key's type has no float anywhere in
+it. If it has one, each comparison reads the whole of one key, even its Texts and the fields that
+don't decide the order. So the cost grows with the size of the key, without limit.
+bench/comparators.sh measured adding 20,000 keys to a set, in random order, where the first field
+decides:
 
 | Key | `<` | `ascending` or `descending` |
 |-|-|-|
