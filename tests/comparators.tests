@@ -219,6 +219,14 @@ test "a key that's NaN leaves the other entries alone" {
   expect SortedSet<F64>.from_sorted([F64.nan(), 1.0, 2.0], ascending) fails NotSorted { index: 1 }
 }
 
+test "with `descending`, a NaN comes first, and the searches go from the largest key down" {
+  set = SortedSet<F64>.of([3.0, 1.0, F64.nan(), 2.0], descending)
+  expect set.cursor().map(key => "{key}").join(" ") == "NaN 3 2 1"
+  expect set.rank(2.5, descending) == 2
+  expect set.floor(2.5, descending) == 3.0 and set.ceiling(2.5, descending) == 2.0
+  expect set.count(:included(3.0), :unbounded, descending) == 3
+}
+
 fn odd_floats() -> List<F64> { [F64.nan(), -F64.infinity(), -0.0, 0.0, 1.0, F64.infinity()] }
 
 // Expects both comparators to agree with the order in which `sort` leaves any two keys.

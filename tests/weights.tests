@@ -1,7 +1,8 @@
 // Examples of weighted maps and sets.
 
 import ranked {
-  Bound, Direction, Entry, NotSorted, SortedMap, SortedSet, Weight, WeightRule, ascending,
+  Bound, Direction, Entry, Moved, NotSorted, SortedMap, SortedSet, Weight, WeightRule, ascending,
+  descending,
 }
 
 type Shares {}
@@ -65,6 +66,18 @@ test "a search may go backward, and keeps within its bounds" {
   expect fill(book, 30, :forward, :excluded(995), :included(1010)) == (1010, 3, 5)
   expect fill(book, 85, :backward, :excluded(995), :included(1010)) == (1000, 1, 25)
   expect fill(book, 86, each(Direction.all), :excluded(995), :included(1010)) is none
+}
+
+test "bids are added up from the highest price down, before and after a move" {
+  var bids = Book.of(levels([(1000, 25), (995, 40), (990, 0), (985, 60)]), descending)
+  expect bids.total_between(:included(995), :included(985), descending) == 100
+  expect bids.total_between(:included(985), :included(995), descending) == 0
+  expect bids.reach(66, :unbounded, :unbounded, :forward, descending) is some(found)
+    and (found.entry.key == 985 and found.rank == 3 and found.part == 1)
+
+  expect bids.move(985, 1005, descending) == Moved { old_rank: 3, new_rank: 0 }
+  expect bids.reach(66, :unbounded, :unbounded, :forward, descending) is some(later)
+    and (later.entry.key == 1000 and later.rank == 1 and later.part == 6)
 }
 
 data Refused {}
