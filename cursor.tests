@@ -26,15 +26,15 @@ test "every range is walked in order, forward and backward" {
   }
 }
 
-type Move = next | previous | seek(i16) | seek_start | seek_end
-type Moves = List<Move> where it.size <= 100
+type Step = next | previous | seek(i16) | seek_start | seek_end
+type Steps = List<Step> where it.size <= 100
 
-test "a cursor moves as an index does" (width: NarrowWidth, a: u8, b: u8, moves: Moves) {
+test "a cursor steps as an index does" (width: NarrowWidth, a: u8, b: u8, steps: Steps) {
   tree = numbers(255, width)
   (start, end) = (Int(min(a, b)), Int(max(a, b)))
   var cursor = tree.cursor(start, end), index = start
-  for move in moves {
-    match move {
+  for step in steps {
+    match step {
       :next => if index < end {
         expect cursor.next() == index
         index += 1

@@ -224,7 +224,7 @@ pub fn SortedMap.total_by_rank<K, V, W: WeightRule<Entry<K, V>> of i128>(
   start: Int,
   end: Int,
 ) -> i128 {
-  @tree.total_between(start, end)
+  @tree.total_by_rank(start, end)
 }
 
 // Returns the first entry between two bounds at which the running total, with its own weight, is at

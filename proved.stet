@@ -11,11 +11,11 @@ import ./ranked {
 import ./tree
 import ./weight { Tally }
 
-// A proof needs a particular comparator. Any consistent order amounts to giving each key a weight,
+// A proof needs a particular comparator. Any consistent order amounts to giving each key a place,
 // so this one stands for the rest. The label tells apart two keys that it treats as the same.
-pub data Key { weight: Int, label: Int }
+pub data Key { place: Int, label: Int }
 
-fn before(a: Key, b: Key) -> Bool { a.weight < b.weight }
+fn before(a: Key, b: Key) -> Bool { a.place < b.place }
 
 // A rule for the laws that need a particular one. It can give any weight, by the key or the value.
 pub type Labels {}
@@ -31,14 +31,14 @@ pub Labels is WeightRule<Pair> {
 spec fn is_within(key: Key, low: Bound<Key>, high: Bound<Key>) -> Bool {
   is_high_enough = match low {
     :unbounded => true
-    :included(limit) => key.weight >= limit.weight
-    :excluded(limit) => key.weight > limit.weight
+    :included(limit) => key.place >= limit.place
+    :excluded(limit) => key.place > limit.place
   }
 
   is_low_enough = match high {
     :unbounded => true
-    :included(limit) => key.weight <= limit.weight
-    :excluded(limit) => key.weight < limit.weight
+    :included(limit) => key.place <= limit.place
+    :excluded(limit) => key.place < limit.place
   }
 
   is_high_enough and is_low_enough

@@ -155,7 +155,7 @@ pub fn SortedSet.total_between<K, W: WeightRule<K> of i128>(
 
 // The same, for the keys that `range_by_rank` would give.
 pub fn SortedSet.total_by_rank<K, W: WeightRule<K> of i128>(self, start: Int, end: Int) -> i128 {
-  @tree.total_between(start, end)
+  @tree.total_by_rank(start, end)
 }
 
 // Returns the first key between two bounds at which the running total, with its own weight, is at

@@ -79,7 +79,7 @@ internal fn Tree.total<T, W: WeightRule<T> of i128>(self) -> i128 {
 }
 
 // Returns what the items weigh whose positions are at least `start` and less than `end`.
-internal fn Tree.total_between<T, W: WeightRule<T> of i128>(self, start: Int, end: Int) -> i128 {
+internal fn Tree.total_by_rank<T, W: WeightRule<T> of i128>(self, start: Int, end: Int) -> i128 {
   spec low = max(start, 0)
   spec high = min(end, @items().size)
   claim if @is_weighed() {

@@ -231,8 +231,8 @@ test "each range of positions has the total of its items" (narrow: Narrow, size:
   tree = shuffled_tree(size, narrow, seed)
   model = List.filled_by(size, item => item)
   for cut in -1..=model.size + 1 {
-    expect tree.total_between(-1, cut) == added_up(model.filter(item => item < cut))
-    expect tree.total_between(cut, 200) == added_up(model.filter(item => cut <= item < 200))
+    expect tree.total_by_rank(-1, cut) == added_up(model.filter(item => item < cut))
+    expect tree.total_by_rank(cut, 200) == added_up(model.filter(item => cut <= item < 200))
   }
 }
 

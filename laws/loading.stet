@@ -54,7 +54,7 @@ proof fn any_load_inserts<T: Owned>(
 }
 
 // Where an insertion sort puts an item, which is after any that it ties with.
-spec fn place_of<T: Owned>(item: T, sorted: [T], before: fn(T, T) -> Bool) -> Int {
+spec fn insertion_point<T: Owned>(item: T, sorted: [T], before: fn(T, T) -> Bool) -> Int {
   sorted.find_where(other => before(item, other)) else sorted.size
 }
 
@@ -66,8 +66,8 @@ spec fn insertion_sorted<T: Owned>(items: [T], before: fn(T, T) -> Bool) -> [T] 
 
   last = items.last() else return []
   sorted = insertion_sorted(items[..items.size - 1], before)
-  place = place_of(last, sorted, before)
-  sorted[..place] + [last] + sorted[place..]
+  point = insertion_point(last, sorted, before)
+  sorted[..point] + [last] + sorted[point..]
 }
 
 // The index that each of those came from.
@@ -76,8 +76,8 @@ spec fn sources<T: Owned>(items: [T], before: fn(T, T) -> Bool) -> [Int] {
 
   last = items.last() else return []
   earlier = sources(items[..items.size - 1], before)
-  place = place_of(last, insertion_sorted(items[..items.size - 1], before), before)
-  earlier[..place] + [items.size - 1] + earlier[place..]
+  point = insertion_point(last, insertion_sorted(items[..items.size - 1], before), before)
+  earlier[..point] + [items.size - 1] + earlier[point..]
 }
 
 proof fn sort_is_stable<T: Owned>(items: [T], before: fn(T, T) -> Bool) {
@@ -102,27 +102,27 @@ proof fn sorting_changes_nothing<T: Owned>(
   if items.last() is some(last) {
     sorting_changes_nothing(items[..items.size - 1], before, insert)
     sorted = insertion_sorted(items[..items.size - 1], before)
-    insert_can_wait(sorted, place_of(last, sorted, before), last, before, insert)
+    insert_can_wait(sorted, insertion_point(last, sorted, before), last, before, insert)
   }
 }
 
 // An item can just as well be inserted last, if it's before all those that it waits for.
 proof fn insert_can_wait<T: Owned>(
   items: [T],
-  place: Int,
+  point: Int,
   item: T,
   before: fn(T, T) -> Bool,
   insert: fn([T], T) -> [T],
 ) {
-  require 0 <= place <= items.size, every i in place..items.size { before(item, items[i]) }
+  require 0 <= point <= items.size, every i in point..items.size { before(item, items[i]) }
   claim identical(
-    one_by_one(items[..place] + [item] + items[place..], insert),
+    one_by_one(items[..point] + [item] + items[point..], insert),
     insert(one_by_one(items, insert), item),
   )
 
-  if place < items.size {
+  if point < items.size {
     rest = items[..items.size - 1]
-    insert_can_wait(rest, place, item, before, insert)
+    insert_can_wait(rest, point, item, before, insert)
     inserts_keep_order(rest, before, insert)
     inserts_commute(one_by_one(rest, insert), item, items[items.size - 1], before, insert)
   }

@@ -8,16 +8,16 @@ pub type Dictionary<W: WeightRule<Pair>> = SortedMap<Key, Int, W>
 // In order, with no key twice.
 spec fn is_sorted(entries: [Pair]) -> Bool {
   every j in 0..entries.size {
-    every i in 0..j { entries[i].key.weight < entries[j].key.weight }
+    every i in 0..j { entries[i].key.place < entries[j].key.place }
   }
 }
 
 spec fn lookup(entries: [Pair], key: Key) -> Int? {
-  entries.first_where(entry => entry.key.weight == key.weight)?.value
+  entries.first_where(entry => entry.key.place == key.place)?.value
 }
 
 spec fn rank_in(entries: [Pair], key: Key) -> Int {
-  entries.find_where(entry => entry.key.weight >= key.weight) else entries.size
+  entries.find_where(entry => entry.key.place >= key.place) else entries.size
 }
 
 pub proof fn map_searches<W: WeightRule<Pair>>(map: Dictionary<W>, key: Key) {
@@ -25,11 +25,11 @@ pub proof fn map_searches<W: WeightRule<Pair>>(map: Dictionary<W>, key: Key) {
 
   spec entries = map.entries()
   claim map.get(key, before) == lookup(entries, key)
-  claim map.has(key, before) == entries.any(it => it.key.weight == key.weight)
-  claim map.floor(key, before) == entries.last_where(it => it.key.weight <= key.weight)
-  claim map.ceiling(key, before) == entries.first_where(it => it.key.weight >= key.weight)
-  claim map.predecessor(key, before) == entries.last_where(it => it.key.weight < key.weight)
-  claim map.successor(key, before) == entries.first_where(it => it.key.weight > key.weight)
+  claim map.has(key, before) == entries.any(it => it.key.place == key.place)
+  claim map.floor(key, before) == entries.last_where(it => it.key.place <= key.place)
+  claim map.ceiling(key, before) == entries.first_where(it => it.key.place >= key.place)
+  claim map.predecessor(key, before) == entries.last_where(it => it.key.place < key.place)
+  claim map.successor(key, before) == entries.first_where(it => it.key.place > key.place)
 }
 
 pub fn map_rank<W: WeightRule<Pair>>(map: Dictionary<W>, key: Key) -> Size {
@@ -117,7 +117,7 @@ pub fn map_count<W: WeightRule<Pair>>(
 // A key that's already there stays, and gets the new value.
 spec fn after_put(entries: [Pair], entry: Pair) -> [Pair] {
   rank = rank_in(entries, entry.key)
-  if rank < entries.size and entries[rank].key.weight == entry.key.weight {
+  if rank < entries.size and entries[rank].key.place == entry.key.place {
     entries.with_item_at(rank, Pair { key: entries[rank].key, value: entry.value })
   } else {
     entries[..rank] + [entry] + entries[rank..]
@@ -144,7 +144,7 @@ pub fn map_update<W: WeightRule<Pair>, E>(
   spec was = (old map).entries()
   claim (fails or result) == (lookup(was, key) is not none)
   claim map.entries().size == was.size and every i, entry in map.entries() {
-    entry.key == was[i].key and (entry.value == was[i].value or entry.key.weight == key.weight)
+    entry.key == was[i].key and (entry.value == was[i].value or entry.key.place == key.place)
   }
 
   claim is_sorted(map.entries())
@@ -186,12 +186,12 @@ pub fn map_remove<W: WeightRule<Pair>>(edit map: Dictionary<W>, key: Key) -> Int
   proved require is_sorted(map.entries())
   spec was = (old map).entries()
   claim result == lookup(was, key) and is_sorted(map.entries())
-  claim map.entries() == was.filter(it => it.key.weight != key.weight)
+  claim map.entries() == was.filter(it => it.key.place != key.place)
 
   spec rank = rank_in(was, key)
-  prove if lookup(was, key) is none { was.filter(it => it.key.weight != key.weight) == was }
+  prove if lookup(was, key) is none { was.filter(it => it.key.place != key.place) == was }
   prove if lookup(was, key) is not none {
-    was.filter(it => it.key.weight != key.weight) == was.without(rank)
+    was.filter(it => it.key.place != key.place) == was.without(rank)
   }
 
   map.remove(key, before)
@@ -200,12 +200,12 @@ pub fn map_remove<W: WeightRule<Pair>>(edit map: Dictionary<W>, key: Key) -> Int
 pub fn map_move<W: WeightRule<Pair>>(edit map: Dictionary<W>, key: Key, new_key: Key) -> Moved? {
   proved require is_sorted(map.entries())
   spec was = (old map).entries()
-  spec is_taken = new_key.weight != key.weight and lookup(was, new_key) is not none
+  spec is_taken = new_key.place != key.place and lookup(was, new_key) is not none
   claim (result is not none) == (lookup(was, key) is not none and not is_taken)
   claim if result is none { map.entries() == was }
   claim if result is some(moved) {
     was.get(moved.old_rank) is some(entry)
-      and entry.key.weight == key.weight
+      and entry.key.place == key.place
       and map.entries().get(moved.new_rank) == Pair { key: new_key, value: entry.value }
   }
 
@@ -255,10 +255,10 @@ pub fn map_new<W: WeightRule<Pair>>() -> Dictionary<W> {
 }
 
 pub fn map_from_sorted<W: WeightRule<Pair>>(take entries: List<Pair>) -> Dictionary<W> {
-  claim fails == any i in 1..entries.size { entries[i].key.weight < entries[i - 1].key.weight }
+  claim fails == any i in 1..entries.size { entries[i].key.place < entries[i - 1].key.place }
   claim if fails NotSorted { index } {
     0 < index < entries.size and every i in 1..=index {
-      (entries[i].key.weight < entries[i - 1].key.weight) == (i == index)
+      (entries[i].key.place < entries[i - 1].key.place) == (i == index)
     }
   }
 

@@ -128,14 +128,14 @@ pub fn set_loads(keys: List<Key>) {
   _ = SortedSet.from_sorted(keys, (_, _) => Answers.next())
 }
 
-pub type Move = next | previous | seek(Int) | seek_start | seek_end
+pub type CursorStep = next | previous | seek(Int) | seek_start | seek_end
 
-pub fn cursor_moves(take cursor: Cursor<Pair>, move: Move) {
+pub fn cursor_steps(take cursor: Cursor<Pair>, step: CursorStep) {
   claim never panics
   claim terminates
 
   _ = (cursor.rank(), cursor.count())
-  match move {
+  match step {
     :next => _ = cursor.next()
     :previous => _ = cursor.previous()
     :seek(rank) => cursor.seek(rank)

@@ -5,14 +5,14 @@ part of proved
 // In order, with no key twice.
 spec fn is_rising(keys: [Key]) -> Bool {
   every j in 0..keys.size {
-    every i in 0..j { keys[i].weight < keys[j].weight }
+    every i in 0..j { keys[i].place < keys[j].place }
   }
 }
 
-spec fn has_key(keys: [Key], key: Key) -> Bool { keys.any(it => it.weight == key.weight) }
+spec fn has_key(keys: [Key], key: Key) -> Bool { keys.any(it => it.place == key.place) }
 
 spec fn rank_among(keys: [Key], key: Key) -> Int {
-  keys.find_where(it => it.weight >= key.weight) else keys.size
+  keys.find_where(it => it.place >= key.place) else keys.size
 }
 
 pub proof fn set_searches<W: WeightRule<Key>>(set: SortedSet<Key, W>, key: Key) {
@@ -20,10 +20,10 @@ pub proof fn set_searches<W: WeightRule<Key>>(set: SortedSet<Key, W>, key: Key) 
 
   spec keys = set.keys()
   claim set.has(key, before) == has_key(keys, key)
-  claim set.floor(key, before) == keys.last_where(it => it.weight <= key.weight)
-  claim set.ceiling(key, before) == keys.first_where(it => it.weight >= key.weight)
-  claim set.predecessor(key, before) == keys.last_where(it => it.weight < key.weight)
-  claim set.successor(key, before) == keys.first_where(it => it.weight > key.weight)
+  claim set.floor(key, before) == keys.last_where(it => it.place <= key.place)
+  claim set.ceiling(key, before) == keys.first_where(it => it.place >= key.place)
+  claim set.predecessor(key, before) == keys.last_where(it => it.place < key.place)
+  claim set.successor(key, before) == keys.first_where(it => it.place > key.place)
 }
 
 pub fn set_rank<W: WeightRule<Key>>(set: SortedSet<Key, W>, key: Key) -> Size {
@@ -122,7 +122,7 @@ pub fn set_remove<W: WeightRule<Key>>(edit set: SortedSet<Key, W>, key: Key) -> 
   proved require is_rising(set.keys())
   spec was = (old set).keys()
   claim result == has_key(was, key) and is_rising(set.keys())
-  claim set.keys() == was.filter(it => it.weight != key.weight)
+  claim set.keys() == was.filter(it => it.place != key.place)
 
   set.remove(key, before)
 }
@@ -130,11 +130,11 @@ pub fn set_remove<W: WeightRule<Key>>(edit set: SortedSet<Key, W>, key: Key) -> 
 pub fn set_move<W: WeightRule<Key>>(edit set: SortedSet<Key, W>, key: Key, new_key: Key) -> Moved? {
   proved require is_rising(set.keys())
   spec was = (old set).keys()
-  spec is_taken = new_key.weight != key.weight and has_key(was, new_key)
+  spec is_taken = new_key.place != key.place and has_key(was, new_key)
   claim (result is not none) == (has_key(was, key) and not is_taken)
   claim if result is none { set.keys() == was }
   claim if result is some(moved) {
-    was.get(moved.old_rank)?.weight == key.weight and set.keys().get(moved.new_rank) == new_key
+    was.get(moved.old_rank)?.place == key.place and set.keys().get(moved.new_rank) == new_key
   }
 
   // No other key is lost, repeated or changed.
@@ -183,10 +183,10 @@ pub fn set_new<W: WeightRule<Key>>() -> SortedSet<Key, W> {
 }
 
 pub fn set_from_sorted<W: WeightRule<Key>>(take keys: List<Key>) -> SortedSet<Key, W> {
-  claim fails == any i in 1..keys.size { keys[i].weight < keys[i - 1].weight }
+  claim fails == any i in 1..keys.size { keys[i].place < keys[i - 1].place }
   claim if fails NotSorted { index } {
     0 < index < keys.size
-      and every i in 1..=index { (keys[i].weight < keys[i - 1].weight) == (i == index) }
+      and every i in 1..=index { (keys[i].place < keys[i - 1].place) == (i == index) }
   }
 
   claim if is_rising(keys) { succeeds and result.keys() == keys }

@@ -7,7 +7,8 @@ pub type Array { pub readonly entries: List<Entry<Int, Int>> = [], order: Order 
 // In `by_tens`, keys such as 20 and 27 are the same key, so a test can tell which one was kept.
 pub type Order = up | down | by_tens
 
-pub fn Order.weight(self, key: Int) -> Int {
+// Where a key belongs in the order. Keys that have the same place are the same key.
+pub fn Order.place(self, key: Int) -> Int {
   match self {
     :up => key
     :down => -key
@@ -15,12 +16,12 @@ pub fn Order.weight(self, key: Int) -> Int {
   }
 }
 
-pub fn Order.before(self, a: Int, b: Int) -> Bool { @weight(a) < @weight(b) }
+pub fn Order.before(self, a: Int, b: Int) -> Bool { @place(a) < @place(b) }
 
 pub fn Array.new(order: Order) -> Array { Array { order } }
 
 pub fn Array.find(self, key: Int) -> Int? {
-  @entries.find_where(entry => @order.weight(entry.key) == @order.weight(key))
+  @entries.find_where(entry => @order.place(entry.key) == @order.place(key))
 }
 
 pub fn Array.get(self, key: Int) -> Int? { @entries[try @find(key)].value }
@@ -44,23 +45,23 @@ pub fn Array.move(edit self, key: Int, new_key: Int) -> Moved? {
   if @find(new_key) is some(holder) and holder != old_rank { return none }
   @entries[old_rank].key = new_key
   order = @order
-  @entries.sort_by(entry => order.weight(entry.key))
+  @entries.sort_by(entry => order.place(entry.key))
   Moved { old_rank, new_rank: @find(new_key) else never }
 }
 
 pub fn Array.between(self, low: Bound<Int>, high: Bound<Int>) -> List<Entry<Int, Int>> {
   @entries.filter(entry => {
-    weight = @order.weight(entry.key)
+    place = @order.place(entry.key)
     is_high_enough = match low {
       :unbounded => true
-      :included(key) => weight >= @order.weight(key)
-      :excluded(key) => weight > @order.weight(key)
+      :included(key) => place >= @order.place(key)
+      :excluded(key) => place > @order.place(key)
     }
 
     is_low_enough = match high {
       :unbounded => true
-      :included(key) => weight <= @order.weight(key)
-      :excluded(key) => weight < @order.weight(key)
+      :included(key) => place <= @order.place(key)
+      :excluded(key) => place < @order.place(key)
     }
 
     is_high_enough and is_low_enough

@@ -129,17 +129,17 @@ fn expect_same_answers<W: WeightRule<Entry<Int, Int>>>(
   expect map.rank(key, before) == array.rank(key)
   if map.has(key, before) {
     expect map.select(map.rank(key, before)) is some(entry)
-      and order.weight(entry.key) == order.weight(key)
+      and order.place(entry.key) == order.place(key)
   }
 
   entries = array.entries
-  weight = order.weight(key)
+  place = order.place(key)
   expect map.select(key) == entries.get(key)
   expect map.first() == entries.first() and map.last() == entries.last()
-  expect map.floor(key, before) == entries.last_where(it => order.weight(it.key) <= weight)
-  expect map.ceiling(key, before) == entries.first_where(it => order.weight(it.key) >= weight)
-  expect map.predecessor(key, before) == entries.last_where(it => order.weight(it.key) < weight)
-  expect map.successor(key, before) == entries.first_where(it => order.weight(it.key) > weight)
+  expect map.floor(key, before) == entries.last_where(it => order.place(it.key) <= place)
+  expect map.ceiling(key, before) == entries.first_where(it => order.place(it.key) >= place)
+  expect map.predecessor(key, before) == entries.last_where(it => order.place(it.key) < place)
+  expect map.successor(key, before) == entries.first_where(it => order.place(it.key) > place)
 }
 
 fn expect_walk<W: WeightRule<Entry<Int, Int>>>(
