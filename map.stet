@@ -163,9 +163,14 @@ pub fn SortedMap.successor(self, key: K, before: fn(K, K) -> Bool) -> read Entry
   @tree.first_not_early(entry => not before(key, entry.key))
 }
 
+fn SortedMap.ranks(self, low: Bound<K>, high: Bound<K>, before: fn(K, K) -> Bool) -> (Size, Size) {
+  ranks_between(@tree, low, high, (entry, side, key) => lies(entry.key, side, key, before))
+}
+
 // Returns the number of keys between two bounds, without visiting them.
 pub fn SortedMap.count(self, low: Bound<K>, high: Bound<K>, before: fn(K, K) -> Bool) -> Size {
-  @range(low, high, before).count()
+  (start, end) = @ranks(low, high, before)
+  end - start
 }
 
 // Returns a cursor at the start of all the entries.
@@ -181,18 +186,7 @@ pub fn SortedMap.range(
 ) -> Cursor<Entry<K, V>, W> {
   from self
 
-  start = match low {
-    :unbounded => 0
-    :included(key) => @rank(key, before)
-    :excluded(key) => @tree.count_early(entry => not before(key, entry.key))
-  }
-
-  end = match high {
-    :unbounded => @size()
-    :included(key) => @tree.count_early(entry => not before(key, entry.key))
-    :excluded(key) => @rank(key, before)
-  }
-
+  (start, end) = @ranks(low, high, before)
   @tree.cursor(start, end)
 }
 
@@ -214,8 +208,8 @@ pub fn SortedMap.total_between<K, V, W: WeightRule<Entry<K, V>> of i128>(
   high: Bound<K>,
   before: fn(K, K) -> Bool,
 ) -> i128 {
-  within = @range(low, high, before)
-  @total_by_rank(within.rank(), within.rank() + within.count())
+  (start, end) = @ranks(low, high, before)
+  @total_by_rank(start, end)
 }
 
 // The same, for the entries that `range_by_rank` would give.
@@ -239,8 +233,8 @@ pub fn SortedMap.reach<K, V, W: WeightRule<Entry<K, V>> of i128>(
 ) -> Reached<Entry<K, V>>? {
   from self
 
-  within = @range(low, high, before)
-  @tree.reach(amount, within.rank(), within.rank() + within.count(), direction)
+  (start, end) = @ranks(low, high, before)
+  @tree.reach(amount, start, end, direction)
 }
 
 // All the entries, in order. This is for claims.

@@ -10,8 +10,30 @@ inline fn lies<K>(stored: K, side: Side, key: K, before: fn(K, K) -> Bool) -> Bo
   }
 }
 
-// Returns the ranks that a move would give, or none if it can't be made. `item_lies` is `lies`, for
-// an item's own key.
+// Returns the ranks at which a range starts and ends. If its bounds cross, it ends where it starts.
+// `item_lies` is `lies`, for an item's own key.
+inline fn ranks_between<K: Owned, T: Owned, W: WeightRule<T>>(
+  tree: Tree<T, W>,
+  low: Bound<K>,
+  high: Bound<K>,
+  item_lies: fn(T, Side, K) -> Bool,
+) -> (Size, Size) {
+  start = match low {
+    :unbounded => 0
+    :included(key) => tree.count_early(item => item_lies(item, :early, key))
+    :excluded(key) => tree.count_early(item => not item_lies(item, :late, key))
+  }
+
+  end = match high {
+    :unbounded => tree.size()
+    :included(key) => tree.count_early(item => not item_lies(item, :late, key))
+    :excluded(key) => tree.count_early(item => item_lies(item, :early, key))
+  }
+
+  (start, max(start, end))
+}
+
+// Returns the ranks that a move would give, or none if it can't be made. `item_lies` is as above.
 inline fn plan_move<K, T: Owned, W: WeightRule<T>>(
   tree: Tree<T, W>,
   key: K,

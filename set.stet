@@ -99,9 +99,14 @@ pub fn SortedSet.successor(self, key: K, before: fn(K, K) -> Bool) -> read K? {
   @tree.first_not_early(stored => not before(key, stored))
 }
 
+fn SortedSet.ranks(self, low: Bound<K>, high: Bound<K>, before: fn(K, K) -> Bool) -> (Size, Size) {
+  ranks_between(@tree, low, high, (stored, side, key) => lies(stored, side, key, before))
+}
+
 // Returns the number of keys between two bounds, without visiting them.
 pub fn SortedSet.count(self, low: Bound<K>, high: Bound<K>, before: fn(K, K) -> Bool) -> Size {
-  @range(low, high, before).count()
+  (start, end) = @ranks(low, high, before)
+  end - start
 }
 
 // Returns a cursor at the start of all the keys.
@@ -116,18 +121,7 @@ pub fn SortedSet.range(
 ) -> Cursor<K, W> {
   from self
 
-  start = match low {
-    :unbounded => 0
-    :included(key) => @rank(key, before)
-    :excluded(key) => @tree.count_early(stored => not before(key, stored))
-  }
-
-  end = match high {
-    :unbounded => @size()
-    :included(key) => @tree.count_early(stored => not before(key, stored))
-    :excluded(key) => @rank(key, before)
-  }
-
+  (start, end) = @ranks(low, high, before)
   @tree.cursor(start, end)
 }
 
@@ -149,8 +143,8 @@ pub fn SortedSet.total_between<K, W: WeightRule<K> of i128>(
   high: Bound<K>,
   before: fn(K, K) -> Bool,
 ) -> i128 {
-  within = @range(low, high, before)
-  @total_by_rank(within.rank(), within.rank() + within.count())
+  (start, end) = @ranks(low, high, before)
+  @total_by_rank(start, end)
 }
 
 // The same, for the keys that `range_by_rank` would give.
@@ -170,8 +164,8 @@ pub fn SortedSet.reach<K, W: WeightRule<K> of i128>(
 ) -> Reached<K>? {
   from self
 
-  within = @range(low, high, before)
-  @tree.reach(amount, within.rank(), within.rank() + within.count(), direction)
+  (start, end) = @ranks(low, high, before)
+  @tree.reach(amount, start, end, direction)
 }
 
 // All the keys, in order. This is for claims.
