@@ -1,81 +1,62 @@
 // A sorted sequence that can be searched, read and edited anywhere in logarithmic time.
 
 import ./cursor { Cursor }
+import ./end { End, max_end, min_end }
 import ./node { Node, Side, Widths }
 import ./run { Run }
 import ./search
 import ./weight {
-  Direction, Reached, Tally, Unweighted, Weight, WeightRule, change_weighed, find_unit_in, has_unit,
-  total_of, total_splits, weigh,
+  Direction, Reached, Tally, Unweighted, Weight, WeightRule, find_unit_in, has_unit, total_of,
+  total_splits, weigh,
 }
 
 // A counted B-tree whose first and last leaves, its ends, are kept beside the root. Queues, windows
 // and order books do most of their work there, and so seldom go down the tree or change a count.
 internal type Tree<T: Owned, W: WeightRule<T> = Unweighted> {
-  // The first items, in reverse order, so that an edit near the start moves few others. A small
-  // tree has nothing else.
-  front: List<T>,
+  // The first items, in reverse order. A small tree has nothing else.
+  front: End<T, W>,
   root: Node<T, W>,
-  back: List<T>,
-  // What each end weighs.
-  front_tally: W.Total,
-  back_tally: W.Total,
+  back: End<T, W>,
   widths: Widths,
 }
   claim @root.is_root(@widths)
-  claim @front.size <= max_end(@widths) and @back.size <= max_end(@widths)
+  claim @front.items.size <= max_end(@widths) and @back.items.size <= max_end(@widths)
   // The back is only used after the front, and the root after both.
-  claim @back.is_empty() or not @front.is_empty()
-  claim @root.items.is_empty() or not @back.is_empty()
+  claim @back.items.is_empty() or not @front.items.is_empty()
+  claim @root.items.is_empty() or not @back.items.is_empty()
   // No edit makes a total wrong, even if it fails.
   claim every method {
     if (old self).is_weighed() { @is_weighed() }
   }
 
-// An end takes a leaf from the root when a removal leaves it with fewer items than this.
-fn min_end(widths: Widths) -> Int { (widths.leaf >> 1) + 1 }
-
-// It gives one back when it has more than this. That's a leaf more, and some slack, so that a leaf
-// doesn't go straight back.
-fn max_end(widths: Widths) -> Int { min_end(widths) + widths.leaf + (widths.leaf >> 2) }
-
 internal fn Tree.new(widths: Widths) -> Tree<T, W> {
   claim result.items().size == 0 and result.is_weighed() == W.Total.is_kept
 
-  nothing = W.Total.of(0)
-  Tree {
-    front: [],
-    root: Node.leaf([]),
-    back: [],
-    front_tally: nothing,
-    back_tally: nothing,
-    widths,
-  }
+  Tree { front: End.new(), root: Node.leaf([]), back: End.new(), widths }
 }
 
 // Builds a tree in linear time.
 internal fn Tree.of(take items: List<T>, widths: Widths) -> Tree<T, W> {
   claim identical(result.items(), items) and result.is_weighed() == W.Total.is_kept
 
-  var front = List<T>(), root = Node<T, W>.leaf(items), back = List<T>()
+  var front = End<T, W>.new(), root = Node<T, W>.leaf(items), back = End<T, W>.new()
   root.fit_height(widths)
-  refill(edit front, :early, edit root, widths)
-  refill(edit back, :late, edit root, widths)
-  (front_tally, back_tally) = (W.Total.of(weigh<T, W>(front)), W.Total.of(weigh<T, W>(back)))
-  Tree { front, root, back, front_tally, back_tally, widths }
+  front.refill(:early, edit root, widths)
+  back.refill(:late, edit root, widths)
+  Tree { front, root, back, widths }
 }
 
 internal fn Tree.size(self) -> Size {
   claim result == @items().size
 
-  @front.size + @root.size() + @back.size
+  @front.items.size + @root.size() + @back.items.size
 }
 
 internal fn Tree.total<T, W: WeightRule<T> of i128>(self) -> i128 {
   claim if @is_weighed() { result == total_of<T, W>(@items()) }
 
   proof if @is_weighed() { node.total_is_sum(@root) }
-  @front_tally.amount() + @root.total() + @back_tally.amount()
+  @front.total() + @root.total() + @back.total()
 }
 
 // Returns what the items weigh whose positions are at least `start` and less than `end`.
@@ -94,19 +75,19 @@ fn Tree.total_before<T, W: WeightRule<T> of i128>(self, position: Size) -> i128 
   proved require position <= @items().size
   claim if @is_weighed() { result == total_of<T, W>(@items()[..position]) }
 
-  if position <= @front.size {
-    prove identical(@items()[..position], @front[@front.size - position..].reversed())
-    return weigh<T, W>(@front[@front.size - position..])
+  if position <= @front.items.size {
+    prove identical(@items()[..position], @front.items[@front.items.size - position..].reversed())
+    return weigh<T, W>(@front.items[@front.items.size - position..])
   }
 
-  offset = position - @front.size
+  offset = position - @front.items.size
   if offset < @root.size() {
-    prove identical(@items()[..position], @front.reversed() + @root.sequence()[..offset])
-    return @front_tally.amount() + @root.total_before(offset)
+    prove identical(@items()[..position], @front.items.reversed() + @root.sequence()[..offset])
+    return @front.total() + @root.total_before(offset)
   }
 
-  prove identical(@items(), @items()[..position] + @back[offset - @root.count()..])
-  @total() - weigh<T, W>(@back[offset - @root.size()..])
+  prove identical(@items(), @items()[..position] + @back.items[offset - @root.count()..])
+  @total() - weigh<T, W>(@back.items[offset - @root.size()..])
 }
 
 // Goes through the positions from `start` up to `end`, in either direction, and returns the first
@@ -155,35 +136,38 @@ fn Tree.find_unit<T, W: WeightRule<T> of i128>(self, unit: i128) -> (Int, i128) 
   claim if is_here { has_unit<T, W>(@items(), unit, result.0, result.1) }
 
   proof if @is_weighed() { node.total_is_sum(@root) }
-  in_root = unit - @front_tally.amount()
+  in_root = unit - @front.total()
   if in_root <= 0 {
     // The front is in reverse order, and so are the units that it counts.
-    (index, left) = find_unit_in<T, W>(@front, 1 - in_root)
-    prove identical(@items()[..@front.size - 1 - index], @front[index + 1..].reversed())
-    return (@front.size - 1 - index, W.weight(@front[index]) - left + 1)
+    (index, left) = find_unit_in<T, W>(@front.items, 1 - in_root)
+    prove identical(@items()[..@front.items.size - 1 - index], @front.items[index + 1..].reversed())
+    return (@front.items.size - 1 - index, W.weight(@front.items[index]) - left + 1)
   }
 
   if in_root <= @root.total() {
     (offset, left) = @root.find_unit(in_root)
     prove if is_here {
-      identical(@items()[..@front.size + offset], @front.reversed() + @root.sequence()[..offset])
+      identical(
+        @items()[..@front.items.size + offset],
+        @front.items.reversed() + @root.sequence()[..offset],
+      )
     }
 
-    return (@front.size + offset, left)
+    return (@front.items.size + offset, left)
   }
 
-  (index, left) = find_unit_in<T, W>(@back, in_root - @root.total())
+  (index, left) = find_unit_in<T, W>(@back.items, in_root - @root.total())
   prove identical(
-    @items()[..@front.size + @root.count() + index],
-    @front.reversed() + @root.sequence() + @back[..index],
+    @items()[..@front.items.size + @root.count() + index],
+    @front.items.reversed() + @root.sequence() + @back.items[..index],
   )
-  (@front.size + @root.size() + index, left)
+  (@front.items.size + @root.size() + index, left)
 }
 
 internal inline fn Tree.get(self, position: Int) -> read T? {
   claim identical(result, @items().get(position))
 
-  if 0 <= position < @front.size { return @front[@front.size - 1 - position] }
+  if 0 <= position < @front.items.size { return @front.items[@front.items.size - 1 - position] }
   if 0 <= position < @size() { @run_at(position).get(position) } else { none }
 }
 
@@ -192,16 +176,16 @@ internal fn Tree.run_at(self, position: Size) -> Run<T> {
   proved require 0 <= position < @items().size
   claim result.covers(position) and @has_run(result)
 
-  if position < @front.size { return @first_run() }
-  back_start = @front.size + @root.size()
+  if position < @front.items.size { return @first_run() }
+  back_start = @front.items.size + @root.size()
   if position < back_start {
-    @root.run_at(position, @front.size)
+    @root.run_at(position, @front.items.size)
   } else {
-    Run.new(@back, back_start)
+    Run.new(@back.items, back_start)
   }
 }
 
-internal fn Tree.first_run(self) -> Run<T> { Run.reversed(@front, 0) }
+internal fn Tree.first_run(self) -> Run<T> { Run.reversed(@front.items, 0) }
 
 // Returns a cursor over the items whose positions are at least `start` and less than `end`.
 internal inline fn Tree.cursor(self, start: Int, end: Int) -> Cursor<T, W> {
@@ -215,9 +199,12 @@ internal inline fn Tree.cursor(self, start: Int, end: Int) -> Cursor<T, W> {
 internal inline fn Tree.count_early(self, is_early: fn(T) -> Bool) -> Size {
   claim if @items().is_partitioned(is_early) { result == search.rank(@items(), is_early) }
 
-  if @stops_in_front(is_early) { return @front.size - @search_front(is_early) }
-  if is_early(@back[0]) { return @front.size + @root.size() + @search_back(is_early) }
-  @front.size + @root.count_early(is_early)
+  if @stops_in_front(is_early) { return @front.items.size - @search_front(is_early) }
+  if is_early(@back.items[0]) {
+    return @front.items.size + @root.size() + @search_back(is_early)
+  }
+
+  @front.items.size + @root.count_early(is_early)
 }
 
 internal inline fn Tree.last_early(self, is_early: fn(T) -> Bool) -> read T? {
@@ -226,9 +213,9 @@ internal inline fn Tree.last_early(self, is_early: fn(T) -> Bool) -> read T? {
     identical(result, @items().get(search.rank(@items(), is_early) - 1))
   }
 
-  if @stops_in_front(is_early) { return @front.get(@search_front(is_early)) }
-  if is_early(@back[0]) { return @back.get(@search_back(is_early) - 1) }
-  @root.last_early(is_early) else @front.first()
+  if @stops_in_front(is_early) { return @front.items.get(@search_front(is_early)) }
+  if is_early(@back.items[0]) { return @back.items.get(@search_back(is_early) - 1) }
+  @root.last_early(is_early) else @front.items.first()
 }
 
 internal inline fn Tree.first_not_early(self, is_early: fn(T) -> Bool) -> read T? {
@@ -237,24 +224,28 @@ internal inline fn Tree.first_not_early(self, is_early: fn(T) -> Bool) -> read T
     identical(result, @items().get(search.rank(@items(), is_early)))
   }
 
-  if @stops_in_front(is_early) { return @front.get(@search_front(is_early) - 1) }
-  if is_early(@back[0]) { return @back.get(@search_back(is_early)) }
-  @root.first_not_early(is_early) else @back.first()
+  if @stops_in_front(is_early) { return @front.items.get(@search_front(is_early) - 1) }
+  if is_early(@back.items[0]) { return @back.items.get(@search_back(is_early)) }
+  @root.first_not_early(is_early) else @back.items.first()
 }
 
 // Whether a search needn't look past the front.
 inline fn Tree.stops_in_front(self, is_early: fn(T) -> Bool) -> Bool {
-  @back.is_empty() or not is_early(@front[0])
+  @back.items.is_empty() or not is_early(@front.items[0])
 }
 
 // Returns how many items of the front don't pass a test, which is the index of the last that does.
 inline fn Tree.search_front(self, is_early: fn(T) -> Bool) -> Int {
-  search.near_end(@front, item => not is_early(item))
+  search.near_end(@front.items, item => not is_early(item))
 }
 
 // Returns how many items of the back pass a test. Keys often arrive in order, and then they all do.
 inline fn Tree.search_back(self, is_early: fn(T) -> Bool) -> Int {
-  if is_early(@back[@back.size - 1]) { @back.size } else { @back.partition_point(is_early) }
+  if is_early(@back.items[@back.items.size - 1]) {
+    @back.items.size
+  } else {
+    @back.items.partition_point(is_early)
+  }
 }
 
 // Lets `change` edit the item that lies on neither side, and says whether there is one.
@@ -279,10 +270,10 @@ internal inline fn Tree.update<T: Owned, W: WeightRule<T>, E>(
   }
 
   is_in_front = @stops_in_front(item => lies(item, :early))
-  if not is_in_front and lies(@back[0], :late) {
+  if not is_in_front and lies(@back.items[0], :late) {
     prove if search.is_in_order(was, item => lies(item, :early), item => lies(item, :late)) {
       @root.is_in_order(item => lies(item, :early), item => lies(item, :late))
-        and @front.size + @root.rank(item => lies(item, :early)) == rank
+        and @front.items.size + @root.rank(item => lies(item, :early)) == rank
     }
 
     return @root.update(lies, change, is_outcome)
@@ -295,10 +286,8 @@ internal inline fn Tree.update<T: Owned, W: WeightRule<T>, E>(
   }
 
   edit end = if is_in_front { @front } else { @back }
-  edit tally = if is_in_front { @front_tally } else { @back_tally }
-  edit item = end.get(index) else return false
-  if lies(item, :late) { return false }
-  change_weighed<T, W>(edit item, edit tally, change)
+  if lies(end.items.get(index) else return false, :late) { return false }
+  end.change(index, change)
   true
 }
 
@@ -330,24 +319,20 @@ internal inline fn Tree.put(
 
   if @stops_in_front(stored => before(stored, item)) {
     index = @search_front(stored => before(stored, item))
-    if edit @front.get(index - 1) is some(stored) and not before(item, stored) {
-      change_weighed<T, W>(
-        edit stored,
-        edit @front_tally,
-        (edit kept) => merge(edit kept, edit item),
-      )
+    if @front.items.get(index - 1) is some(stored) and not before(item, stored) {
+      @front.change(index - 1, (edit kept) => merge(edit kept, edit item))
       return item
     }
 
     @insert_into(:early, index, item)
-  } else if before(item, @back[0]) {
+  } else if before(item, @back.items[0]) {
     prove if search.is_in_order(
       was,
       stored => before(stored, given),
       stored => before(given, stored),
     ) {
       @root.is_in_order(stored => before(stored, given), stored => before(given, stored))
-        and @front.size + @root.rank(stored => before(stored, given)) == rank
+        and @front.items.size + @root.rank(stored => before(stored, given)) == rank
     }
 
     check_room(@root, 1)
@@ -356,12 +341,8 @@ internal inline fn Tree.put(
     return left_over
   } else {
     index = @search_back(stored => before(stored, item))
-    if edit @back.get(index) is some(stored) and not before(item, stored) {
-      change_weighed<T, W>(
-        edit stored,
-        edit @back_tally,
-        (edit kept) => merge(edit kept, edit item),
-      )
+    if @back.items.get(index) is some(stored) and not before(item, stored) {
+      @back.change(index, (edit kept) => merge(edit kept, edit item))
       return item
     }
 
@@ -385,14 +366,14 @@ internal inline fn Tree.remove(edit self, lies: fn(T, Side) -> Bool) -> T? {
 
   if @stops_in_front(item => lies(item, :early)) {
     index = @search_front(item => lies(item, :early)) - 1
-    if lies(try @front.get(index), :late) { none } else { @remove_from(:early, index) }
-  } else if lies(@back[0], :late) {
+    if lies(try @front.items.get(index), :late) { none } else { @remove_from(:early, index) }
+  } else if lies(@back.items[0], :late) {
     removed = @root.remove(lies, @widths)
     @root.fit_height(@widths)
     removed
   } else {
     index = @search_back(item => lies(item, :early))
-    if lies(try @back.get(index), :late) { none } else { @remove_from(:late, index) }
+    if lies(try @back.items.get(index), :late) { none } else { @remove_from(:late, index) }
   }
 }
 
@@ -402,39 +383,37 @@ internal inline fn Tree.remove_at(edit self, position: Int) -> T? {
   claim identical(@items(), if result is none { was } else { was.without(position) })
 
   if position < 0 { return none }
-  if position < @front.size { return @remove_from(:early, @front.size - 1 - position) }
+  if position < @front.items.size {
+    return @remove_from(:early, @front.items.size - 1 - position)
+  }
+
   if position >= @size() { return none }
-  offset = position - @front.size
+  offset = position - @front.items.size
   if offset >= @root.size() { return @remove_from(:late, offset - @root.size()) }
   removed = @root.remove_at(offset, @widths)
   @root.fit_height(@widths)
   removed
 }
 
-// Either end has its innermost item at index 0.
 spec fn Tree.end(self, side: Side) -> [T] {
-  if side is :early { @front } else { @back }
+  if side is :early { @front.items } else { @back.items }
 }
 
 inline fn Tree.insert_into(edit self, side: Side, index: Int, take item: T) {
-  proved require 0 <= index <= @end(side).size and (side is :early or not @back.is_empty())
+  proved require 0 <= index <= @end(side).size and (side is :early or not @back.items.is_empty())
   spec was = (old self).items()
   spec position = if side is :early {
-    old @front.size - index
+    old @front.items.size - index
   } else {
-    was.size - old @back.size + index
+    was.size - old @back.items.size + index
   }
 
   claim identical(@items(), was[..position] + [item] + was[position..])
 
   edit end = if side is :early { @front } else { @back }
-  edit tally = if side is :early { @front_tally } else { @back_tally }
-  tally.add(W.weight(item))
-  if index == end.size { end.push(item) } else { end.insert(index, item) }
-  prove if (old self).is_weighed() { tally.amount() == total_of<T, W>(end) }
-  if end.size > max_end(@widths) {
-    spilled = spill(edit end, @widths)
-    tally.subtract(weigh<T, W>(spilled))
+  end.insert(index, item)
+  if end.items.size > max_end(@widths) {
+    spilled = end.spill(@widths)
     @store(side, spilled)
   }
 }
@@ -443,24 +422,20 @@ inline fn Tree.remove_from(edit self, side: Side, index: Int) -> T {
   proved require 0 <= index < @end(side).size
   spec was = (old self).items()
   spec position = if side is :early {
-    old @front.size - 1 - index
+    old @front.items.size - 1 - index
   } else {
-    was.size - old @back.size + index
+    was.size - old @back.items.size + index
   }
 
   claim identical(result, was[position]) and identical(@items(), was.without(position))
 
   edit end = if side is :early { @front } else { @back }
-  edit tally = if side is :early { @front_tally } else { @back_tally }
-  removed = if index == end.size - 1 { end.pop() else never } else { end.remove(index) }
-  tally.subtract(W.weight(removed))
-  if end.size >= min_end(@widths) { return removed }
+  removed = end.remove(index)
+  if end.items.size >= min_end(@widths) { return removed }
   if not @root.items.is_empty() {
-    refill(edit end, side, edit @root, @widths)
-    tally = W.Total.of(weigh<T, W>(end))
-  } else if @front.is_empty() and not @back.is_empty() {
+    end.refill(side, edit @root, @widths)
+  } else if @front.items.is_empty() and not @back.items.is_empty() {
     swap(edit @front, edit @back)
-    swap(edit @front_tally, edit @back_tally)
     @front.reverse()
   }
 
@@ -474,57 +449,19 @@ internal inline fn check_room<T: Owned, W: WeightRule<T>>(root: Node<T, W>, more
   _ = node.Count(root.size() + more)
 }
 
-// Moves leaves from the root to an end until it has enough.
-fn refill<T: Owned, W: WeightRule<T>>(
-  edit end: List<T>,
-  side: Side,
-  edit root: Node<T, W>,
-  widths: Widths,
-) {
-  proved require root.is_root(widths)
-  claim end.size <= max(old end.size, min_end(widths) + widths.leaf)
-  claim root.is_root(widths) and (root.items.is_empty() or end.size >= min_end(widths))
-  claim identical(joined(end, side, root), joined(old end, side, old root))
-  claim if (old root).is_weighed() { root.is_weighed() }
-
-  while end.size < min_end(widths) and not root.items.is_empty() {
-    decreases min_end(widths) - end.size
-    invariant identical(joined(end, side, root), joined(old end, side, old root))
-    invariant if (old root).is_weighed() { root.is_weighed() }
-
-    var items = root.detach(side, widths)
-    root.fit_height(widths)
-    if side is :early { items.reverse() }
-    end.replace_range(0, 0, items)
-  }
-}
-
-// Takes a leaf's worth of the innermost items out of an end that has too many.
-fn spill<T: Owned>(edit end: List<T>, widths: Widths) -> List<T> {
-  require end.size > max_end(widths)
-  claim result.size == node.usual_items(widths.leaf) + 1
-  claim identical(result + end, old end)
-
-  kept = end.split_off(node.usual_items(widths.leaf) + 1)
-  items = end.split_off(0)
-  end.append(kept)
-  items
-}
-
 // Puts what an end has spilled next to that end.
 fn Tree.store(edit self, side: Side, take items: List<T>) {
   require items.size == node.usual_items(@widths.leaf) + 1
   proved require not @end(side).is_empty()
   spec was = (old self).items()
-  spec at = if side is :early { old @front.size } else { was.size - old @back.size }
+  spec at = if side is :early { old @front.items.size } else { was.size - old @back.items.size }
   claim identical(
     @items(),
     was[..at] + (if side is :early { items.reversed() } else { items }) + was[at..],
   )
 
   if side is :early { items.reverse() }
-  if @back.is_empty() {
-    @back_tally.add(weigh<T, W>(items))
+  if @back.items.is_empty() {
     @back.append(items)
   } else {
     check_room(@root, items.size)
@@ -534,18 +471,13 @@ fn Tree.store(edit self, side: Side, take items: List<T>) {
 }
 
 // All the items, in order.
-internal spec fn Tree.items(self) -> [T] { @front.reversed() + @root.sequence() + @back }
+internal spec fn Tree.items(self) -> [T] {
+  @front.items.reversed() + @root.sequence() + @back.items
+}
 
 // Whether totals are kept, and all of them are right.
 internal spec fn Tree.is_weighed(self) -> Bool {
-  @root.is_weighed()
-    and @front_tally.amount() == total_of<T, W>(@front)
-    and @back_tally.amount() == total_of<T, W>(@back)
-}
-
-// The items of one end and of the root, in order.
-spec fn joined<T: Owned, W: WeightRule<T>>(end: [T], side: Side, root: Node<T, W>) -> [T] {
-  if side is :early { end.reversed() + root.sequence() } else { root.sequence() + end }
+  @root.is_weighed() and @front.is_weighed() and @back.is_weighed()
 }
 
 // Whether a run has the tree's own item at each of its positions.

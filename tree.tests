@@ -45,11 +45,11 @@ fn checked_height(node: Node<Int, Uneven>, is_root: Bool, widths: Widths) -> Int
 fn expect_matches(tree: Numbers, model: [Int]) {
   _ = checked_height(tree.root, true, tree.widths)
   fewest = Int(not tree.root.items.is_empty())
-  expect fewest <= tree.front.size <= max_end(tree.widths)
-  expect fewest <= tree.back.size <= max_end(tree.widths)
-  expect tree.front.is_empty() == model.is_empty()
+  expect fewest <= tree.front.items.size <= max_end(tree.widths)
+  expect fewest <= tree.back.items.size <= max_end(tree.widths)
+  expect tree.front.items.is_empty() == model.is_empty()
   expect tree.size() == model.size
-  expect tree.front_tally.amount() == added_up(tree.front) and tree.total() == added_up(model)
+  expect tree.front.total() == added_up(tree.front.items) and tree.total() == added_up(model)
   for position in -1..=model.size { expect tree.get(position) == model.get(position) }
 }
 
