@@ -248,6 +248,16 @@ inline fn Tree.search_back(self, is_early: fn(T) -> Bool) -> Int {
   }
 }
 
+// Returns the index in an end of the first item that doesn't pass a test. If they all do, it's just
+// outside that end.
+inline fn Tree.search_end(self, side: Side, is_early: fn(T) -> Bool) -> Int {
+  if side is :early { @search_front(is_early) - 1 } else { @search_back(is_early) }
+}
+
+// The three edits by key have one shape: each tries the front, the back and then the root. Each end
+// has its own call of an inline helper, so that `side` is a constant there. Picking a side first,
+// for a single call, takes up to 15% more instructions in bench/loads.stet.
+
 // Lets `change` edit the item that lies on neither side, and says whether there is one.
 // `is_outcome` is as in `Node.update`.
 internal inline fn Tree.update<T: Owned, W: WeightRule<T>, E>(
@@ -269,23 +279,24 @@ internal inline fn Tree.update<T: Owned, W: WeightRule<T>, E>(
     }
   }
 
-  is_in_front = @stops_in_front(item => lies(item, :early))
-  if not is_in_front and lies(@back.items[0], :late) {
-    prove if search.is_in_order(was, item => lies(item, :early), item => lies(item, :late)) {
-      @root.is_in_order(item => lies(item, :early), item => lies(item, :late))
-        and @front.items.size + @root.rank(item => lies(item, :early)) == rank
-    }
-
-    return @root.update(lies, change, is_outcome)
+  if @stops_in_front(item => lies(item, :early)) { return @update_in_end(:early, lies, change) }
+  if not lies(@back.items[0], :late) { return @update_in_end(:late, lies, change) }
+  prove if search.is_in_order(was, item => lies(item, :early), item => lies(item, :late)) {
+    @root.is_in_order(item => lies(item, :early), item => lies(item, :late))
+      and @front.items.size + @root.rank(item => lies(item, :early)) == rank
   }
 
-  index = if is_in_front {
-    @search_front(item => lies(item, :early)) - 1
-  } else {
-    @search_back(item => lies(item, :early))
-  }
+  @root.update(lies, change, is_outcome)
+}
 
-  edit end = if is_in_front { @front } else { @back }
+inline fn Tree.update_in_end<T: Owned, W: WeightRule<T>, E>(
+  edit self,
+  side: Side,
+  lies: fn(T, Side) -> Bool,
+  change: fn(edit T) fails E,
+) -> Bool fails E {
+  index = @search_end(side, item => lies(item, :early))
+  edit end = if side is :early { @front } else { @back }
   if lies(end.items.get(index) else return false, :late) { return false }
   end.change(index, change)
   true
@@ -318,37 +329,43 @@ internal inline fn Tree.put(
   }
 
   if @stops_in_front(stored => before(stored, item)) {
-    index = @search_front(stored => before(stored, item))
-    if @front.items.get(index - 1) is some(stored) and not before(item, stored) {
-      @front.change(index - 1, (edit kept) => merge(edit kept, edit item))
-      return item
-    }
-
-    @insert_into(:early, index, item)
-  } else if before(item, @back.items[0]) {
-    prove if search.is_in_order(
-      was,
-      stored => before(stored, given),
-      stored => before(given, stored),
-    ) {
-      @root.is_in_order(stored => before(stored, given), stored => before(given, stored))
-        and @front.items.size + @root.rank(stored => before(stored, given)) == rank
-    }
-
-    check_room(@root, 1)
-    left_over = @root.put(item, before, merge, merged, @widths)
-    @root.fit_height(@widths)
-    return left_over
-  } else {
-    index = @search_back(stored => before(stored, item))
-    if @back.items.get(index) is some(stored) and not before(item, stored) {
-      @back.change(index, (edit kept) => merge(edit kept, edit item))
-      return item
-    }
-
-    @insert_into(:late, index, item)
+    return @put_in_end(:early, item, before, merge)
   }
 
+  if not before(item, @back.items[0]) { return @put_in_end(:late, item, before, merge) }
+  prove if search.is_in_order(
+    was,
+    stored => before(stored, given),
+    stored => before(given, stored),
+  ) {
+    @root.is_in_order(stored => before(stored, given), stored => before(given, stored))
+      and @front.items.size + @root.rank(stored => before(stored, given)) == rank
+  }
+
+  check_room(@root, 1)
+  left_over = @root.put(item, before, merge, merged, @widths)
+  @root.fit_height(@widths)
+  left_over
+}
+
+inline fn Tree.put_in_end(
+  edit self,
+  side: Side,
+  take item: T,
+  before: fn(T, T) -> Bool,
+  merge: fn(edit T, edit T),
+) -> T? {
+  proved require side is :early or not @back.items.is_empty()
+
+  index = @search_end(side, stored => before(stored, item))
+  edit end = if side is :early { @front } else { @back }
+  if end.items.get(index) is some(stored) and not before(item, stored) {
+    end.change(index, (edit kept) => merge(edit kept, edit item))
+    return item
+  }
+
+  // The item goes just before that one, which in the front's reverse order is after it.
+  @insert_into(side, index + Int(side is :early), item)
   none
 }
 
@@ -364,17 +381,17 @@ internal inline fn Tree.remove(edit self, lies: fn(T, Side) -> Bool) -> T? {
     }
   }
 
-  if @stops_in_front(item => lies(item, :early)) {
-    index = @search_front(item => lies(item, :early)) - 1
-    if lies(try @front.items.get(index), :late) { none } else { @remove_from(:early, index) }
-  } else if lies(@back.items[0], :late) {
-    removed = @root.remove(lies, @widths)
-    @root.fit_height(@widths)
-    removed
-  } else {
-    index = @search_back(item => lies(item, :early))
-    if lies(try @back.items.get(index), :late) { none } else { @remove_from(:late, index) }
-  }
+  if @stops_in_front(item => lies(item, :early)) { return @remove_in_end(:early, lies) }
+  if not lies(@back.items[0], :late) { return @remove_in_end(:late, lies) }
+  removed = @root.remove(lies, @widths)
+  @root.fit_height(@widths)
+  removed
+}
+
+inline fn Tree.remove_in_end(edit self, side: Side, lies: fn(T, Side) -> Bool) -> T? {
+  index = @search_end(side, item => lies(item, :early))
+  end = if side is :early { @front } else { @back }
+  if lies(try end.items.get(index), :late) { none } else { @remove_from(side, index) }
 }
 
 internal inline fn Tree.remove_at(edit self, position: Int) -> T? {
