@@ -83,8 +83,10 @@ internal fn End.spill(edit self, widths: Widths) -> List<T> {
   spilled
 }
 
-// Whether the total is right.
-internal spec fn End.is_weighed(self) -> Bool { @total() == total_of<T, W>(@items) }
+// Whether a total is kept, and is right.
+internal spec fn End.is_weighed(self) -> Bool {
+  W.Total.is_kept and @total() == total_of<T, W>(@items)
+}
 
 // The items of one end and of the root, in order.
 spec fn joined<T: Owned, W: WeightRule<T>>(end: [T], side: Side, root: Node<T, W>) -> [T] {
