@@ -42,15 +42,12 @@ internal fn Node.update<T: Owned, W: WeightRule<T>, E>(
   }
 
   edit branch = @branch else return false
-  edit child = branch.children[index]
-  @tally.subtract(child.total())
-  is_found = child.update(lies, change, is_outcome) catch failure {
-    @tally.add(child.total())
-    fail failure
-  }
-
-  @tally.add(child.total())
-  is_found
+  change_part(
+    edit branch.children[index],
+    edit @tally,
+    child => child.total(),
+    (edit child) => child.update(lies, change, is_outcome),
+  )
 }
 
 // Inserts an item in order. If it ties with one that's here, `merge` gets the two instead, the
