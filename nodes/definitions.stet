@@ -85,6 +85,42 @@ internal spec fn Node.has_tie(self, is_early: fn(T) -> Bool, is_late: fn(T) -> B
   @rank(is_early) < @count() and not is_late(@at(@rank(is_early)))
 }
 
+// `rank`, for the place where a comparator puts an item.
+spec fn Node.rank_of(self, item: T, before: fn(T, T) -> Bool) -> Int {
+  @rank(stored => before(stored, item))
+}
+
+// `is_in_order`, for that same place.
+spec fn Node.is_in_order_around(self, item: T, before: fn(T, T) -> Bool) -> Bool {
+  @is_in_order(stored => before(stored, item), stored => before(item, stored))
+}
+
+// Whether a node is what `put` should make of another. If the given item tied with a stored one,
+// the two were merged and one is left over. Otherwise it was inserted. No other item has changed.
+spec fn Node.is_after_put(
+  self,
+  was: Node<T, W>,
+  given: T,
+  left_over: T?,
+  before: fn(T, T) -> Bool,
+  merged: fn(T, T) -> ProofOnly<T>,
+) -> Bool {
+  rank = was.rank_of(given, before)
+  added = Int(left_over is none)
+  @count() == was.count() + added
+    and (left_over is not none)
+      == was.has_tie(stored => before(stored, given), stored => before(given, stored))
+    and if left_over is some(other) {
+      identical(@at(rank), merged(was.at(rank), given))
+        and identical(other, merged(given, was.at(rank)))
+    } else {
+      identical(@at(rank), given)
+    }
+    and every p in 0..@count() {
+      p == rank or identical(@at(p), was.at(if p < rank { p } else { p - added }))
+    }
+}
+
 // Whether two nodes have the same sequence.
 internal spec fn Node.is_like(self, other: Node<T, W>) -> Bool {
   @count() == other.count() and every p in 0..@count() { identical(@at(p), other.at(p)) }

@@ -70,30 +70,11 @@ internal fn Node.put(
   claim @count() == (old self).count() + Int(result is none) and @height() == (old self).height()
   claim if (old self).is_weighed() { @is_weighed() }
   spec given = old item
-  spec rank = (old self).rank(stored => before(stored, given))
-  claim if (old self).is_in_order(
-    stored => before(stored, given),
-    stored => before(given, stored),
-  ) {
-    (result is not none)
-        == (old self).has_tie(stored => before(stored, given), stored => before(given, stored))
-      and (result is not none or identical(@at(rank), given))
-      and every p in 0..@count() {
-        p == rank
-          or identical(@at(p), (old self).at(if p < rank { p } else { p - Int(result is none) }))
-      }
-  }
-
-  claim if (old self).is_in_order(stored => before(stored, given), stored => before(given, stored))
-      and result is some(left_over) {
-    rank < @count()
-      and identical(@at(rank), merged((old self).at(rank), given))
-      and identical(left_over, merged(given, (old self).at(rank)))
-  }
+  spec is_ordered = (old self).is_in_order_around(given, before)
+  claim if is_ordered { @is_after_put(old self, given, result, before, merged) }
 
   index = @search(stored => before(stored, item))
-  proof if not @is_leaf()
-      and @is_in_order(stored => before(stored, given), stored => before(given, stored)) {
+  proof if is_ordered and not @is_leaf() {
     order_passes_down(self, index, stored => before(stored, given), stored => before(given, stored))
   }
 
@@ -115,11 +96,8 @@ internal fn Node.put(
     shift(edit branch.starts, index + 1, 1)
 
     // A gain is a loss in reverse. Without this step, the proof is too long to be found.
-    proof if (old self).is_in_order(
-      stored => before(stored, given),
-      stored => before(given, stored),
-    ) {
-      loss_passes_up(self, old self, index, rank - @starts()[index])
+    proof if is_ordered {
+      loss_passes_up(self, old self, index, (old self).rank_of(given, before) - @starts()[index])
     }
 
     if branch.children[index].is_overfull(widths) { @split_child(index, widths) }
