@@ -28,6 +28,13 @@ pub Labels is WeightRule<Pair> {
   fn weight(entry: Pair) -> Weight { max(max(entry.key.label, entry.value), 0) }
 }
 
+// In order, with no key twice.
+spec fn is_rising<T: Owned>(items: [T], before: fn(T, T) -> Bool) -> Bool {
+  every j in 0..items.size {
+    every i in 0..j { before(items[i], items[j]) }
+  }
+}
+
 spec fn is_within(key: Key, low: Bound<Key>, high: Bound<Key>) -> Bool {
   is_high_enough = match low {
     :unbounded => true

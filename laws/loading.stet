@@ -128,18 +128,12 @@ proof fn insert_can_wait<T: Owned>(
   }
 }
 
-spec fn rises<T: Owned>(items: [T], before: fn(T, T) -> Bool) -> Bool {
-  every j in 0..items.size {
-    every i in 0..j { before(items[i], items[j]) }
-  }
-}
-
 proof fn inserts_keep_order<T: Owned>(
   items: [T],
   before: fn(T, T) -> Bool,
   insert: fn([T], T) -> [T],
 ) {
-  claim rises(one_by_one(items, insert), before)
+  claim is_rising(one_by_one(items, insert), before)
 
   if items.size > 0 { inserts_keep_order(items[..items.size - 1], before, insert) }
 }
@@ -151,6 +145,6 @@ proof fn inserts_commute<T: Owned>(
   before: fn(T, T) -> Bool,
   insert: fn([T], T) -> [T],
 ) {
-  require rises(items, before), before(a, b)
+  require is_rising(items, before), before(a, b)
   claim identical(insert(insert(items, a), b), insert(insert(items, b), a))
 }

@@ -5,12 +5,7 @@ part of proved
 pub type Pair = Entry<Key, Int>
 pub type Dictionary<W: WeightRule<Pair>> = SortedMap<Key, Int, W>
 
-// In order, with no key twice.
-spec fn is_sorted(entries: [Pair]) -> Bool {
-  every j in 0..entries.size {
-    every i in 0..j { entries[i].key.place < entries[j].key.place }
-  }
-}
+fn by_key(a: Pair, b: Pair) -> Bool { before(a.key, b.key) }
 
 spec fn lookup(entries: [Pair], key: Key) -> Int? {
   entries.first_where(entry => entry.key.place == key.place)?.value
@@ -21,7 +16,7 @@ spec fn rank_in(entries: [Pair], key: Key) -> Int {
 }
 
 pub proof fn map_searches<W: WeightRule<Pair>>(map: Dictionary<W>, key: Key) {
-  require is_sorted(map.entries())
+  require is_rising(map.entries(), by_key)
 
   spec entries = map.entries()
   claim map.get(key, before) == lookup(entries, key)
@@ -33,7 +28,7 @@ pub proof fn map_searches<W: WeightRule<Pair>>(map: Dictionary<W>, key: Key) {
 }
 
 pub fn map_rank<W: WeightRule<Pair>>(map: Dictionary<W>, key: Key) -> Size {
-  proved require is_sorted(map.entries())
+  proved require is_rising(map.entries(), by_key)
   claim result == rank_in(map.entries(), key)
 
   map.rank(key, before)
@@ -59,7 +54,7 @@ pub fn map_ends<W: WeightRule<Pair>>(map: Dictionary<W>) -> (Pair?, Pair?) {
 
 // Selecting at a stored key's rank returns that key.
 pub fn map_select_at_rank<W: WeightRule<Pair>>(map: Dictionary<W>, entry: Pair) -> Pair? {
-  proved require is_sorted(map.entries()) and map.entries().has(entry)
+  proved require is_rising(map.entries(), by_key) and map.entries().has(entry)
   claim result == entry
 
   map.select(map.rank(entry.key, before))
@@ -70,7 +65,7 @@ pub fn map_range<W: WeightRule<Pair>>(
   low: Bound<Key>,
   high: Bound<Key>,
 ) -> Cursor<Pair, W> {
-  proved require is_sorted(map.entries())
+  proved require is_rising(map.entries(), by_key)
   claim result.range() == map.entries().filter(it => is_within(it.key, low, high))
   claim result.index() == 0
   claim result.rank() == first_rank(map.entries(), it => is_within(it.key, low, :unbounded))
@@ -107,7 +102,7 @@ pub fn map_count<W: WeightRule<Pair>>(
   low: Bound<Key>,
   high: Bound<Key>,
 ) -> Size {
-  proved require is_sorted(map.entries())
+  proved require is_rising(map.entries(), by_key)
   claim result == map.entries().filter(it => is_within(it.key, low, high)).size
 
   _ = map_range(map, low, high)  // This brings in the law above.
@@ -125,11 +120,11 @@ spec fn after_put(entries: [Pair], entry: Pair) -> [Pair] {
 }
 
 pub fn map_put<W: WeightRule<Pair>>(edit map: Dictionary<W>, key: Key, value: Int) -> Int? {
-  proved require is_sorted(map.entries())
+  proved require is_rising(map.entries(), by_key)
   spec was = (old map).entries()
   claim result == lookup(was, key)
   claim map.entries() == after_put(was, Pair { key, value })
-  claim is_sorted(map.entries()) and lookup(map.entries(), key) == value
+  claim is_rising(map.entries(), by_key) and lookup(map.entries(), key) == value
 
   map.put(key, value, before)
 }
@@ -140,14 +135,14 @@ pub fn map_update<W: WeightRule<Pair>, E>(
   key: Key,
   change: fn(edit Int) fails E,
 ) -> Bool fails E {
-  proved require is_sorted(map.entries())
+  proved require is_rising(map.entries(), by_key)
   spec was = (old map).entries()
   claim (fails or result) == (lookup(was, key) is not none)
   claim map.entries().size == was.size and every i, entry in map.entries() {
     entry.key == was[i].key and (entry.value == was[i].value or entry.key.place == key.place)
   }
 
-  claim is_sorted(map.entries())
+  claim is_rising(map.entries(), by_key)
 
   map.update(key, before, change)
 }
@@ -162,7 +157,7 @@ pub fn map_update_stores<W: WeightRule<Pair>>(
   amount: Int,
   should_fail: Bool,
 ) -> Bool {
-  proved require is_sorted(map.entries())
+  proved require is_rising(map.entries(), by_key)
   spec was = (old map).entries()
   claim fails == (should_fail and lookup(was, key) is not none)
   claim if lookup(was, key) is some(value) {
@@ -183,9 +178,9 @@ pub fn map_update_stores<W: WeightRule<Pair>>(
 fn holds(fact: Bool) -> ProofOnly<Bool> { proof_only(fact) }
 
 pub fn map_remove<W: WeightRule<Pair>>(edit map: Dictionary<W>, key: Key) -> Int? {
-  proved require is_sorted(map.entries())
+  proved require is_rising(map.entries(), by_key)
   spec was = (old map).entries()
-  claim result == lookup(was, key) and is_sorted(map.entries())
+  claim result == lookup(was, key) and is_rising(map.entries(), by_key)
   claim map.entries() == was.filter(it => it.key.place != key.place)
 
   spec rank = rank_in(was, key)
@@ -198,7 +193,7 @@ pub fn map_remove<W: WeightRule<Pair>>(edit map: Dictionary<W>, key: Key) -> Int
 }
 
 pub fn map_move<W: WeightRule<Pair>>(edit map: Dictionary<W>, key: Key, new_key: Key) -> Moved? {
-  proved require is_sorted(map.entries())
+  proved require is_rising(map.entries(), by_key)
   spec was = (old map).entries()
   spec is_taken = new_key.place != key.place and lookup(was, new_key) is not none
   claim (result is not none) == (lookup(was, key) is not none and not is_taken)
@@ -214,7 +209,7 @@ pub fn map_move<W: WeightRule<Pair>>(edit map: Dictionary<W>, key: Key, new_key:
     map.entries().without(moved.new_rank) == was.without(moved.old_rank)
   }
 
-  claim is_sorted(map.entries())
+  claim is_rising(map.entries(), by_key)
 
   map.move(key, new_key, before)
 }
@@ -223,7 +218,7 @@ pub fn map_remove_at<W: WeightRule<Pair>>(edit map: Dictionary<W>, rank: Int) ->
   spec was = (old map).entries()
   claim result == was.get(rank)
   claim map.entries() == if result is none { was } else { was.without(rank) }
-  claim if is_sorted(was) { is_sorted(map.entries()) }
+  claim if is_rising(was, by_key) { is_rising(map.entries(), by_key) }
 
   map.remove_at(rank)
 }
@@ -262,36 +257,28 @@ pub fn map_from_sorted<W: WeightRule<Pair>>(take entries: List<Pair>) -> Diction
     }
   }
 
-  claim if is_sorted(entries) { succeeds and result.entries() == entries }
+  claim if is_rising(entries, by_key) { succeeds and result.entries() == entries }
   claim if succeeds {
-    result.entries() == one_by_one(entries, after_put) and is_sorted(result.entries())
+    result.entries() == one_by_one(entries, after_put) and is_rising(result.entries(), by_key)
   }
 
-  proof if never_falls(entries, (a, b) => before(a.key, b.key)) {
-    sorted_load_inserts(entries, (a, b) => before(a.key, b.key), ranked.with_value_of, after_put)
+  proof if never_falls(entries, by_key) {
+    sorted_load_inserts(entries, by_key, ranked.with_value_of, after_put)
   }
 
   SortedMap.from_sorted(entries, before)
 }
 
 pub fn map_of<W: WeightRule<Pair>>(take entries: List<Pair>) -> Dictionary<W> {
-  claim result.entries() == one_by_one(entries, after_put) and is_sorted(result.entries())
+  claim result.entries() == one_by_one(entries, after_put) and is_rising(result.entries(), by_key)
 
-  proof inserts_keep_order(entries, (a, b) => before(a.key, b.key), after_put)
+  proof inserts_keep_order(entries, by_key, after_put)
   prove every sorted: List<Pair> {
-    if sorted.sorted((a, b) => before(a.key, b.key))
-        and keeps_ties(sorted, entries, (a, b) => before(a.key, b.key)) {
-      ranked.without_repeats(sorted, (a, b) => before(a.key, b.key), ranked.with_value_of)
-        == one_by_one(entries, after_put)
+    if sorted.sorted(by_key) and keeps_ties(sorted, entries, by_key) {
+      ranked.without_repeats(sorted, by_key, ranked.with_value_of) == one_by_one(entries, after_put)
     }
   } by {
-    any_load_inserts(
-      entries,
-      sorted,
-      (a, b) => before(a.key, b.key),
-      ranked.with_value_of,
-      after_put,
-    )
+    any_load_inserts(entries, sorted, by_key, ranked.with_value_of, after_put)
   }
 
   SortedMap.of(entries, before)

@@ -2,13 +2,6 @@
 
 part of proved
 
-// In order, with no key twice.
-spec fn is_rising(keys: [Key]) -> Bool {
-  every j in 0..keys.size {
-    every i in 0..j { keys[i].place < keys[j].place }
-  }
-}
-
 spec fn has_key(keys: [Key], key: Key) -> Bool { keys.any(it => it.place == key.place) }
 
 spec fn rank_among(keys: [Key], key: Key) -> Int {
@@ -16,7 +9,7 @@ spec fn rank_among(keys: [Key], key: Key) -> Int {
 }
 
 pub proof fn set_searches<W: WeightRule<Key>>(set: SortedSet<Key, W>, key: Key) {
-  require is_rising(set.keys())
+  require is_rising(set.keys(), before)
 
   spec keys = set.keys()
   claim set.has(key, before) == has_key(keys, key)
@@ -27,7 +20,7 @@ pub proof fn set_searches<W: WeightRule<Key>>(set: SortedSet<Key, W>, key: Key) 
 }
 
 pub fn set_rank<W: WeightRule<Key>>(set: SortedSet<Key, W>, key: Key) -> Size {
-  proved require is_rising(set.keys())
+  proved require is_rising(set.keys(), before)
   claim result == rank_among(set.keys(), key)
 
   set.rank(key, before)
@@ -53,7 +46,7 @@ pub fn set_ends<W: WeightRule<Key>>(set: SortedSet<Key, W>) -> (Key?, Key?) {
 
 // Selecting at a stored key's rank returns that key.
 pub fn set_select_at_rank<W: WeightRule<Key>>(set: SortedSet<Key, W>, key: Key) -> Key? {
-  proved require is_rising(set.keys()) and set.keys().has(key)
+  proved require is_rising(set.keys(), before) and set.keys().has(key)
   claim result == key
 
   set.select(set.rank(key, before))
@@ -64,7 +57,7 @@ pub fn set_range<W: WeightRule<Key>>(
   low: Bound<Key>,
   high: Bound<Key>,
 ) -> Cursor<Key, W> {
-  proved require is_rising(set.keys())
+  proved require is_rising(set.keys(), before)
   claim result.range() == set.keys().filter(it => is_within(it, low, high))
   claim result.index() == 0
   claim result.rank() == first_rank(set.keys(), it => is_within(it, low, :unbounded))
@@ -96,7 +89,7 @@ pub fn set_count<W: WeightRule<Key>>(
   low: Bound<Key>,
   high: Bound<Key>,
 ) -> Size {
-  proved require is_rising(set.keys())
+  proved require is_rising(set.keys(), before)
   claim result == set.keys().filter(it => is_within(it, low, high)).size
 
   _ = set_range(set, low, high)  // This brings in the law above.
@@ -110,25 +103,25 @@ spec fn after_add(keys: [Key], key: Key) -> [Key] {
 }
 
 pub fn set_add<W: WeightRule<Key>>(edit set: SortedSet<Key, W>, key: Key) -> Bool {
-  proved require is_rising(set.keys())
+  proved require is_rising(set.keys(), before)
   spec was = (old set).keys()
   claim result == not has_key(was, key)
-  claim set.keys() == after_add(was, key) and is_rising(set.keys())
+  claim set.keys() == after_add(was, key) and is_rising(set.keys(), before)
 
   set.add(key, before)
 }
 
 pub fn set_remove<W: WeightRule<Key>>(edit set: SortedSet<Key, W>, key: Key) -> Bool {
-  proved require is_rising(set.keys())
+  proved require is_rising(set.keys(), before)
   spec was = (old set).keys()
-  claim result == has_key(was, key) and is_rising(set.keys())
+  claim result == has_key(was, key) and is_rising(set.keys(), before)
   claim set.keys() == was.filter(it => it.place != key.place)
 
   set.remove(key, before)
 }
 
 pub fn set_move<W: WeightRule<Key>>(edit set: SortedSet<Key, W>, key: Key, new_key: Key) -> Moved? {
-  proved require is_rising(set.keys())
+  proved require is_rising(set.keys(), before)
   spec was = (old set).keys()
   spec is_taken = new_key.place != key.place and has_key(was, new_key)
   claim (result is not none) == (has_key(was, key) and not is_taken)
@@ -142,7 +135,7 @@ pub fn set_move<W: WeightRule<Key>>(edit set: SortedSet<Key, W>, key: Key, new_k
     set.keys().without(moved.new_rank) == was.without(moved.old_rank)
   }
 
-  claim is_rising(set.keys())
+  claim is_rising(set.keys(), before)
 
   set.move(key, new_key, before)
 }
@@ -151,7 +144,7 @@ pub fn set_remove_at<W: WeightRule<Key>>(edit set: SortedSet<Key, W>, rank: Int)
   spec was = (old set).keys()
   claim result == was.get(rank)
   claim set.keys() == if result is none { was } else { was.without(rank) }
-  claim if is_rising(was) { is_rising(set.keys()) }
+  claim if is_rising(was, before) { is_rising(set.keys(), before) }
 
   set.remove_at(rank)
 }
@@ -189,9 +182,9 @@ pub fn set_from_sorted<W: WeightRule<Key>>(take keys: List<Key>) -> SortedSet<Ke
       and every i in 1..=index { (keys[i].place < keys[i - 1].place) == (i == index) }
   }
 
-  claim if is_rising(keys) { succeeds and result.keys() == keys }
+  claim if is_rising(keys, before) { succeeds and result.keys() == keys }
   claim if succeeds {
-    result.keys() == one_by_one(keys, after_add) and is_rising(result.keys())
+    result.keys() == one_by_one(keys, after_add) and is_rising(result.keys(), before)
   }
 
   proof if never_falls(keys, before) {
@@ -202,7 +195,7 @@ pub fn set_from_sorted<W: WeightRule<Key>>(take keys: List<Key>) -> SortedSet<Ke
 }
 
 pub fn set_of<W: WeightRule<Key>>(take keys: List<Key>) -> SortedSet<Key, W> {
-  claim result.keys() == one_by_one(keys, after_add) and is_rising(result.keys())
+  claim result.keys() == one_by_one(keys, after_add) and is_rising(result.keys(), before)
 
   proof inserts_keep_order(keys, before, after_add)
   prove every sorted: List<Key> {

@@ -88,7 +88,7 @@ pub fn map_total_between<W: WeightRule<Pair> of i128>(
   low: Bound<Key>,
   high: Bound<Key>,
 ) -> i128 {
-  proved require map.is_weighed() and is_sorted(map.entries())
+  proved require map.is_weighed() and is_rising(map.entries(), by_key)
   claim result == sum_of<Pair, W>(map.entries().filter(it => is_within(it.key, low, high)))
 
   cursor = map.range(low, high, before)
@@ -109,7 +109,7 @@ pub fn map_reach<W: WeightRule<Pair> of i128>(
   direction: Direction,
 ) -> Reached<Pair>? {
   from map
-  proved require map.is_weighed() and is_sorted(map.entries())
+  proved require map.is_weighed() and is_rising(map.entries(), by_key)
   spec within = map.entries().filter(it => is_within(it.key, low, high))
   spec start = first_rank(map.entries(), it => is_within(it.key, low, :unbounded))
   claim (result is not none) == (0 < amount <= sum_of<Pair, W>(within))
@@ -190,7 +190,7 @@ pub fn set_total_between<W: WeightRule<Key> of i128>(
   low: Bound<Key>,
   high: Bound<Key>,
 ) -> i128 {
-  proved require set.is_weighed() and is_rising(set.keys())
+  proved require set.is_weighed() and is_rising(set.keys(), before)
   claim result == sum_of<Key, W>(set.keys().filter(it => is_within(it, low, high)))
 
   cursor = set.range(low, high, before)
@@ -206,7 +206,7 @@ pub fn set_reach<W: WeightRule<Key> of i128>(
   direction: Direction,
 ) -> Reached<Key>? {
   from set
-  proved require set.is_weighed() and is_rising(set.keys())
+  proved require set.is_weighed() and is_rising(set.keys(), before)
   spec within = set.keys().filter(it => is_within(it, low, high))
   spec start = first_rank(set.keys(), it => is_within(it, low, :unbounded))
   claim (result is not none) == (0 < amount <= sum_of<Key, W>(within))
