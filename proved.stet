@@ -2,7 +2,8 @@
 // proofs, and the package's users can't import it. A law that takes a `WeightRule` is proved
 // without knowing the rule, so it covers plain and weighted types alike.
 
-part laws/map_laws, laws/set_laws, laws/loading, laws/weights, laws/comparators, laws/no_panics
+part laws/map_laws, laws/set_laws, laws/loading, laws/comparators
+part laws/calls, laws/weights, laws/no_panics
 
 import ./ranked {
   Bound, Cursor, Direction, Entry, Moved, NotSorted, Reached, SortedMap, SortedSet, Unweighted,
@@ -27,6 +28,9 @@ pub Labels is WeightRule<Key> {
 pub Labels is WeightRule<Pair> {
   fn weight(entry: Pair) -> Weight { max(max(entry.key.label, entry.value), 0) }
 }
+
+// The failure of a sample `change` that's given to `update`.
+pub data Refused {}
 
 // In order, with no key twice.
 spec fn is_rising<T: Owned>(items: [T], before: fn(T, T) -> Bool) -> Bool {

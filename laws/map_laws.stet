@@ -147,8 +147,6 @@ pub fn map_update<W: WeightRule<Pair>, E>(
   map.update(key, before, change)
 }
 
-pub data Refused {}
-
 // `change` gets the stored value, what it leaves is stored, and its failure is passed on. A proof
 // needs a particular edit, so this one adds any amount.
 pub fn map_update_stores<W: WeightRule<Pair>>(
@@ -284,7 +282,9 @@ pub fn map_of<W: WeightRule<Pair>>(take entries: List<Pair>) -> Dictionary<W> {
   SortedMap.of(entries, before)
 }
 
-// The lemmas about loading need a particular comparator, so these two laws need particular rules.
+// This claims nothing, but the two laws above aren't proved without it. They use the lemmas about
+// loading, which need a particular comparator. So Stet only proves them where they're called, and
+// these calls have them proved for a plain map and for a weighted one.
 pub fn map_loads_by_rule(entries: List<Pair>) {
   _ = (map_of<Unweighted>(entries), map_of<Labels>(entries))
   _ = (map_from_sorted<Unweighted>(entries), map_from_sorted<Labels>(entries))

@@ -7,15 +7,10 @@
 //
 // A `must` line in ranked.stet would say much the same, but it's checked again on each user's
 // machine. There `stet add` took minutes, and a release was refused for the guards that need
-// claims. So a new public call has to be added here.
+// claims. So a new public call has to be added here, or to laws/calls.stet if it makes or edits a
+// map or set.
 
 part of proved
-
-// A comparator that gives any answers at all, even different ones for the same two keys. It's a
-// port and not a list of answers, because a list runs out, and a loop could count on that to end.
-pub port Answers {
-  next() -> Bool
-}
 
 pub data Arguments { key: Key, low: Bound<Key>, high: Bound<Key>, start: Int, end: Int }
 
@@ -36,47 +31,25 @@ pub fn map_reads(map: Dictionary<Unweighted>, given: Arguments) {
   _ = (map.cursor(), map.range_by_rank(given.start, given.end))
 }
 
-pub type Edit = put | update | remove | move(Key) | remove_at | pop_first | pop_last | clear
+// What these laws give to `update`. It may store any value, and may fail.
+inline fn store_or_fail(edit value: Int, number: Int) {
+  value = number
+  if number < 0 { fail Refused {} }
+}
 
 pub fn map_edits(edit map: Dictionary<Unweighted>, step: Edit, key: Key, number: Int) {
   proved require step is not (:put | :move(_)) or map.entries().size < 1 << 55
   claim never panics except ["deep recursion"]
   claim terminates
 
-  edit_map(edit map, step, key, number)
+  edit_map(edit map, step, key, number, (edit value) => store_or_fail(edit value, number))
 }
 
-inline fn edit_map<W: WeightRule<Pair>>(
-  edit map: Dictionary<W>,
-  step: Edit,
-  key: Key,
-  number: Int,
-) {
-  match step {
-    :put => _ = map.put(key, number, (_, _) => Answers.next())
-    :update => _ = map.update(
-      key,
-      (_, _) => Answers.next(),
-      (edit value) => {
-        value = number
-        if number < 0 { fail Refused {} }
-      },
-    )
-    :remove => _ = map.remove(key, (_, _) => Answers.next())
-    :move(new_key) => _ = map.move(key, new_key, (_, _) => Answers.next())
-    :remove_at => _ = map.remove_at(number)
-    :pop_first => _ = map.pop_first()
-    :pop_last => _ = map.pop_last()
-    :clear => map.clear()
-  }
-}
-
-pub fn map_loads(entries: List<Pair>) {
+pub fn map_loads(entries: List<Pair>, origin: Origin) {
   claim never panics except ["deep recursion"]
   claim terminates
 
-  _ = SortedMap.of(entries, (_, _) => Answers.next())
-  _ = SortedMap.from_sorted(entries, (_, _) => Answers.next())
+  _ = make_map<Unweighted>(entries, origin)
 }
 
 pub fn set_reads(set: SortedSet<Key>, given: Arguments) {
@@ -103,29 +76,11 @@ pub fn set_edits(edit set: SortedSet<Key>, step: Edit, key: Key, rank: Int) {
   edit_set(edit set, step, key, rank)
 }
 
-inline fn edit_set<W: WeightRule<Key>>(
-  edit set: SortedSet<Key, W>,
-  step: Edit,
-  key: Key,
-  rank: Int,
-) {
-  match step {
-    :put | :update => _ = set.add(key, (_, _) => Answers.next())
-    :remove => _ = set.remove(key, (_, _) => Answers.next())
-    :move(new_key) => _ = set.move(key, new_key, (_, _) => Answers.next())
-    :remove_at => _ = set.remove_at(rank)
-    :pop_first => _ = set.pop_first()
-    :pop_last => _ = set.pop_last()
-    :clear => set.clear()
-  }
-}
-
-pub fn set_loads(keys: List<Key>) {
+pub fn set_loads(keys: List<Key>, origin: Origin) {
   claim never panics except ["deep recursion"]
   claim terminates
 
-  _ = SortedSet.of(keys, (_, _) => Answers.next())
-  _ = SortedSet.from_sorted(keys, (_, _) => Answers.next())
+  _ = make_set<Unweighted>(keys, origin)
 }
 
 pub type CursorStep = next | previous | seek(Int) | seek_start | seek_end
@@ -156,7 +111,7 @@ pub fn weighted_map_edits(edit map: Dictionary<Labels>, step: Edit, key: Key, nu
   claim never panics except ["deep recursion", Tally.add, Tally.subtract, tree.check_room]
   claim terminates
 
-  edit_map(edit map, step, key, number)
+  edit_map(edit map, step, key, number, (edit value) => store_or_fail(edit value, number))
 }
 
 pub fn weighted_set_edits(edit set: SortedSet<Key, Labels>, step: Edit, key: Key, rank: Int) {
@@ -166,12 +121,12 @@ pub fn weighted_set_edits(edit set: SortedSet<Key, Labels>, step: Edit, key: Key
   edit_set(edit set, step, key, rank)
 }
 
-pub fn weighted_loads(entries: List<Pair>, keys: List<Key>, start: Start) {
+pub fn weighted_loads(entries: List<Pair>, keys: List<Key>, origin: Origin) {
   claim never panics except ["deep recursion", Tally.add, Tally.subtract]
   claim terminates
 
-  _ = map_starts_weighed<Labels>(entries, start)
-  _ = set_starts_weighed<Labels>(keys, start)
+  _ = make_map<Labels>(entries, origin)
+  _ = make_set<Labels>(keys, origin)
 }
 
 // These only end. A search would panic if the totals were wrong, and a claim about panics can't

@@ -209,6 +209,8 @@ pub fn set_of<W: WeightRule<Key>>(take keys: List<Key>) -> SortedSet<Key, W> {
   SortedSet.of(keys, before)
 }
 
+// Like `map_loads_by_rule`, this is only here to have the two laws above proved, for a plain set
+// and for a weighted one.
 pub fn set_loads_by_rule(keys: List<Key>) {
   _ = (set_of<Unweighted>(keys), set_of<Labels>(keys))
   _ = (set_from_sorted<Unweighted>(keys), set_from_sorted<Labels>(keys))

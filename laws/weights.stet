@@ -27,19 +27,13 @@ proof fn slices_of_range<T: Owned>(items: [T], start: Int, end: Int, rank: Int) 
   claim identical(items[start..end][rank - start + 1..], items[rank + 1..end])
 }
 
-pub type Start = new | of | from_sorted
-
 pub fn map_starts_weighed<W: WeightRule<Pair> of i128>(
   entries: List<Pair>,
-  start: Start,
+  origin: Origin,
 ) -> Dictionary<W> {
   claim if succeeds { result.is_weighed() }
 
-  match start {
-    :new => SortedMap.new()
-    :of => SortedMap.of(entries, (_, _) => Answers.next())
-    :from_sorted => SortedMap.from_sorted(entries, (_, _) => Answers.next())
-  }
+  make_map<W>(entries, origin)
 }
 
 // That's so whatever the comparator answers and whatever `change` does, even if it fails.
@@ -53,16 +47,7 @@ pub fn map_stays_weighed<W: WeightRule<Pair> of i128, E>(
   proved require map.is_weighed()
   claim map.is_weighed()
 
-  match step {
-    :put => _ = map.put(key, number, (_, _) => Answers.next())
-    :update => _ = map.update(key, (_, _) => Answers.next(), change)
-    :remove => _ = map.remove(key, (_, _) => Answers.next())
-    :move(new_key) => _ = map.move(key, new_key, (_, _) => Answers.next())
-    :remove_at => _ = map.remove_at(number)
-    :pop_first => _ = map.pop_first()
-    :pop_last => _ = map.pop_last()
-    :clear => map.clear()
-  }
+  edit_map(edit map, step, key, number, change)
 }
 
 pub fn map_total<W: WeightRule<Pair> of i128>(map: Dictionary<W>) -> i128 {
@@ -136,15 +121,11 @@ pub fn map_reach<W: WeightRule<Pair> of i128>(
 
 pub fn set_starts_weighed<W: WeightRule<Key> of i128>(
   keys: List<Key>,
-  start: Start,
+  origin: Origin,
 ) -> SortedSet<Key, W> {
   claim if succeeds { result.is_weighed() }
 
-  match start {
-    :new => SortedSet.new()
-    :of => SortedSet.of(keys, (_, _) => Answers.next())
-    :from_sorted => SortedSet.from_sorted(keys, (_, _) => Answers.next())
-  }
+  make_set<W>(keys, origin)
 }
 
 pub fn set_stays_weighed<W: WeightRule<Key> of i128>(
@@ -156,15 +137,7 @@ pub fn set_stays_weighed<W: WeightRule<Key> of i128>(
   proved require set.is_weighed()
   claim set.is_weighed()
 
-  match step {
-    :put | :update => _ = set.add(key, (_, _) => Answers.next())
-    :remove => _ = set.remove(key, (_, _) => Answers.next())
-    :move(new_key) => _ = set.move(key, new_key, (_, _) => Answers.next())
-    :remove_at => _ = set.remove_at(rank)
-    :pop_first => _ = set.pop_first()
-    :pop_last => _ = set.pop_last()
-    :clear => set.clear()
-  }
+  edit_set(edit set, step, key, rank)
 }
 
 pub fn set_total<W: WeightRule<Key> of i128>(set: SortedSet<Key, W>) -> i128 {
