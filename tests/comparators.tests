@@ -3,6 +3,7 @@
 import random
 import ranked { Direction, Entry, NotSorted, SortedMap, SortedSet, ascending, descending }
 import ./array { Uneven, bounds_at, weight_of }
+import ./samples { entries_of, even_keys }
 
 fn counted(edit calls: Int, a: Int, b: Int) -> Bool {
   calls += 1
@@ -42,10 +43,6 @@ test "no order of keys makes a call compare more than twice as often as a binary
 const stored = 1 << 13
 const search_limit = 2 * 13
 
-fn even_keys() -> List<Int> { List.filled_by(stored, rank => 2 * rank) }
-
-fn entries_of(keys: [Int]) -> List<Entry<Int, Int>> { keys.map(key => Entry { key, value: 0 }) }
-
 // Expects a call to keep to a limit for each key, when it counts its comparisons in `calls`.
 fn expect_at_most(limit: Int, call: fn(Int, edit Int)) {
   for key in -1..=2 * stored by 3 {
@@ -59,7 +56,7 @@ type MapCall = get | has | rank | floor | ceiling | predecessor | successor | pu
 
 test "each of a map's calls makes one search, wherever the key is" {
   call = each(MapCall.all)
-  var map = SortedMap.from_sorted(entries_of(even_keys()), ascending)
+  var map = SortedMap.from_sorted(entries_of(even_keys(stored)), ascending)
   expect_at_most(search_limit, (key, edit calls) => match call {
     :get => _ = map.get(key, (a, b) => counted(edit calls, a, b))
     :has => _ = map.has(key, (a, b) => counted(edit calls, a, b))
@@ -78,7 +75,7 @@ type SetCall = has | rank | floor | ceiling | predecessor | successor | add | re
 
 test "each of a set's calls makes one search, wherever the key is" {
   call = each(SetCall.all)
-  var set = SortedSet.from_sorted(even_keys(), ascending)
+  var set = SortedSet.from_sorted(even_keys(stored), ascending)
   expect_at_most(search_limit, (key, edit calls) => match call {
     :has => _ = set.has(key, (a, b) => counted(edit calls, a, b))
     :rank => _ = set.rank(key, (a, b) => counted(edit calls, a, b))
@@ -93,12 +90,12 @@ test "each of a set's calls makes one search, wherever the key is" {
 
 test "a move makes three searches, however far it goes" {
   distance = each(0, 1, 2, stored + 1, -stored - 1)
-  var map = SortedMap.from_sorted(entries_of(even_keys()), ascending)
+  var map = SortedMap.from_sorted(entries_of(even_keys(stored)), ascending)
   expect_at_most(3 * search_limit, (key, edit calls) => {
     _ = map.move(key, key + distance, (a, b) => counted(edit calls, a, b))
   })
 
-  var set = SortedSet.from_sorted(even_keys(), ascending)
+  var set = SortedSet.from_sorted(even_keys(stored), ascending)
   expect_at_most(3 * search_limit, (key, edit calls) => {
     _ = set.move(key, key + distance, (a, b) => counted(edit calls, a, b))
   })
@@ -108,8 +105,8 @@ type RangeCall = map_range | map_count | set_range | set_count
 
 test "a range or a count makes one search for each bound, of any kind" {
   (call, low_kind, high_kind) = (each(RangeCall.all), each(0..3), each(0..3))
-  map = SortedMap.from_sorted(entries_of(even_keys()), ascending)
-  set = SortedSet.from_sorted(even_keys(), ascending)
+  map = SortedMap.from_sorted(entries_of(even_keys(stored)), ascending)
+  set = SortedSet.from_sorted(even_keys(stored), ascending)
   searches = Int(low_kind > 0) + Int(high_kind > 0)
   expect_at_most(searches * search_limit, (key, edit calls) => {
     far = key + stored
@@ -127,8 +124,8 @@ type WeightCall = map_total | map_reach | set_total | set_reach
 
 test "a total or a search for an amount makes one search for each bound, and no more" {
   (call, low_kind, high_kind) = (each(WeightCall.all), each(0..3), each(0..3))
-  map = SortedMap<Int, Int, Uneven>.from_sorted(entries_of(even_keys()), ascending)
-  set = SortedSet<Int, Uneven>.from_sorted(even_keys(), ascending)
+  map = SortedMap<Int, Int, Uneven>.from_sorted(entries_of(even_keys(stored)), ascending)
+  set = SortedSet<Int, Uneven>.from_sorted(even_keys(stored), ascending)
   searches = Int(low_kind > 0) + Int(high_kind > 0)
   expect_at_most(searches * search_limit, (key, edit calls) => {
     (far, way) = (key + stored, Direction.all[key.floor_mod(2)])

@@ -1,6 +1,7 @@
 import random
 import ranked { Cursor, Direction, Entry, NotSorted, SortedMap, WeightRule, ascending, descending }
 import ./array { Array, Order, Uneven, amounts_for, bounds_at, total_of }
+import ./samples { Refused, Ticket, by_number }
 
 test "a map stores, replaces and removes a value" {
   var ages = SortedMap<Text, Int>.new()
@@ -44,8 +45,6 @@ test "a range of text keys can be paged, reversed and resumed at a key" {
   expect cursor.previous() is none and cursor.next()?.key == "date"
 }
 
-data Refused {}
-
 test "an update edits in place, and passes a failure on" {
   var orders = SortedMap<Int, List<Text>>.new()
   _ = orders.put(100, ["a"], descending)
@@ -71,10 +70,6 @@ test "a failing update passes its failure on and keeps its edit, wherever the ke
 
   expect_walk(map.cursor(), List.filled_by(size, n => Entry { key: 2 * n, value: -n }))
 }
-
-unique type Ticket { number: Int }
-
-fn by_number(a: Ticket, b: Ticket) -> Bool { a.number < b.number }
 
 test "keys and values needn't be copyable or ordered" {
   var swaps = SortedMap<Ticket, Ticket>.new()

@@ -1,26 +1,29 @@
 // Examples of moving an entry to a new key.
 
 import ranked { Entry, Moved, SortedMap, SortedSet, Unweighted, Weight, WeightRule, ascending }
+import ./samples {
+  Board, BothNumbers, Standing, Ticket, by_name, by_number, is_ahead, levels, standing,
+}
 
 fn moved(old_rank: Size, new_rank: Size) -> Moved { Moved { old_rank, new_rank } }
 
+// This rule reads the key, so a move changes a level's weight.
 type Cost {}
 
 Cost is WeightRule<Entry<Int, Int>> {
   fn weight(level: Entry<Int, Int>) -> Weight { level.key * level.value }
 }
 
-type Book = SortedMap<Int, Int, Cost>
+type CostBook = SortedMap<Int, Int, Cost>
 
-fn small_book() -> Book {
-  levels = [(995, 40), (1000, 25), (1010, 60)].map(((key, value)) => Entry { key, value })
-  Book.from_sorted(levels, ascending)
+fn three_levels() -> CostBook {
+  CostBook.from_sorted(levels([(995, 40), (1000, 25), (1010, 60)]), ascending)
 }
 
-fn levels_of(book: Book) -> List<(Int, Int)> { book.cursor().map(it => (it.key, it.value)) }
+fn levels_of(book: CostBook) -> List<(Int, Int)> { book.cursor().map(it => (it.key, it.value)) }
 
 test "a value goes with its entry, which is weighed by its new key" {
-  var book = small_book()
+  var book = three_levels()
   expect book.total() == 125_400
   expect book.move(995, 1005, ascending) == moved(0, 1) and book.total() == 125_800
   expect book.move(1010, 990, ascending) == moved(2, 0) and book.total() == 124_600
@@ -28,16 +31,16 @@ test "a value goes with its entry, which is weighed by its new key" {
 }
 
 test "nothing moves in an empty map" {
-  var plain = SortedMap<Int, Int>.new(), weighted = Book.new()
+  var plain = SortedMap<Int, Int>.new(), weighted = CostBook.new()
   expect plain.move(1, 2, ascending) is none and plain.is_empty()
   expect weighted.move(1, 2, ascending) is none and weighted.is_empty()
 }
 
 test "a map refuses a move from a key that's missing, or to another entry's" {
-  var book = small_book()
+  var book = three_levels()
   for (key, new_key) in [(990, 991), (996, 996), (1020, 995), (995, 1000), (1010, 995)] {
     expect book.move(key, new_key, ascending) is none
-    expect levels_of(book) == levels_of(small_book()) and book.total() == 125_400
+    expect levels_of(book) == levels_of(three_levels()) and book.total() == 125_400
   }
 }
 
@@ -50,16 +53,6 @@ test "a map's key is replaced by one that's the same to the comparator" {
   expect names.move(-1.0, F64.nan(), ascending) is none
   expect names.move(F64.nan(), -2.0, ascending) == moved(2, 0)
   expect names.cursor().map(entry => entry.value).join(", ") == "was NaN, was -1, zero"
-}
-
-unique type Ticket { number: Weight }
-
-fn by_number(a: Ticket, b: Ticket) -> Bool { a.number < b.number }
-
-type Numbers {}
-
-Numbers is WeightRule<Entry<Ticket, Ticket>> {
-  fn weight(entry: Entry<Ticket, Ticket>) -> Weight { entry.key.number + entry.value.number }
 }
 
 fn move_tickets<W: WeightRule<Entry<Ticket, Ticket>>>() -> SortedMap<Ticket, Ticket, W> {
@@ -76,7 +69,7 @@ fn move_tickets<W: WeightRule<Entry<Ticket, Ticket>>>() -> SortedMap<Ticket, Tic
 
 test "a map's keys and values needn't be copyable to move" {
   expect move_tickets<Unweighted>().size() == 1000
-  expect move_tickets<Numbers>().total() == 1_000_500
+  expect move_tickets<BothNumbers>().total() == 1_000_500
 }
 
 test "a set's keys needn't be copyable to move" {
@@ -86,24 +79,6 @@ test "a set's keys needn't be copyable to move" {
   expect queue.move(Ticket { number: 500 }, Ticket { number: 2000 }, by_number) == moved(500, 999)
   expect queue.last()?.number == 2000 and queue.size() == 1000
 }
-
-data Standing { name: Text, score: Int }
-
-fn standing(name: Str, score: Int) -> Standing { Standing { name, score } }
-
-fn is_ahead(a: Standing, b: Standing) -> Bool {
-  a.score > b.score or (a.score == b.score and a.name < b.name)
-}
-
-fn by_name(a: Standing, b: Standing) -> Bool { a.name < b.name }
-
-type Points {}
-
-Points is WeightRule<Standing> {
-  fn weight(player: Standing) -> Weight { player.score }
-}
-
-type Board = SortedSet<Standing, Points>
 
 fn five_players() -> List<Standing> {
   scores = [("Bo", 95), ("Ed", 88), ("Ann", 70), ("Cy", 70), ("Di", 40)]

@@ -1,8 +1,10 @@
 // Examples of weighted maps and sets.
 
 import ranked {
-  Bound, Direction, Entry, Moved, NotSorted, SortedMap, SortedSet, Weight, WeightRule, ascending,
-  descending,
+  Bound, Direction, Entry, Moved, NotSorted, SortedMap, Weight, WeightRule, ascending, descending,
+}
+import ./samples {
+  Board, BothNumbers, Refused, Standing, Ticket, by_name, by_number, is_ahead, levels,
 }
 
 type Shares {}
@@ -12,10 +14,6 @@ Shares is WeightRule<Entry<Int, Int>> {
 }
 
 type Book = SortedMap<Int, Int, Shares>
-
-fn levels(pairs: [(Int, Int)]) -> List<Entry<Int, Int>> {
-  pairs.map(((key, value)) => Entry { key, value })
-}
 
 fn small_book() -> Book {
   Book.of(levels([(995, 40), (1000, 25), (1005, 0), (1010, 60), (1025, 10)]), ascending)
@@ -80,8 +78,6 @@ test "bids are added up from the highest price down, before and after a move" {
     and (later.entry.key == 1000 and later.rank == 1 and later.part == 6)
 }
 
-data Refused {}
-
 test "a total follows each edit, even one that fails" {
   var book = small_book()
   expect book.put(1000, 5, ascending) == 25 and book.total() == 115
@@ -107,22 +103,6 @@ test "a key that's loaded twice counts once" {
   expect loaded.size() == 3 and loaded.total() == 9
   expect Book.from_sorted(mixed, ascending) fails NotSorted { index: 2 }
 }
-
-data Standing { name: Text, score: Int }
-
-type Points {}
-
-Points is WeightRule<Standing> {
-  fn weight(standing: Standing) -> Weight { standing.score }
-}
-
-type Board = SortedSet<Standing, Points>
-
-fn is_ahead(a: Standing, b: Standing) -> Bool {
-  a.score > b.score or (a.score == b.score and a.name < b.name)
-}
-
-fn by_name(a: Standing, b: Standing) -> Bool { a.name < b.name }
 
 test "a set is weighed by its keys" {
   scores = [("Di", 0), ("Cy", 70), ("Bo", 95), ("Ann", 70), ("Ed", 88)]
@@ -153,16 +133,6 @@ test "totals and amounts are exact beyond the largest Int" {
   expect book.total() == 27_670_116_110_564_327_421
   expect fill(book, 18_446_744_073_709_551_615, :forward) == (2, 2, 1)
 }
-
-unique type Ticket { number: Weight }
-
-type BothNumbers {}
-
-BothNumbers is WeightRule<Entry<Ticket, Ticket>> {
-  fn weight(entry: Entry<Ticket, Ticket>) -> Weight { entry.key.number + entry.value.number }
-}
-
-fn by_number(a: Ticket, b: Ticket) -> Bool { a.number < b.number }
 
 test "weighted keys and values needn't be copyable" {
   var swaps = SortedMap<Ticket, Ticket, BothNumbers>.new()

@@ -5,6 +5,7 @@ import random
 import ranked {
   Cursor, Direction, Entry, SortedMap, SortedSet, Weight, WeightRule, ascending, descending,
 }
+import ./samples { entries_of, even_keys }
 
 type Collection = map | set | weighted_map | weighted_set
 
@@ -69,10 +70,6 @@ type Walk = forward | backward | reversed
 type Load = distinct | repeated
 
 const calls_per_job = 500
-
-fn even_keys(size: Int) -> List<Int> { List.filled_by(size, rank => 2 * rank) }
-
-fn entries_of(keys: [Int]) -> List<Entry<Int, Int>> { keys.map(key => Entry { key, value: 0 }) }
 
 // Makes a call at places all over a collection.
 fn run_calls(collection: Collection, call: Call, size: Int, should_call: Bool) {
