@@ -354,7 +354,7 @@ The tests compare the public calls with a plain sorted array, under three compar
 test/large.stet and test/large_weights.stet check maps of a million entries. Only tests cover:
 
 - the calls with other key and value types, and with other comparators;
-- that each key and value is cleaned up once, and not while it's stored (tests/ownership.tests), and
+- that each key and value is cleaned up once, and not while it's stored (tests/cleanups.tests), and
   that a program whose types have a cleanup can be released (test/release.sh);
 - that a weighted map's or set's calls don't panic, and that a negative weight does (test/misuse.sh);
 - running time. The tests limit the comparisons of every call that makes any. test/work.stet counts
