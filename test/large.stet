@@ -3,15 +3,9 @@
 
 import random
 import ranked { Entry, Moved, SortedMap, ascending }
+import ./checks { check, check_time_since }
 
 const size = 1_000_000
-
-data Mismatch { call: Text, rank: Int }
-data TooSlow { time: Duration }
-
-fn check(is_right: Bool, call: Str, rank: Int) {
-  if not is_right { fail Mismatch { call, rank } }
-}
 
 fn check_reads(map: SortedMap<Int, Int>) {
   check(map.size() == size, "size", size)
@@ -68,8 +62,7 @@ fn check_long_moves() {
     check(map.select(rank) == Entry { key: rank + size, value: rank }, "select", rank)
   }
 
-  time = Clock.monotonic() - start
-  if time >= 10s { fail TooSlow { time } }
+  check_time_since(start)
 }
 
 fn main() {

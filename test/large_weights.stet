@@ -2,6 +2,7 @@
 
 import random
 import ranked { Direction, Entry, SortedMap, Weight, WeightRule, ascending }
+import ./checks { check, check_time_since }
 
 const size = 1_000_000
 
@@ -12,13 +13,6 @@ Shares is WeightRule<Entry<Int, Weight>> {
 }
 
 type Book = SortedMap<Int, Weight, Shares>
-
-data Mismatch { call: Text, step: Int }
-data TooSlow { time: Duration }
-
-fn check(is_right: Bool, call: Str, step: Int) {
-  if not is_right { fail Mismatch { call, step } }
-}
 
 fn is_reached_at(book: Book, amount: i128, direction: Direction, key: Int, part: Int) -> Bool {
   book.reach(amount, :unbounded, :unbounded, direction, ascending) is some(found)
@@ -36,8 +30,7 @@ fn check_one_weight() {
     check(book.total_by_rank(1, size - 1) == 1, "total_by_rank", step)
   }
 
-  time = Clock.monotonic() - start
-  if time >= 10s { fail TooSlow { time } }
+  check_time_since(start)
 }
 
 // Every entry is as heavy as can be, and they're put and removed in random order.
