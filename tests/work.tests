@@ -3,7 +3,8 @@
 
 import random
 import ranked {
-  Cursor, Direction, Entry, SortedMap, SortedSet, Weight, WeightRule, ascending, descending,
+  Cursor, Direction, Entry, SortedMap, SortedSet, Unweighted, Weight, WeightRule, ascending,
+  descending,
 }
 import ./samples { entries_of, even_keys }
 
@@ -71,36 +72,52 @@ type Load = distinct | repeated
 
 const calls_per_job = 500
 
-// Makes a call at places all over a collection.
-fn run_calls(collection: Collection, call: Call, size: Int, should_call: Bool) {
-  var rng = random.new(1)
-  ranks = List.filled_by(calls_per_job, _ => rng.below(size - calls_per_job))
+// What's done with a collection of some size. A load makes one, and the others are given one.
+type Job = calls(Call) | walk(Walk) | load(Load)
+
+fn run_job(collection: Collection, job: Job, size: Int, should_call: Bool) {
   match collection {
-    :map => {
-      var map = SortedMap.from_sorted(entries_of(even_keys(size)), ascending)
-      if should_call {
-        for step, rank in ranks { call_map(edit map, call, rank, 2 * size + step) }
-      }
-    }
-    :set => {
-      var set = SortedSet.from_sorted(even_keys(size), ascending)
-      if should_call {
-        for step, rank in ranks { call_set(edit set, call, rank, 2 * size + step) }
-      }
-    }
-    :weighted_map => {
-      var map = WeightedMap.from_sorted(entries_of(even_keys(size)), ascending)
-      if should_call {
-        for step, rank in ranks { call_map(edit map, call, rank, 2 * size + step) }
-      }
-    }
-    :weighted_set => {
-      var set = WeightedSet.from_sorted(even_keys(size), ascending)
-      if should_call {
-        for step, rank in ranks { call_set(edit set, call, rank, 2 * size + step) }
-      }
-    }
+    :map => run_on_map<Unweighted>(job, size, should_call)
+    :set => run_on_set<Unweighted>(job, size, should_call)
+    :weighted_map => run_on_map<Sparse>(job, size, should_call)
+    :weighted_set => run_on_set<Sparse>(job, size, should_call)
   }
+}
+
+fn run_on_map<W: WeightRule<Entry<Int, Int>>>(job: Job, size: Int, should_call: Bool) {
+  (entries, ranks) = (entries_of(keys_for(job, size)), ranks_for(job, size))
+  if job is :load(_) and not should_call { return }
+  var map = SortedMap<Int, Int, W>.from_sorted(entries, ascending)
+  if not should_call { return }
+  match job {
+    :calls(call) => for step, rank in ranks { call_map(edit map, call, rank, 2 * size + step) }
+    :walk(walk) => walk_all(map.cursor(), walk)
+    :load(_) => {}
+  }
+}
+
+fn run_on_set<W: WeightRule<Int>>(job: Job, size: Int, should_call: Bool) {
+  (keys, ranks) = (keys_for(job, size), ranks_for(job, size))
+  if job is :load(_) and not should_call { return }
+  var set = SortedSet<Int, W>.from_sorted(keys, ascending)
+  if not should_call { return }
+  match job {
+    :calls(call) => for step, rank in ranks { call_set(edit set, call, rank, 2 * size + step) }
+    :walk(walk) => walk_all(set.cursor(), walk)
+    :load(_) => {}
+  }
+}
+
+fn keys_for(job: Job, size: Int) -> List<Int> {
+  :load(load) = job else return even_keys(size)
+  List.filled_by(size, index => if load is :repeated { index / 2 } else { index })
+}
+
+// Returns the places at which a job makes its calls, which are all over the collection.
+fn ranks_for(job: Job, size: Int) -> List<Int> {
+  if job is not :calls(_) { return [] }
+  var rng = random.new(1)
+  List.filled_by(calls_per_job, _ => rng.below(size - calls_per_job))
 }
 
 // Asks about ranges of every length.
@@ -214,27 +231,6 @@ fn seek_around<T: Owned, W: WeightRule<T>>(take cursor: Cursor<T, W>, rank: Int)
   _ = (cursor.next(), cursor.rank(), cursor.count())
 }
 
-fn run_walk(collection: Collection, walk: Walk, size: Int, should_call: Bool) {
-  match collection {
-    :map => {
-      map = SortedMap.from_sorted(entries_of(even_keys(size)), ascending)
-      if should_call { walk_all(map.cursor(), walk) }
-    }
-    :set => {
-      set = SortedSet.from_sorted(even_keys(size), ascending)
-      if should_call { walk_all(set.cursor(), walk) }
-    }
-    :weighted_map => {
-      map = WeightedMap.from_sorted(entries_of(even_keys(size)), ascending)
-      if should_call { walk_all(map.cursor(), walk) }
-    }
-    :weighted_set => {
-      set = WeightedSet.from_sorted(even_keys(size), ascending)
-      if should_call { walk_all(set.cursor(), walk) }
-    }
-  }
-}
-
 fn walk_all<T: Owned, W: WeightRule<T>>(take cursor: Cursor<T, W>, walk: Walk) {
   match walk {
     :forward => for _ in take cursor {}
@@ -243,22 +239,6 @@ fn walk_all<T: Owned, W: WeightRule<T>>(take cursor: Cursor<T, W>, walk: Walk) {
       while cursor.previous() is not none {}
     }
     :reversed => for _ in cursor.reversed() {}
-  }
-}
-
-fn run_load(collection: Collection, load: Load, size: Int, should_call: Bool) {
-  keys = List.filled_by(size, index => if load is :repeated { index / 2 } else { index })
-  match collection {
-    :map => {
-      entries = entries_of(keys)
-      if should_call { _ = SortedMap.from_sorted(entries, ascending) }
-    }
-    :set => if should_call { _ = SortedSet.from_sorted(keys, ascending) }
-    :weighted_map => {
-      entries = entries_of(keys)
-      if should_call { _ = WeightedMap.from_sorted(entries, ascending) }
-    }
-    :weighted_set => if should_call { _ = WeightedSet.from_sorted(keys, ascending) }
   }
 }
 
