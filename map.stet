@@ -164,6 +164,8 @@ pub fn SortedMap.successor(self, key: K, before: fn(K, K) -> Bool) -> read Entry
 }
 
 fn SortedMap.ranks(self, low: Bound<K>, high: Bound<K>, before: fn(K, K) -> Bool) -> (Size, Size) {
+  claim result.0 <= result.1
+
   ranks_between(@tree, low, high, (entry, side, key) => lies(entry.key, side, key, before))
 }
 

@@ -100,6 +100,8 @@ pub fn SortedSet.successor(self, key: K, before: fn(K, K) -> Bool) -> read K? {
 }
 
 fn SortedSet.ranks(self, low: Bound<K>, high: Bound<K>, before: fn(K, K) -> Bool) -> (Size, Size) {
+  claim result.0 <= result.1
+
   ranks_between(@tree, low, high, (stored, side, key) => lies(stored, side, key, before))
 }
 

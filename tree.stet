@@ -1,13 +1,14 @@
 // A sorted sequence that can be searched, read and edited anywhere in logarithmic time.
 
+part end
+
 import ./cursor { Cursor }
-import ./end { End, max_end, min_end }
 import ./node { Node, Side, Widths }
 import ./run { Run }
 import ./search
 import ./weight {
-  Direction, Reached, Tally, Unweighted, Weight, WeightRule, find_unit_in, has_unit, total_of,
-  total_splits, weigh,
+  Direction, Reached, Tally, Unweighted, Weight, WeightRule, change_weighed, find_unit_in, has_unit,
+  total_of, total_splits, weigh,
 }
 
 // A counted B-tree whose first and last leaves, its ends, are kept beside the root. Queues, windows
