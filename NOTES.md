@@ -22,10 +22,6 @@
     look through only one of the two keys, unless that one holds a NaN.
 
 ## Other rules
-- `range_by_rank` and `seek` keep to the ranks that exist, so one that's out of range isn't an error.
-- `NotSorted` gives the index of the first key that belongs before the previous one.
-- If the closure that's given to `update` fails, the failure passes on, and what it had changed stays,
-  and is weighed.
 - A cursor that turns back and forth at one spot may take logarithmic time for each step.
 - An entry is only weighed as it's stored. So a key or a value that a `put`, an `add`, a load or a
   refused `move` drops is never given to the rule.

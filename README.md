@@ -1,17 +1,24 @@
 # ranked
-Sorted maps and sets for Stet that can also be read by position. They're built on a counted B-tree,
-and are ordered by a comparator that you pass. If you give the entries weights, they also add up any
-range, and find the entry at which an amount is reached.
+This Stet package has maps and sets that keep their keys in order, and that can also be read by
+position. A leaderboard can use one to find a player's rank or the top ten, and a trading system can
+use one to find the nearest price level. If you give the entries weights, such as the shares at each
+price, it can also add up any range and find the entry at which an amount is reached.
 
-They take any key and value types, even those that can't be copied or have a cleanup, with two limits.
+You choose the order by passing a comparator. The entries are kept in a B-tree that counts how many
+lie under each node, so lookups and edits take logarithmic time, whether they go by key or by position.
+
+Keys and values can have any type, even one that can't be copied or has a cleanup, with two limits.
 A type has to own its data, so use Text and not Str. And it can't say `must finish`, or hold something
 that does, since a map may drop what it holds.
 
-To add the package to your program, with this folder as DIR:
+## A first program
+Run these commands in an empty folder. They expect this package's folder to be beside that one and to
+be called `ranked`, so change `../ranked` if it's somewhere else.
 
-    stet add DIR local/ranked
-
-```stet
+```sh
+stet new . tool empty
+stet add ../ranked local/ranked
+cat > src/main.stet <<'EOF'
 import local/ranked { SortedMap, ascending }
 
 fn main() {
@@ -20,17 +27,50 @@ fn main() {
   _ = offers.put(995, "Ann", ascending)
   _ = offers.put(1000, "Bo", ascending)
 
-  Console.print("{offers.rank(1010, ascending)} offers are cheaper than 1010")  // 2
-  if offers.select(0) is some(best) { Console.print("{best.value} is cheapest") }  // Ann
-  if offers.floor(1005, ascending) is some(near) { Console.print("{near.key}") }  // 1000
+  Console.print("{offers.rank(1010, ascending)} offers are cheaper than 1010")
+  if offers.select(0) is some(best) { Console.print("{best.value} is cheapest") }
+  if offers.floor(1005, ascending) is some(near) { Console.print("1005 rounds down to {near.key}") }
 
   for offer in offers.range(:included(1000), :unbounded, ascending) {
-    Console.print("{offer.key} from {offer.value}")  // Bo's, and then Cy's
+    Console.print("{offer.key} from {offer.value}")
   }
 }
+EOF
+stet run
 ```
 
-demo/main.stet has a leaderboard and an order book.
+The program prints this:
+
+```text
+2 offers are cheaper than 1010
+Ann is cheapest
+1005 rounds down to 1000
+1000 from Bo
+1010 from Cy
+```
+
+You can run the other programs on this page in the same way, by putting one in src/main.stet. For a
+longer example, demo/main.stet has a leaderboard and an order book.
+
+## What's proved, in short
+Stet proves these for a sample type of key and value, and for a sample comparator:
+
+- Lookups, edits, ranks, ranges and cursors give what a sorted array would, and an edit leaves every
+  other entry as it was.
+- A bulk load gives the same contents as inserting the entries one by one.
+- Totals are exact, and they stay right after every edit, even one that fails.
+- The tree stays balanced, so its depth is at most the logarithm of its size.
+- No call on a plain map or set, which is one without weights, panics or runs forever. That leaves out
+  your own closures, running out of memory or stack, and a map of 2^55 entries.
+
+These are only tested:
+
+- The calls give the right answers for other types and comparators.
+- Each key and value is cleaned up exactly once.
+- A weighted map or set doesn't panic, unless a weight is negative.
+- Each call's time grows as this page says.
+
+The last two sections, [The proofs](#the-proofs) and [The tests](#the-tests), give the details.
 
 ## Comparators
 A comparator is a function or a closure, `before(a, b)`, that says whether `a` comes strictly before
@@ -58,7 +98,8 @@ fn is_faster(a: Run, b: Run) -> Bool {
 ```
 
 Runs whose time is NaN then come last, and their names still tell them apart. It reads `name` only if
-the times tie, and never reads `laps`. Given a whole key, `ascending` would read it all (see Speed).
+the times tie, and never reads `laps`. Given a whole key, `ascending` would read it all (see
+[Time and memory](#time-and-memory)).
 
 ## Calls
 This table is for `SortedMap<K, V>`, which gives entries as `Entry { key, value }`. `SortedSet<K>`
@@ -85,8 +126,12 @@ return whether they changed it. Ranks start at 0, and a call that finds nothing 
 | `range(low, high, before)` | Returns a cursor over the entries between two bounds. |
 | `range_by_rank(start, end)`, `cursor()` | Return a cursor over the ranks `start..end`, or over everything. |
 
-A bound is `:included(key)`, `:excluded(key)` or `:unbounded`, and bounds that cross give an empty
-range. If a key is put or loaded twice, the map keeps the first key and the last value.
+- A bound is `:included(key)`, `:excluded(key)` or `:unbounded`. Bounds that cross give an empty range.
+- `range_by_rank` keeps to the ranks that exist, so one that's out of range isn't an error.
+- If a key is put or loaded twice, the map keeps the first key and the last value.
+- `NotSorted` gives the index of the first key that belongs before the previous one.
+- If `change` fails, `update` passes the failure on. What it had changed stays, and a weighted map's
+  totals include that change.
 
 ## Moving an entry
 `move` gives an entry a new key, such as a player's new score or a level's new price. In a map the
@@ -131,7 +176,8 @@ A cursor rests between two entries, and begins at the start of its range. `next(
 move over one entry and return it, or return none at a bound. `for` walks it forward, and
 `for entry in cursor.reversed()` walks the same entries from last to first. `count()` says how many
 are ahead, and `rank()` gives its position in the whole map. `seek_start()`, `seek_end()` and
-`seek(rank)` jump within the range, so `cursor.seek(map.rank(key, before))` goes to a key.
+`seek(rank)` jump within the range, so `cursor.seek(map.rank(key, before))` goes to a key. A seek to a
+rank outside the range stops at the nearer bound.
 
 A cursor borrows its map, so the compiler refuses an edit while one is still in use. To edit during a
 walk, save `cursor.rank()`, make the edit, and carry on with `range_by_rank`, allowing for any entries
@@ -193,110 +239,61 @@ amount is 0 or less, or is more than the range's total.
 - A cursor's type has the rule, as in `Cursor<Level, Shares>`. A plain map's rule is `Unweighted`, so a
   function that's generic over `W: WeightRule<Level>` takes either kind.
 
-## Speed
+## Time and memory
+The figures here come from one machine. [bench/README.md](bench/README.md) has the measurements.
+
 Each lookup, edit, move, count, seek, total or `reach` takes logarithmic time in the worst case, whatever
-the weights. A walk in one direction takes one search, and then constant time for each entry on
-average. `clear` takes linear time. So do the methods that a cursor has just because it's an
-iterator, such as `last()` and `reversed().count()`. For the last entry of a range, write
-`reversed().first()`.
+the weights, and `total()` takes constant time. A walk in one direction takes one search, and then
+constant time for each entry on average. `clear` takes linear time. So do the methods that a cursor has
+just because it's an iterator, such as `last()` and `reversed().count()`. For the last entry of a range,
+write `reversed().first()`.
 
-bench/main.stet measured these times for Int keys and values in random order, on one machine:
-
-| Entries | `put` | `get` | `rank` | `select` | `remove` | A step of a walk | Bulk load, for each |
-|-|-|-|-|-|-|-|-|
-| 1 million | 260 ns | 160 ns | 160 ns | 80 ns | 270 ns | 4 ns | 16 ns |
-| 10 million | 550 ns | 380 ns | 390 ns | 230 ns | 500 ns | 6 ns | 11 ns |
-
-Calls near the first or last key are much faster, because those leaves are kept beside the tree. That
-suits queues, sliding windows and order books. bench/loads.stet times whole callers:
-
-| Caller | Steps | Time | Peak memory |
-|-|-|-|-|
-| A leaderboard of a million players | 2 million score changes | 4.6 s | 127 MB |
-| An order book of 10,000 levels | 20 million edits | 1.4 s | Under 1 MB |
-| A sliding window of a million timestamps | 20 million arrivals | 0.33 s | 17 MB |
-| An index of five million keys | 5 million mixed calls | 2.2 s | 167 MB |
-
-- A map of Int keys and values uses 17 bytes for each entry if it was loaded or filled in order, and
-  about 24 if it was filled at random. After many removals it can use up to about 50.
-- After removals the process holds more than the map uses, since Stet's allocator keeps much of what's
-  freed. It can hold all that it did when the map was largest, so set a memory limit by that size, and
-  not by the entries that are left. With ten million entries put and removed in scattered order:
-
-  | Entries left | The process holds | For each entry left |
-  |-|-|-|
-  | All 10 million | 250 MB | 25 bytes |
-  | One in three | 250 MB | 75 bytes |
-  | One in ten | 110 MB | 110 bytes |
-  | One in a hundred | 52 MB | 520 bytes |
-
-- While a map of millions shrinks, a rare removal takes several milliseconds, as Stet's allocator
-  gives memory back to the system.
-- A bulk load holds its input until the tree is built, so for a moment it needs room for both.
+- With a million Int keys in random order, a `get` takes about 160 ns and a `put` about 260 ns. With ten
+  million they take a little over twice as long.
+- Calls near the first or last key are much faster, because those leaves are kept beside the tree. That
+  suits queues, sliding windows and order books.
+- A `move` takes up to a fifth longer than a `remove`, a `put` and two `rank`s, which wouldn't notice
+  that the new key is in use.
+- A weighted map's edits take about as long as a plain one's if its rule is cheap. A total of a range or
+  a `reach` takes about 0.4 to 1.1 us on a million entries.
 - Nodes are sized for entries of 16 to 32 bytes, and an edit moves up to a leaf's worth of them. So
   consider keeping a value of hundreds of bytes in a `Box`.
 - In a large map, a comparator that follows a pointer, as comparing Texts does, waits for memory at
-  most steps. That's half of the leaderboard's time.
+  most steps. That can take half of a caller's time.
+- While a map of millions shrinks, a rare removal takes several milliseconds, as Stet's allocator
+  gives memory back to the system.
 
 `ascending` and `descending` look for a NaN. That's free if the key's type has no float anywhere in
 it. If it has one, each comparison reads the whole of one key, even its Texts and the fields that
-don't decide the order. So the cost grows with the size of the key, without limit.
-bench/comparators.sh measured adding 20,000 keys to a set, in random order, where the first field
-decides:
+don't decide the order. So the cost grows with the size of the key, without limit. Adding a small key
+such as `(F64, Text)` takes up to two fifths longer than with `<`, and adding one that has 1,000 floats
+takes about 100 times as long. A key that's just an F64 pays more in a JavaScript build than in a native
+one. For a large key that has a float, write a comparator that goes field by field, as under
+[Comparators](#comparators). If you know that no key holds a NaN, `(a, b) => a < b` also saves the cost.
 
-| Key | `<` | `ascending` or `descending` |
-|-|-|-|
-| An Int | 2.4 ms | 2.4 ms |
-| A Text | 5.8 ms | 5.8 ms |
-| An Int and 20 short Texts | 3.5 ms | 3.7 ms |
-| An F64 | 2.6 ms | 3.2 ms |
-| An F64 and an Int | 3.1 ms | 3.8 ms |
-| An F64 and a Text | 3.9 ms | 5.3 ms |
-| A Text and an F64 | 6.4 ms | 8.7 ms |
-| An F64 and 20 short Texts | 4.1 ms | 30 ms |
-| An Int and 10 F64s | 3.6 ms | 6.9 ms |
-| An Int and 1,000 F64s | 3.5 ms | 350 ms |
+A map of Int keys and values uses 17 bytes for each entry if it was loaded or filled in order, and about
+24 if it was filled at random. After many removals it can use up to about 50.
 
-Those are native times, and a key that's just an F64 pays more in a JavaScript build. For a large key
-that has a float, write a comparator that goes field by field, as under Comparators. If you know that
-no key holds a NaN, `(a, b) => a < b` also saves the cost.
+- After removals the process holds more than the map uses, since Stet's allocator keeps much of what's
+  freed. It held 110 bytes for each entry when one in ten was left, and 520 when one in a hundred was.
+  It can hold all that it did when the map was largest, so set a memory limit by that size, and not by
+  the entries that are left.
+- A bulk load holds its input until the tree is built, so for a moment it needs room for both.
+- A weighted map's totals take 16 bytes for each node, which is about 0.3 for each entry. A plain map or
+  set keeps no totals, and an optimized build does no work for them.
 
-bench/weights.stet measured a map whose weight is its value beside a plain one, with calls in random
-order. Differences of a tenth or so are noise.
-
-| | 1 million, weighted | Plain | 10 million, weighted | Plain |
-|-|-|-|-|-|
-| `put` | 330 ns | 350 ns | 610 ns | 570 ns |
-| `update` | 180 ns | 160 ns | 490 ns | 470 ns |
-| `remove` | 320 ns | 290 ns | 640 ns | 570 ns |
-| `count` | 290 ns | 330 ns | 950 ns | 830 ns |
-| `total_between` | 740 ns | | 1,500 ns | |
-| `total_by_rank` | 590 ns | | 1,400 ns | |
-| `reach` with no bounds | 420 ns | | 940 ns | |
-| `reach` with two bounds | 1,100 ns | | 2,300 ns | |
-| Bulk load, for each | 16 ns | 12 ns | 15 ns | 11 ns |
-| Peak memory | 31.7 MB | 31.4 MB | 315 MB | 311 MB |
-
-`total()` takes constant time. The totals take 16 bytes for each node, which is about 0.3 for each
-entry, and the peak includes 8 for each entry in the benchmark's own list of keys. A plain map or set
-keeps no totals, and an optimized build does no work for them.
-
-A `move` between random Int keys takes about 1.0 us on a million entries and 1.8 us on ten million,
-with or without weights. That's up to a fifth more than a `remove`, a `put` and two `rank`s, which
-wouldn't notice that the new key is in use.
-
-## What's proved
+## The proofs
 The proofs about maps and sets use one sample key type, a record, with Int values. Where order matters,
 they use one comparator, which goes by an Int in the key and so allows ties. Your own types and
 comparator run the same code, but aren't part of the proofs.
 
-About the tree under both types:
+These are proved of the tree under both types:
 
 - It acts as a list. Reading, removing and loading by position give exactly what a list would.
 - It stays balanced after any edits. No node outgrows its width, the leaves at the two ends stay
   within a fixed size, and the tree's depth is at most the logarithm of its size.
 
-About the calls (proved.stet and laws/):
+These are proved of the calls, in proved.stet and laws/:
 
 - A new, cleared or loaded map or set has its keys in order, and every edit keeps them so.
 - While they're in order, `get`, `has`, the four nearest-key searches, `rank`, `count` and `range`
@@ -324,7 +321,7 @@ About the calls (proved.stet and laws/):
 - No call on a plain map or set panics or runs forever, whatever its arguments are and whatever the
   comparator answers, apart from the limits below.
 
-About weights (laws/weights.stet):
+These are proved of weights, in laws/weights.stet:
 
 - A weighted map's or set's calls return and change just what a plain one's do.
 - The totals that it keeps are right when it's new or loaded, and after every edit, even an `update`
@@ -335,7 +332,7 @@ About weights (laws/weights.stet):
   range's total. Otherwise it gives the entry, the rank and the part that a walk from that bound would.
 - No edit, load, total or `reach` runs forever.
 
-Where the proofs stop:
+The proofs have these limits:
 
 - Most proofs about weights hold for any weight rule that always returns. Those about what a load
   contains, about panics and about running forever use a sample rule, which reads an Int in the entry.
@@ -344,24 +341,27 @@ Where the proofs stop:
 - Your own closure or weight rule may still panic, and a program may run out of memory or of stack.
   A recursion only goes as deep as the tree. An insert panics if it would pass 2^55 entries, which no
   memory holds.
-- `stet add` reports 58 unproved guards, which are checks at run time, because it doesn't use these
+- `stet add` reports 59 unproved guards, which are checks at run time, because it doesn't use these
   proofs. They're proved never to fail (laws/no_panics.stet), except for those on the stack, on the
   limit of 2^55 and on weights. Even so, they stop the release of a program that says
   `must not panic`, if it so much as calls `put` or `size`.
 
-## What's only tested
+## The tests
 The tests compare the public calls with a plain sorted array, under three comparators, and
-test/large.stet and test/large_weights.stet check maps of a million entries. Only tests cover:
+test/large.stet and test/large_weights.stet check maps of a million entries. These are tested and not
+proved:
 
-- the calls with other key and value types, and with other comparators;
-- that each key and value is cleaned up once, and not while it's stored (tests/cleanups.tests), and
-  that a program whose types have a cleanup can be released (test/release.sh);
-- that a weighted map's or set's calls don't panic, and that a negative weight does (test/misuse.sh);
-- running time. The tests limit the comparisons of every call that makes any. test/work.stet counts
-  all the work of lookups, edits, moves, totals, `reach`, walks and sorted loads, with and without
-  weights, and limits how it grows with the size. For single calls that's the average of 500, so it
-  could miss a rare slow one. It also limits how much of a key `ascending` and `descending` read.
+- The calls work with other key and value types, and with other comparators.
+- Each key and value is cleaned up once, and not while it's stored (tests/cleanups.tests). A program
+  whose types have a cleanup can be released (test/release.sh).
+- A weighted map's or set's calls don't panic, and a negative weight does (test/misuse.sh).
+- Running time grows as it should. The tests limit the comparisons of every call that makes any.
+  test/work.stet counts all the work of lookups, edits, moves, totals, `reach`, walks and sorted loads,
+  with and without weights, and limits how it grows with the size. For single calls that's the average
+  of 500, so it could miss a rare slow one. It also limits how much of a key `ascending` and
+  `descending` read.
 
-That weights cost a plain map nothing was only measured. Each caller in bench/loads.stet runs as many
-instructions as it did before there were weights, to within 0.3%, and its time and memory differ no
-more than they do from run to run. Adding `move` left those callers' machine code exactly as it was.
+No proof or test shows that weights cost a plain map nothing. That was only measured.
+
+To check the package yourself, run `stet prove --thorough` and then `stet test --thorough --scripts` in
+its folder. The first proof takes ten minutes or so.
