@@ -247,6 +247,8 @@ pub fn map_new<W: WeightRule<Pair>>() -> Dictionary<W> {
   SortedMap.new()
 }
 
+// The steps of these two laws spell out `by_key` as the closure that the load itself makes, since
+// the prover doesn't see that the two are the same.
 pub fn map_from_sorted<W: WeightRule<Pair>>(take entries: List<Pair>) -> Dictionary<W> {
   claim fails == any i in 1..entries.size { entries[i].key.place < entries[i - 1].key.place }
   claim if fails NotSorted { index } {
@@ -260,8 +262,8 @@ pub fn map_from_sorted<W: WeightRule<Pair>>(take entries: List<Pair>) -> Diction
     result.entries() == one_by_one(entries, after_put) and is_rising(result.entries(), by_key)
   }
 
-  proof if never_falls(entries, by_key) {
-    sorted_load_inserts(entries, by_key, ranked.with_value_of, after_put)
+  proof if never_falls(entries, (a, b) => before(a.key, b.key)) {
+    sorted_load_inserts(entries, (a, b) => before(a.key, b.key), ranked.with_value_of, after_put)
   }
 
   SortedMap.from_sorted(entries, before)
@@ -270,13 +272,21 @@ pub fn map_from_sorted<W: WeightRule<Pair>>(take entries: List<Pair>) -> Diction
 pub fn map_of<W: WeightRule<Pair>>(take entries: List<Pair>) -> Dictionary<W> {
   claim result.entries() == one_by_one(entries, after_put) and is_rising(result.entries(), by_key)
 
-  proof inserts_keep_order(entries, by_key, after_put)
+  proof inserts_keep_order(entries, (a, b) => before(a.key, b.key), after_put)
   prove every sorted: List<Pair> {
-    if sorted.sorted(by_key) and keeps_ties(sorted, entries, by_key) {
-      ranked.without_repeats(sorted, by_key, ranked.with_value_of) == one_by_one(entries, after_put)
+    if sorted.sorted((a, b) => before(a.key, b.key))
+        and keeps_ties(sorted, entries, (a, b) => before(a.key, b.key)) {
+      ranked.without_repeats(sorted, (a, b) => before(a.key, b.key), ranked.with_value_of)
+        == one_by_one(entries, after_put)
     }
   } by {
-    any_load_inserts(entries, sorted, by_key, ranked.with_value_of, after_put)
+    any_load_inserts(
+      entries,
+      sorted,
+      (a, b) => before(a.key, b.key),
+      ranked.with_value_of,
+      after_put,
+    )
   }
 
   SortedMap.of(entries, before)
