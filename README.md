@@ -341,7 +341,7 @@ The proofs have these limits:
 - Your own closure or weight rule may still panic, and a program may run out of memory or of stack.
   A recursion only goes as deep as the tree. An insert panics if it would pass 2^55 entries, which no
   memory holds.
-- `stet add` reports 59 unproved guards, which are checks at run time, because it doesn't use these
+- `stet add` reports 58 unproved guards, which are checks at run time, because it doesn't use these
   proofs. They're proved never to fail (laws/no_panics.stet), except for those on the stack, on the
   limit of 2^55 and on weights. Even so, they stop the release of a program that says
   `must not panic`, if it so much as calls `put` or `size`.

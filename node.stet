@@ -7,9 +7,7 @@ part nodes/searches, nodes/totals, nodes/edits, nodes/balance, nodes/definitions
 
 import ./run { Run }
 import ./search
-import ./weight {
-  Tally, WeightRule, change_part, change_weighed, find_unit_in, has_unit, total_of, weigh,
-}
+import ./weight { Tally, WeightRule, change_weighed, find_unit_in, has_unit, total_of, weigh }
 
 // The most items that a node may keep. No list is longer than the upper limit.
 internal type Width = Int where 3 <= it <= 1 << 48

@@ -100,31 +100,19 @@ internal fn find_unit_in<T: Owned, W: WeightRule<T>>(items: [T], unit: i128) -> 
   (index, left)
 }
 
-// Lets `change` edit a part of something, and keeps a total that includes that part right, even if
-// it fails.
-internal inline fn change_part<Part, Total: Tally, R, E>(
-  edit part: Part,
-  edit tally: Total,
-  weight_of: fn(Part) -> i128,
-  change: fn(edit Part) -> R fails E,
-) -> R fails E {
-  tally.subtract(weight_of(part))
-  answer = change(edit part) catch failure {
-    tally.add(weight_of(part))
-    fail failure
-  }
-
-  tally.add(weight_of(part))
-  answer
-}
-
-// The same, where the part is one item.
+// Lets `change` edit an item, and keeps a total that includes that item right, even if it fails.
 internal inline fn change_weighed<T: Owned, W: WeightRule<T>, E>(
   edit item: T,
   edit tally: W.Total,
   change: fn(edit T) fails E,
 ) fails E {
-  change_part(edit item, edit tally, it => W.weight(it), change)
+  tally.subtract(W.weight(item))
+  change(edit item) catch failure {
+    tally.add(W.weight(item))
+    fail failure
+  }
+
+  tally.add(W.weight(item))
 }
 
 // The claims about weights are written in terms of these definitions.

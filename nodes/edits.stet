@@ -42,12 +42,18 @@ internal fn Node.update<T: Owned, W: WeightRule<T>, E>(
   }
 
   edit branch = @branch else return false
-  change_part(
-    edit branch.children[index],
-    edit @tally,
-    child => child.total(),
-    (edit child) => child.update(lies, change, is_outcome),
-  )
+  edit child = branch.children[index]
+
+  // This is what `change_weighed` does, for a child. To share that code, the recursive call would
+  // have to be in a closure, where the prover can't show that it ends.
+  @tally.subtract(child.total())
+  is_found = child.update(lies, change, is_outcome) catch failure {
+    @tally.add(child.total())
+    fail failure
+  }
+
+  @tally.add(child.total())
+  is_found
 }
 
 // Inserts an item in order. If it ties with one that's here, `merge` gets the two instead, the
