@@ -362,6 +362,12 @@ inline fn Tree.put_in_end(
   edit end = if side is :early { @front } else { @back }
   if end.items.get(index) is some(stored) and not before(item, stored) {
     end.change(index, (edit kept) => merge(edit kept, edit item))
+
+    // Without this step, `put` is only proved by a long search.
+    prove identical(
+      @items(),
+      (old self).items().with_item_at(@position_in(side, index), @end(side)[index]),
+    )
     return item
   }
 
@@ -417,6 +423,15 @@ spec fn Tree.end(self, side: Side) -> [T] {
   if side is :early { @front.items } else { @back.items }
 }
 
+// The position in the tree of the item at an index in an end.
+spec fn Tree.position_in(self, side: Side, index: Int) -> Int {
+  if side is :early {
+    @front.items.size - 1 - index
+  } else {
+    @items().size - @back.items.size + index
+  }
+}
+
 inline fn Tree.insert_into(edit self, side: Side, index: Int, take item: T) {
   proved require 0 <= index <= @end(side).size and (side is :early or not @back.items.is_empty())
   spec was = (old self).items()
@@ -439,12 +454,7 @@ inline fn Tree.insert_into(edit self, side: Side, index: Int, take item: T) {
 inline fn Tree.remove_from(edit self, side: Side, index: Int) -> T {
   proved require 0 <= index < @end(side).size
   spec was = (old self).items()
-  spec position = if side is :early {
-    old @front.items.size - 1 - index
-  } else {
-    was.size - old @back.items.size + index
-  }
-
+  spec position = (old self).position_in(side, index)
   claim identical(result, was[position]) and identical(@items(), was.without(position))
 
   edit end = if side is :early { @front } else { @back }
