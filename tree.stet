@@ -252,6 +252,15 @@ inline fn Tree.search_back(self, is_early: fn(T) -> Bool) -> Int {
 // Returns the index in an end of the first item that doesn't pass a test. If they all do, it's just
 // outside that end.
 inline fn Tree.search_end(self, side: Side, is_early: fn(T) -> Bool) -> Int {
+  spec rank = search.rank(@items(), is_early)
+  spec is_here = if side is :early {
+    rank <= @front.items.size
+  } else {
+    rank >= @items().size - @back.items.size
+  }
+
+  claim if @items().is_partitioned(is_early) and is_here { @position_in(side, result) == rank }
+
   if side is :early { @search_front(is_early) - 1 } else { @search_back(is_early) }
 }
 
