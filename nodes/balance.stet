@@ -110,6 +110,8 @@ internal inline fn Node.fit_height(edit self, widths: Widths) {
 
     // Each new level keeps the sequence and the balance.
     invariant @is_like(old self) and @is_balanced(widths)
+
+    // It keeps the totals right too.
     invariant if (old self).is_weighed() { @is_weighed() }
 
     self = replace(edit self, Node.leaf([])).raised(widths)
